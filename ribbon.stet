@@ -1,0 +1,3 @@
+// A simulated lamp ribbon that scrolls headlines through chained shift registers.
+
+pub module
