@@ -1,10 +1,11 @@
-// Returns the next pieces as text, with ◆ for an end mark and _ for idling.
+// Returns the next pieces as text, with ◆ for an end mark, / for a break mark and _ for idling.
 fn Playlist.play(edit self, count: Int) -> Text {
   var text = ""
   for _ in 0..count {
     text.push_char(match @next_piece() {
       :character(character) => character
       :end_mark => '◆'
+      :break_mark => '/'
       :idle => '_'
     })
   }
@@ -12,7 +13,9 @@ fn Playlist.play(edit self, count: Int) -> Text {
   text
 }
 
-fn Playlist.add(edit self, text: Str) -> ignorable HeadlineId { @submit(Wording(text)) }
+fn Playlist.add(edit self, text: Str, priority: Priority = :routine) -> ignorable HeadlineId {
+  @submit(Wording(text), priority)
+}
 
 test "an empty playlist idles until a headline comes" {
   var playlist = Playlist()
@@ -27,6 +30,44 @@ test "headlines take turns, and a new one joins the back" {
   playlist.add("c")
   expect playlist.play(7) == "a b◆c◆a"
   playlist.add("d")
-  expect playlist.headlines().map(headline => headline.text()) == ["a b", "c", "d"]
+  expect playlist.headlines().map(headline => headline.text) == ["a b", "c", "d"]
   expect playlist.play(11) == " b◆c◆d◆a b◆"
+}
+
+test "an urgent headline cuts in at the next word boundary, and the other restarts" {
+  var playlist = Playlist()
+  playlist.add("one two six")
+  playlist.add("next")
+  before = playlist.play(each(5..=8))
+  playlist.add("FIRE", :urgent)
+  expect before + playlist.play(36 - before.size) == "one two /FIRE◆one two six◆next◆FIRE◆"
+}
+
+test "a headline in its last word finishes, and isn't repeated" {
+  var playlist = Playlist()
+  playlist.add("one two")
+  playlist.add("next")
+  before = playlist.play(each(5..=7))
+  playlist.add("FIRE", :urgent)
+  expect before + playlist.play(18 - before.size) == "one two◆FIRE◆next◆"
+}
+
+test "urgent headlines go out whole, in the order they came" {
+  var playlist = Playlist()
+  playlist.add("a b")
+  playlist.add("C D", :urgent)
+  expect playlist.play(1) == "C"
+  playlist.add("E F", :urgent)
+  playlist.add("G", :urgent)
+  expect playlist.play(13) == " D◆E F◆G◆a b◆"
+}
+
+test "a headline that has gone out whole is no longer urgent" {
+  var playlist = Playlist()
+  id = playlist.add("A B", :urgent)
+  expect playlist.headlines() == [Headline { id, text: "A B", priority: :urgent }]
+  expect playlist.play(5) == "A B◆A"
+  expect playlist.headlines() == [Headline { id, text: "A B", priority: :routine }]
+  playlist.add("C", :urgent)
+  expect playlist.play(8) == " /C◆A B◆"
 }
