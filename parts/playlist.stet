@@ -1,8 +1,9 @@
 // Decides what the sign says next, a character at a time.
 //
-// One rule drives it: at each word boundary, a showing carries on only if its headline is still at
-// the head of the running order. A headline keeps its place until it has gone out whole, so one
-// that was interrupted comes up again by itself.
+// One rule drives it: at each word boundary, a showing carries on only if its wording is still at
+// the head of the running order. So an urgent headline, a correction and a withdrawal only have to
+// edit that order. A headline keeps its place until its latest wording has gone out whole, so one
+// that was broken off comes up again by itself.
 
 import ./wording { Wording }
 
@@ -12,8 +13,19 @@ pub type Priority = routine | urgent
 // What a caller sees of a headline.
 pub data Headline { id: HeadlineId, text: Text, priority: Priority }
 
-// The wording is frozen so that a showing can share it.
-type Entry { id: HeadlineId, wording: Frozen<Wording> }
+// The headline was withdrawn, or never submitted.
+pub data UnknownHeadline { id: HeadlineId }
+
+UnknownHeadline is Shown {
+  fn text(self) -> Text { "there's no headline {Int(@id)}" }
+}
+
+// The wording is frozen so that a showing can share it, and keep it through a correction.
+type Entry { id: HeadlineId, corrections: Int = 0, wording: Frozen<Wording> }
+
+fn Entry.is_same_version(self, other: Entry) -> Bool {
+  @id == other.id and @corrections == other.corrections
+}
 
 // One trip of a headline onto the sign. `sent` counts the characters that have gone out.
 type Showing { entry: Entry, sent: Int } where 1 <= sent <= entry.wording.characters.size
@@ -45,6 +57,21 @@ pub fn Playlist.submit(edit self, take wording: Wording, priority: Priority) -> 
   id
 }
 
+pub fn Playlist.correct(edit self, id: HeadlineId, take wording: Wording) fails UnknownHeadline {
+  place = @place_of(id) else fail UnknownHeadline { id }
+  edit entry = @order[place]
+
+  // A wire may send one correction twice, which shouldn't restart the headline twice.
+  if entry.wording.characters == wording.characters { return }
+  entry.wording = Frozen.of(wording)
+  entry.corrections += 1
+}
+
+pub fn Playlist.withdraw(edit self, id: HeadlineId) fails UnknownHeadline {
+  place = @place_of(id) else fail UnknownHeadline { id }
+  _ = @remove(place)
+}
+
 pub fn Playlist.headlines(self) -> List<Headline> {
   List.filled_by(@order.size, place => Headline {
     id: @order[place].id,
@@ -56,23 +83,21 @@ pub fn Playlist.headlines(self) -> List<Headline> {
 pub fn Playlist.on_air(self) -> HeadlineId? { @showing?.entry.id }
 
 pub fn Playlist.next_piece(edit self) -> Piece {
-  edit showing = @showing else return @start_showing()
-  characters = showing.entry.wording.characters
-  if showing.sent == characters.size {
-    id = showing.entry.id
-    @showing = none
-    @send_to_back(id)
+  Showing { entry, sent } = @showing.take() else return @start_showing()
+  characters = entry.wording.characters
+  if sent == characters.size {
+    @send_to_back(entry)
     return :end_mark
   }
 
-  if characters[showing.sent - 1] == ' ' and @order.first()?.id != showing.entry.id {
-    @showing = none
-    return :break_mark
-  }
-
-  character = characters[showing.sent]
-  showing.sent += 1
+  if characters[sent - 1] == ' ' and not @is_at_head(entry) { return :break_mark }
+  character = characters[sent]
+  @showing = Showing { entry, sent: sent + 1 }
   :character(character)
+}
+
+fn Playlist.is_at_head(self, entry: Entry) -> Bool {
+  @order.first() is some(head) and head.is_same_version(entry)
 }
 
 fn Playlist.start_showing(edit self) -> Piece {
@@ -81,9 +106,9 @@ fn Playlist.start_showing(edit self) -> Piece {
   :character(entry.wording.characters[0])
 }
 
-// The headline isn't always at the head, since urgent ones may have come during its last word.
-fn Playlist.send_to_back(edit self, id: HeadlineId) {
-  if @place_of(id) is some(place) {
+// During its last word, the headline may have been overtaken, corrected or withdrawn.
+fn Playlist.send_to_back(edit self, shown: Entry) {
+  if @place_of(shown.id) is some(place) and @order[place].is_same_version(shown) {
     entry = @remove(place)
     @order.push_back(entry)
   }

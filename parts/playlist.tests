@@ -71,3 +71,60 @@ test "a headline that has gone out whole is no longer urgent" {
   playlist.add("C", :urgent)
   expect playlist.play(8) == " /C◆A B◆"
 }
+
+test "a correction stops the old wording at a word boundary, and starts from its beginning" {
+  var playlist = Playlist()
+  id = playlist.add("ann won it")
+  playlist.add("next")
+  before = playlist.play(each(1..=4))
+  playlist.correct(id, Wording("bob lost it"))
+  expect before + playlist.play(22 - before.size) == "ann /bob lost it◆next◆"
+}
+
+test "a correction during the last word goes out next" {
+  var playlist = Playlist()
+  id = playlist.add("won 31")
+  playlist.add("next")
+  expect playlist.play(5) == "won 3"
+  playlist.correct(id, Wording("won 42"))
+  expect playlist.play(14) == "1◆won 42◆next◆"
+}
+
+test "a corrected headline keeps its place and its urgency" {
+  var playlist = Playlist()
+  waiting = playlist.add("a")
+  playlist.add("b")
+  urgent = playlist.add("C D", :urgent)
+  expect playlist.play(1) == "C"
+  playlist.correct(waiting, Wording("x"))
+  playlist.correct(urgent, Wording("Y Z"))
+  playlist.add("E", :urgent)
+  expect playlist.play(12) == " /Y Z◆E◆x◆b◆"
+}
+
+test "a correction that changes nothing doesn't restart the headline" {
+  var playlist = Playlist()
+  id = playlist.add("a b")
+  expect playlist.play(1) == "a"
+  playlist.correct(id, Wording(" a  b"))
+  expect playlist.play(3) == " b◆"
+}
+
+test "a withdrawn headline stops at a word boundary, and is gone for good" {
+  var playlist = Playlist()
+  id = playlist.add("one two", each(Priority.all))
+  expect playlist.play(1) == "o"
+  playlist.withdraw(id)
+  expect playlist.play(6) == "ne /__"
+  expect playlist.add("new") != id
+  expect playlist.withdraw(id) fails UnknownHeadline { .. }
+  expect playlist.correct(id, Wording("back")) fails UnknownHeadline { .. }
+}
+
+test "an urgent headline that's withdrawn before the boundary interrupts nothing" {
+  var playlist = Playlist()
+  playlist.add("one two")
+  expect playlist.play(1) == "o"
+  playlist.withdraw(playlist.add("OOPS", :urgent))
+  expect playlist.play(7) == "ne two◆"
+}
