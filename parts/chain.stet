@@ -1,0 +1,46 @@
+// The panels' shift registers, wired end to end, and the latches that drive their lamps.
+//
+// Panel 0 is at the left, and bit 0 of a register is its panel's leftmost lamp. Dots enter at the
+// right. The lamps follow the latches, so they don't flicker while the next row is shifted in.
+
+// Memory runs out before this limit, which only keeps a lamp's position within an Int.
+pub type PanelCount = Int where 1 <= it <= 1 << 32
+
+// A panel's register is one machine word.
+pub type PanelWidth = Int where 1 <= it <= 64
+
+pub type Chain {
+  pub readonly panel_width: PanelWidth,
+  pub readonly registers: List<u64>,
+  pub readonly latches: List<u64>,
+} where 1 <= registers.size <= 1 << 32 and latches.size == registers.size
+
+pub fn Chain.new(panels: PanelCount, panel_width: PanelWidth) -> Chain {
+  Chain {
+    panel_width,
+    registers: List.filled(panels, u64(0)),
+    latches: List.filled(panels, u64(0)),
+  }
+}
+
+// One clock pulse. Every dot moves one lamp to the left, across a seam if it's at one.
+pub fn Chain.pulse(edit self, is_lit: Bool) {
+  top = @panel_width - 1
+  last = @registers.size - 1
+
+  // Going from the left, each register reads its neighbor before that has moved.
+  for panel in 0..last {
+    @registers[panel] = (@registers[panel] >> 1) | ((@registers[panel + 1] & 1) << top)
+  }
+
+  @registers[last] = (@registers[last] >> 1) | (u64(is_lit) << top)
+}
+
+pub fn Chain.latch(edit self) { @latches.copy_from(@registers) }
+
+// Returns the dot for lamp x, given a word for each panel.
+pub fn dot_at(words: [u64], panel_width: PanelWidth, x: Size) -> Bool {
+  require x / panel_width < words.size
+
+  (words[x / panel_width] >> (x % panel_width)) & 1 == 1
+}
