@@ -1,0 +1,71 @@
+// Lights the panels one row at a time, and scrolls in step with that scan.
+//
+// A row takes one pulse for each lamp across the sign, and is latched and lit by the last of them.
+// A frame is every row, from the top. The picture moves only just before a frame's first pulse: if
+// it moved any later, the lower rows would be a step ahead of the upper ones, and letters would
+// tear.
+
+import ./chain { Chain, PanelCount, PanelWidth, dot_at }
+import ./font { Column, Row, rows }
+import ./ring { Ring }
+
+// How many frames each picture stays for. More is slower.
+pub type FramesPerStep = Int where it >= 1
+
+pub type Scanner {
+  ring: Ring,
+  pub readonly chain: Chain,
+  frames_per_step: FramesPerStep,
+
+  // How many more frames will start before the picture moves again.
+  frames_to_hold: Int = 0,
+
+  // The row that's being shifted in, and how many of its dots have been.
+  row: Row = 0,
+  pulses: Size = 0,
+
+  // The row that the latches are driving. It's none until the first row has been shifted in.
+  pub readonly lit_row: Row? = none,
+} where pulses < ring.width() and ring.width() == chain.registers.size * chain.panel_width
+
+pub fn Scanner.new(
+  panels: PanelCount,
+  panel_width: PanelWidth,
+  frames_per_step: FramesPerStep,
+) -> Scanner {
+  Scanner { ring: Ring(panels * panel_width), chain: Chain(panels, panel_width), frames_per_step }
+}
+
+pub fn Scanner.width(self) -> Size { @ring.width() }
+
+pub fn Scanner.is_lit(self, x: Size, row: Row) -> Bool {
+  require x < @width()
+
+  @lit_row == row and dot_at(@chain.latches, @chain.panel_width, x)
+}
+
+// Shifts one dot in. It calls next_column if the picture is due to move.
+pub fn Scanner.pulse(edit self, next_column: fn() -> Column) {
+  @scroll_if_due(next_column)
+  @chain.pulse((@ring.column(@pulses) >> @row) & 1 == 1)
+  if @pulses + 1 < @width() { @pulses += 1 } else { @light_row() }
+}
+
+fn Scanner.is_between_frames(self) -> Bool { @row == 0 and @pulses == 0 }
+
+fn Scanner.scroll_if_due(edit self, next_column: fn() -> Column) {
+  if not @is_between_frames() { return }
+  if @frames_to_hold > 0 {
+    @frames_to_hold -= 1
+  } else {
+    @ring.scroll(next_column())
+    @frames_to_hold = @frames_per_step - 1
+  }
+}
+
+fn Scanner.light_row(edit self) {
+  @chain.latch()
+  @lit_row = @row
+  @row = (@row + 1) % rows
+  @pulses = 0
+}
