@@ -7,6 +7,7 @@
 
 import ./chain { Chain, PanelCount, PanelWidth, dot_at }
 import ./font { Column, Row, rows }
+import ./frame as frames { Frame }
 import ./ring { Ring }
 
 // How many frames each picture stays for. More is slower.
@@ -49,6 +50,30 @@ pub fn Scanner.pulse(edit self, next_column: fn() -> Column) {
   @scroll_if_due(next_column)
   @chain.pulse((@ring.column(@pulses) >> @row) & 1 == 1)
   if @pulses + 1 < @width() { @pulses += 1 } else { @light_row() }
+}
+
+// Shifts in the rest of the current row, and lights it.
+pub fn Scanner.scan_row(edit self, next_column: fn() -> Column) {
+  for _ in @pulses..@width() { @pulse(next_column) }
+}
+
+// Scans the rest of the current frame, and records each row from the latches as it's lit.
+pub fn Scanner.scan_frame(edit self, edit frame: Frame, next_column: fn() -> Column) {
+  if not frames.fits(frame, @chain) { frame = frames.dark_for(@chain) }
+  if @row > 0 { @recall_rows(edit frame) }
+  for row in @row..rows {
+    @scan_row(next_column)
+    frames.record_row(edit frame, row, @chain.latches)
+  }
+}
+
+// Records the rows of this frame that have already been lit. The picture hasn't moved since.
+fn Scanner.recall_rows(self, edit frame: Frame) {
+  var spare = copy @chain
+  for row in 0..@row {
+    for x in 0..@width() { spare.pulse((@ring.column(x) >> row) & 1 == 1) }
+    frames.record_row(edit frame, row, spare.registers)
+  }
 }
 
 fn Scanner.is_between_frames(self) -> Bool { @row == 0 and @pulses == 0 }

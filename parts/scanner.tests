@@ -30,3 +30,20 @@ test "after every pulse, the lamps show just the last whole row, of its own fram
     expect not scanner.lamps((row + 1) % rows).has(true)
   }
 }
+
+test "a frame is read back whole, wherever in its scan the reading starts" {
+  var scanner = Scanner(2, 3, 1), drawn = 0, frame = frames.dark_for(Chain(1, 1))
+  for head_start in 0..rows * 6 {
+    for _ in 0..head_start { scanner.pulse(() => draw_column(edit drawn)) }
+    scanner.scan_frame(edit frame, () => draw_column(edit drawn))
+    expect drawn == head_start + 1
+    expect List.filled_by(6, x => frame.column(x))
+      == List.filled_by(6, x => nth_column(drawn - 6 + x))
+  }
+}
+
+test "a frame prints as a line for each row" {
+  var scanner = Scanner(2, 2, 1), frame = frames.dark_for(scanner.chain)
+  for column in [u8(0b1000_0001), 0b10, 0b101] { scanner.scan_frame(edit frame, () => column) }
+  expect "{frame}" == ".#.#\n..#.\n...#\n....\n....\n....\n....\n.#.."
+}
