@@ -1,3 +1,106 @@
 // A simulated lamp ribbon that scrolls headlines through chained shift registers.
+//
+// It has no clock. Time passes when you call `pulse`, `scan_row` or `next_frame`, and headlines may
+// be submitted, corrected and withdrawn between any two pulses.
 
 pub module
+
+import ./parts/chain
+import ./parts/font
+import ./parts/frame as frames
+import ./parts/pen { Pen }
+import ./parts/playlist { Playlist }
+import ./parts/scanner { Scanner }
+import ./parts/wording { Wording }
+
+// How many lamps high the sign is.
+pub const rows = font.rows
+
+pub type Row = font.Row
+pub type Frame = frames.Frame
+pub type PanelCount = chain.PanelCount
+pub type PanelWidth = chain.PanelWidth
+pub type FramesPerStep = scanner.FramesPerStep
+pub type Headline = playlist.Headline
+pub type HeadlineId = playlist.HeadlineId
+pub type Priority = playlist.Priority
+pub type BadWording = wording.BadWording
+pub type UnknownHeadline = playlist.UnknownHeadline
+
+pub type Ribbon { playlist: Playlist, pen: Pen, scanner: Scanner }
+
+// Makes a dark sign. The picture moves one lamp to the left every `frames_per_step` frames.
+pub fn Ribbon.new(
+  panels: PanelCount,
+  panel_width: PanelWidth,
+  frames_per_step: FramesPerStep = 1,
+) -> Ribbon {
+  Ribbon {
+    playlist: Playlist(),
+    pen: Pen(),
+    scanner: Scanner(panels, panel_width, frames_per_step),
+  }
+}
+
+// Adds a headline, which takes turns with the others until it's withdrawn. An urgent one first cuts
+// in at the next word boundary, or follows any urgent ones that came before it. The id is only good
+// for this ribbon.
+pub fn Ribbon.submit(edit self, text: Str, priority: Priority = :routine) -> ignorable HeadlineId
+    fails BadWording {
+  @playlist.submit(Wording(text), priority)
+}
+
+// Replaces a headline's wording. If it's on air, the old wording stops at the next word boundary,
+// and the new one starts from its beginning.
+pub fn Ribbon.correct(edit self, id: HeadlineId, text: Str) fails UnknownHeadline | BadWording {
+  @playlist.correct(id, Wording(text))
+}
+
+// Removes a headline. If it's on air, it stops at the next word boundary.
+pub fn Ribbon.withdraw(edit self, id: HeadlineId) fails UnknownHeadline { @playlist.withdraw(id) }
+
+// Returns the headlines in their running order.
+pub fn Ribbon.headlines(self) -> List<Headline> { @playlist.headlines() }
+
+// Returns the headline whose letters are coming in at the right, if any.
+pub fn Ribbon.on_air(self) -> HeadlineId? { @playlist.on_air() }
+
+// How many lamps wide the sign is.
+pub fn Ribbon.width(self) -> Size { @scanner.width() }
+
+// Gives the shift registers one clock pulse. A row takes `width()` of them.
+pub fn Ribbon.pulse(edit self) { @scanner.pulse(() => @pen.next_column(edit @playlist)) }
+
+// Runs the clock until the next row lights up.
+pub fn Ribbon.scan_row(edit self) { @scanner.scan_row(() => @pen.next_column(edit @playlist)) }
+
+// Runs the clock until the bottom row lights up, and returns the whole of that frame.
+pub fn Ribbon.next_frame(edit self) -> Frame {
+  var frame = frames.dark_for(@scanner.chain)
+  @next_frame_into(edit frame)
+  frame
+}
+
+// Does what `next_frame` does, but reuses the memory of an earlier frame.
+pub fn Ribbon.next_frame_into(edit self, edit frame: Frame) {
+  @scanner.scan_frame(edit frame, () => @pen.next_column(edit @playlist))
+}
+
+// Returns the one row that's lit at this instant, or none if the first isn't lit yet.
+pub fn Ribbon.lit_row(self) -> Row? { @scanner.lit_row }
+
+// Says whether a lamp is lit at this instant. x counts lamps from the left.
+pub fn Ribbon.is_lit(self, x: Size, row: Row) -> Bool {
+  require x < @width()
+
+  @scanner.is_lit(x, row)
+}
+
+// Returns the dots in a panel's shift register, with its leftmost in bit 0. Panel 0 is at the left.
+pub fn Ribbon.register(self, panel: Size) -> u64 {
+  require panel < @panels()
+
+  @scanner.chain.registers[panel]
+}
+
+pub fn Ribbon.panels(self) -> PanelCount { @scanner.chain.registers.size }

@@ -1,0 +1,54 @@
+fn Ribbon.after(edit self, count: Int) -> Frame {
+  for _ in 1..count { _ = @next_frame() }
+  @next_frame()
+}
+
+test "a headline comes in from the right, and ends with a diamond" {
+  var sign = Ribbon(3, 8)
+  sign.submit("Hi")
+  expect "{sign.after(19)}" == """
+    .....#...#.#............
+    .....#...#........#.....
+    .....#...#.#.....###....
+    .....#####.#....#####...
+    .....#...#.#.....###....
+    .....#...#.#......#.....
+    .....#...#.#............
+    ........................
+    """
+}
+
+test "an urgent headline cuts in after three dots, and the other restarts" {
+  var sign = Ribbon(7, 8)
+  sign.submit("Hi all")
+  _ = sign.after(2)
+  sign.submit("!", :urgent)
+  expect "{sign.after(50)}" == """
+    ....#...#.#.......................#.............#...#.#.
+    ....#...#..................#......#......#......#...#...
+    ....#...#.#...............###.....#.....###.....#...#.#.
+    ....#####.#..............#####....#....#####....#####.#.
+    ....#...#.#...............###.....#.....###.....#...#.#.
+    ....#...#.#................#.............#......#...#.#.
+    ....#...#.#.....#.#.#.............#.............#...#.#.
+    ........................................................
+    """
+}
+
+test "a withdrawn headline scrolls off, and leaves the sign dark" {
+  var sign = Ribbon(2, 8)
+  dark = sign.next_frame()
+  id = sign.submit("Hi")
+  expect sign.next_frame() != dark and sign.on_air() == id
+  sign.withdraw(id)
+  expect sign.after(40) == dark and sign.on_air() is none
+}
+
+test "a refused call changes nothing" {
+  var sign = Ribbon(2, 8)
+  id = sign.submit("Hi")
+  expect sign.submit(" ", :urgent) fails :blank
+  expect sign.correct(id, "東京") fails :no_glyph('東')
+  expect sign.correct(HeadlineId(99), "Bye") fails UnknownHeadline { .. }
+  expect sign.headlines() == [Headline { id, text: "Hi", priority: :routine }]
+}
