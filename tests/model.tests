@@ -1,0 +1,239 @@
+// Compares the ribbon with a slow, plain sign that's written from the spec. It shares only the
+// font.
+
+import random
+import ribbon { Headline, HeadlineId, Priority, Ribbon, rows }
+import ../parts/font
+
+// The desk keeps whole words, and two queues.
+
+data Story { id: HeadlineId, text: Text }
+
+data Desk {
+  urgent: List<Story> = [],
+  routine: List<Story> = [],
+  on_air: HeadlineId? = none,
+  words_left: List<Text> = [],
+  is_outdated: Bool = false,
+  is_on_air_urgent: Bool = false,
+}
+
+fn Desk.correct(edit self, id: HeadlineId, text: Str) {
+  if (@urgent + @routine).has(Story { id, text }) { return }
+  for edit story in @urgent {
+    if story.id == id { story.text = text }
+  }
+
+  for edit story in @routine {
+    if story.id == id { story.text = text }
+  }
+
+  if @on_air == id { @is_outdated = true }
+}
+
+fn Desk.withdraw(edit self, id: HeadlineId) {
+  @urgent.retain(story => story.id != id)
+  @routine.retain(story => story.id != id)
+  if @on_air == id { @is_outdated = true }
+}
+
+fn Desk.headlines(self) -> List<Headline> {
+  @urgent.map(story => Headline { id: story.id, text: story.text, priority: :urgent })
+    + @routine.map(story => Headline { id: story.id, text: story.text, priority: :routine })
+}
+
+// Returns the glyphs of the next word and its space, or of a mark.
+fn Desk.next_glyphs(edit self) -> List<font.Glyph> {
+  if @on_air is none {
+    story = @urgent.first() else @routine.first() else return [font.dark]
+    @on_air = story.id
+    @words_left = story.text.split(' ').map(word => Text(word))
+    @is_outdated = false
+    @is_on_air_urgent = not @urgent.is_empty()
+  } else if @words_left.is_empty() {
+    if not @is_outdated {
+      story = if @is_on_air_urgent { @urgent.remove(0) } else { @routine.remove(0) }
+      @routine.push(story)
+    }
+
+    @on_air = none
+    return [font.end_mark]
+  } else if @is_outdated or (not @is_on_air_urgent and not @urgent.is_empty()) {
+    @on_air = none
+    return [font.break_mark]
+  }
+
+  var word = @words_left.remove(0)
+  if not @words_left.is_empty() { word.push(' ') }
+  word.char_list().map(character => font.glyph(character) else panic("the font has it"))
+}
+
+// The sign keeps every column that it has ever shown, and a Bool for each stage of each register.
+
+data Sign {
+  width: Int,
+  frames_per_step: Int,
+  desk: Desk = Desk {},
+  waiting: List<u8> = [],
+  tape: List<u8>,
+  registers: List<List<Bool>>,
+  pulses: Int = 0,
+  lamps: List<List<Bool>>,  // What each row showed when it was last lit.
+  lit_row: Int? = none,
+}
+
+fn Sign.new(panels: Int, panel_width: Int, frames_per_step: Int) -> Sign {
+  width = panels * panel_width
+  Sign {
+    width,
+    frames_per_step,
+    tape: List.filled(width, u8(0)),
+    registers: List.filled(panels, List.filled(panel_width, false)),
+    lamps: List.filled(rows, List.filled(width, false)),
+  }
+}
+
+fn Sign.pulse(edit self) {
+  if @pulses % (@width * rows * @frames_per_step) == 0 {
+    if @waiting.is_empty() {
+      @waiting =
+        @desk.next_glyphs().flat_map(glyph => List.filled_by(glyph.width, x => glyph.column(x)))
+    }
+
+    @tape.push(@waiting.remove(0))
+  }
+
+  row = @pulses / @width % rows
+  var carry = (@tape.last_items(@width)[@pulses % @width] >> row) & 1 == 1
+  for panel in reverse 0..@registers.size {
+    @registers[panel].push(carry)
+    carry = @registers[panel].remove(0)
+  }
+
+  @pulses += 1
+  if @pulses % @width == 0 {
+    @lamps[row] = @registers.flat_map(register => register)
+    @lit_row = row
+  }
+}
+
+fn Sign.run_to_multiple_of(edit self, pulses: Int) {
+  @pulse()
+  while @pulses % pulses != 0 { @pulse() }
+}
+
+// The steps. With few texts and few ids, they often meet.
+
+table Phrase | words: Str {
+  single     | "i"
+  pair       | "i l"
+  other_pair | "i !"
+  triple     | "l: i !."
+}
+
+type Pick = Int where 0 <= it < 4
+type Count = Int where 1 <= it <= 24
+
+type Step =
+  | submit(Phrase, Priority)
+  | correct(Pick, Phrase)
+  | withdraw(Pick)
+  | pulses(Count)
+  | scan_rows(Count)
+  | frames(Count)
+
+fn expect_same_state(real: Ribbon, model: Sign) {
+  expect real.headlines() == model.desk.headlines() and real.on_air() == model.desk.on_air
+  expect real.lit_row() == model.lit_row
+  for panel, register in model.registers {
+    expect List.filled_by(64, bit => (real.register(panel) >> bit) & 1 == 1)
+      == register + List.filled(64 - register.size, false)
+  }
+
+  if model.lit_row is some(row) {
+    expect List.filled_by(model.width, x => real.is_lit(x, row)) == model.lamps[row]
+  }
+}
+
+fn compare(panels: Int, panel_width: Int, frames_per_step: Int, steps: [Step]) {
+  var real = Ribbon(panels, panel_width, frames_per_step)
+  var model = Sign(panels, panel_width, frames_per_step)
+  for step in steps {
+    listed = model.desk.headlines()
+    match step {
+      :submit(phrase, priority) => {
+        story = Story { id: real.submit(phrase.words, priority), text: phrase.words }
+        if priority is :urgent {
+          model.desk.urgent.push(story)
+        } else {
+          model.desk.routine.push(story)
+        }
+      }
+      :correct(pick, phrase) => if listed.get(pick) is some(headline) {
+        real.correct(headline.id, phrase.words)
+        model.desk.correct(headline.id, phrase.words)
+      }
+      :withdraw(pick) => if listed.get(pick) is some(headline) {
+        real.withdraw(headline.id)
+        model.desk.withdraw(headline.id)
+      }
+      :pulses(count) => for _ in 0..count {
+        real.pulse()
+        model.pulse()
+      }
+      :scan_rows(count) => for _ in 0..count {
+        real.scan_row()
+        model.run_to_multiple_of(model.width)
+      }
+      :frames(count) => for _ in 0..count {
+        frame = real.next_frame()
+        model.run_to_multiple_of(model.width * rows)
+        for row in 0..rows {
+          expect List.filled_by(model.width, x => frame.is_lit(x, row)) == model.lamps[row]
+        }
+      }
+    }
+
+    expect_same_state(real, model)
+  }
+}
+
+type Few = Int where 1 <= it <= 3
+
+test "it matches a plain sign" (
+  panels: Few,
+  panel_width: Few,
+  frames_per_step: Few,
+  steps: List<Step>,
+) {
+  compare(panels, panel_width, frames_per_step, steps)
+}
+
+// Generated lists are short, and seldom reach a second lap.
+test "it matches a plain sign through a long, busy day" {
+  var rng = random.new(each(0..8)), steps = List<Step>()
+  for _ in 0..1000 {
+    phrase = Phrase.all[rng.below(4)]
+    steps.push(match rng.below(12) {
+      0 => :submit(phrase, :routine)
+      1 => :submit(phrase, :urgent)
+      2 | 3 => :correct(rng.below(4), phrase)
+      4 | 5 | 6 => :withdraw(rng.below(4))
+      7 => :pulses(1 + rng.below(24))
+      else => :frames(1 + rng.below(12))
+    })
+  }
+
+  compare(2, 1, 1, steps)
+}
+
+test "it matches a plain sign with wide panels, for more than a lap of the ring" {
+  set_time_limit(120s)
+  (panels, panel_width) = each((1, 64), (2, 64), (2, 63), (3, 33), (9, 8), (10, 7), (70, 1))
+  var steps: List<Step> = [:submit(:triple, :routine)]
+  for lap in 0..8 {
+    steps.extend([:frames(18), :pulses(1 + lap * 3), :scan_rows(1 + lap)])
+  }
+
+  compare(panels, panel_width, 1, steps)
+}
