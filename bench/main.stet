@@ -1,0 +1,61 @@
+// Times the ribbon. Build it with optimization to get useful numbers.
+
+import ribbon { Ribbon }
+
+const headline = "Central bank holds rates at 4.25% as inflation cools"
+
+fn nanoseconds_each(time: Duration, count: Int) -> Text {
+  (F64(time.micros()) * 1000.0 / F64(count)).to_fixed(1)
+}
+
+fn time_sign(panels: Int, panel_width: Int) {
+  var sign = Ribbon(panels, panel_width)
+  sign.submit(headline)
+
+  var frame = sign.next_frame(), frames = 0, pulses = 0, lit = 0
+  start = Clock.monotonic()
+  while Clock.monotonic() - start < 500ms {
+    for _ in 0..200 { sign.next_frame_into(edit frame) }
+    lit += frame.column(frame.width() - 1).count_ones()
+    frames += 200
+  }
+
+  middle = Clock.monotonic()
+  while Clock.monotonic() - middle < 500ms {
+    for _ in 0..10_000 { sign.pulse() }
+    lit += sign.register(0).count_ones()
+    pulses += 10_000
+  }
+
+  a_pulse = nanoseconds_each(Clock.monotonic() - middle, pulses)
+  a_frame = nanoseconds_each(middle - start, frames)
+  Console.print(
+    "{panels} panels of {panel_width}: {a_frame} ns a frame, {a_pulse} ns a pulse ({lit} lit)"
+  )
+}
+
+fn time_newsroom(count: Int) {
+  var sign = Ribbon(1, 8)
+  start = Clock.monotonic()
+  ids = List.filled_by(
+    count,
+    n => sign.submit(headline, if n % 10 == 0 { :urgent } else { :routine }),
+  )
+  submitted = Clock.monotonic()
+  for id in reverse ids { sign.correct(id, "Central bank cuts rates") }
+  corrected = Clock.monotonic()
+  for id in reverse ids { sign.withdraw(id) }
+  Console.print(
+    "{count} headlines: {nanoseconds_each(submitted - start, count)} ns to submit one, "
+      + "{nanoseconds_each(corrected - submitted, count)} to correct it, "
+      + "{nanoseconds_each(Clock.monotonic() - corrected, count)} to withdraw it"
+  )
+}
+
+fn main() {
+  for (panels, panel_width) in [(4, 32), (32, 32), (128, 8), (16, 64), (256, 64)] {
+    time_sign(panels, panel_width)
+  }
+
+  for count in [1000, 100_000] { time_newsroom(count) }
+}
