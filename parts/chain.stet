@@ -3,6 +3,9 @@
 // Panel 0 is at the left, and bit 0 of a register is its panel's leftmost lamp. Dots enter at the
 // right. The lamps follow the latches, so they don't flicker while the next row is shifted in.
 
+import ./font { Row }
+import ./ring { Ring }
+
 // Memory runs out before this limit, which only keeps a lamp's position within an Int.
 pub type PanelCount = Int where 1 <= it <= 1 << 32
 
@@ -34,6 +37,14 @@ pub fn Chain.pulse(edit self, is_lit: Bool) {
   }
 
   @registers[last] = (@registers[last] >> 1) | (u64(is_lit) << top)
+}
+
+// Leaves the registers as a whole row's pulses would. Those push out every earlier dot, so the row
+// can be written straight in.
+pub fn Chain.shift_in_row(edit self, ring: Ring, row: Row) {
+  require ring.width == @registers.size * @panel_width
+
+  ring.read_row(row, @panel_width, edit @registers)
 }
 
 pub fn Chain.latch(edit self) { @latches.copy_from(@registers) }

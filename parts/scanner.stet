@@ -27,7 +27,7 @@ pub type Scanner {
 
   // The row that the latches are driving. It's none until the first row has been shifted in.
   pub readonly lit_row: Row? = none,
-} where pulses < ring.width() and ring.width() == chain.registers.size * chain.panel_width
+} where pulses < ring.width and ring.width == chain.registers.size * chain.panel_width
 
 pub fn Scanner.new(
   panels: PanelCount,
@@ -37,7 +37,7 @@ pub fn Scanner.new(
   Scanner { ring: Ring(panels * panel_width), chain: Chain(panels, panel_width), frames_per_step }
 }
 
-pub fn Scanner.width(self) -> Size { @ring.width() }
+pub fn Scanner.width(self) -> Size { @ring.width }
 
 pub fn Scanner.is_lit(self, x: Size, row: Row) -> Bool {
   require x < @width()
@@ -54,7 +54,9 @@ pub fn Scanner.pulse(edit self, next_column: fn() -> Column) {
 
 // Shifts in the rest of the current row, and lights it.
 pub fn Scanner.scan_row(edit self, next_column: fn() -> Column) {
-  for _ in @pulses..@width() { @pulse(next_column) }
+  @scroll_if_due(next_column)
+  @chain.shift_in_row(@ring, @row)
+  @light_row()
 }
 
 // Scans the rest of the current frame, and records each row from the latches as it's lit.
@@ -71,7 +73,7 @@ pub fn Scanner.scan_frame(edit self, edit frame: Frame, next_column: fn() -> Col
 fn Scanner.recall_rows(self, edit frame: Frame) {
   var spare = copy @chain
   for row in 0..@row {
-    for x in 0..@width() { spare.pulse((@ring.column(x) >> row) & 1 == 1) }
+    spare.shift_in_row(@ring, row)
     frames.record_row(edit frame, row, spare.registers)
   }
 }
