@@ -39,10 +39,33 @@ pub type Playlist {
   showing: Showing? = none,
   submitted: Int = 0,
 } where 0 <= urgent_count <= order.size
+  // An id stands for one headline, and is never used again.
+  claim every i in 0..@order.size { Int(@order[i].id) <= @submitted }
+  claim every i in 0..@order.size {
+    every j in 0..i { @order[i].id != @order[j].id }
+  }
+  claim if @showing is some(showing) { Int(showing.entry.id) <= @submitted }
+
+  // The count of corrections can be trusted to tell whether the wording on air is still current.
+  claim if @showing is some(showing) {
+    every i in 0..@order.size {
+      if @order[i].id == showing.entry.id {
+        @order[i].corrections > showing.entry.corrections or identical(@order[i], showing.entry)
+      }
+    }
+  }
 
 pub fn Playlist.new() -> Playlist { Playlist {} }
 
 pub fn Playlist.submit(edit self, take wording: Wording, priority: Priority) -> HeadlineId {
+  // An urgent headline goes ahead of every routine one, and behind the other urgent ones.
+  spec place = if priority is :urgent { old @urgent_count } else { old @order.size }
+
+  claim @order.size == old @order.size + 1 and identical(@entries().without(place), old @entries())
+  claim @order[place].id == result and @order[place].wording.characters == (old wording).characters
+  claim @urgent_count == old @urgent_count + Int(priority is :urgent)
+  claim identical(@showing, old @showing)
+
   @submitted += 1
   id = HeadlineId(@submitted)
   entry = Entry { id, wording: Frozen.of(wording) }
@@ -58,6 +81,19 @@ pub fn Playlist.submit(edit self, take wording: Wording, priority: Priority) -> 
 }
 
 pub fn Playlist.correct(edit self, id: HeadlineId, take wording: Wording) fails UnknownHeadline {
+  claim fails == not (old self).has(id)
+  claim @order.size == old @order.size and @urgent_count == old @urgent_count
+  claim every i in 0..@order.size {
+    if (old @order)[i].id == id {
+      @order[i].id == id and @order[i].wording.characters == (old wording).characters
+    } else {
+      identical(@order[i], (old @order)[i])
+    }
+  }
+
+  // What's on air is left alone, so it can't be spliced.
+  claim identical(@showing, old @showing)
+
   place = @place_of(id) else fail UnknownHeadline { id }
   edit entry = @order[place]
 
@@ -68,6 +104,18 @@ pub fn Playlist.correct(edit self, id: HeadlineId, take wording: Wording) fails 
 }
 
 pub fn Playlist.withdraw(edit self, id: HeadlineId) fails UnknownHeadline {
+  claim fails == not (old self).has(id)
+  claim if fails { identical(self, old self) }
+  claim not @has(id)
+  claim every i in 0..old @order.size {
+    if (old @order)[i].id == id {
+      identical(@entries(), (old @entries()).without(i))
+        and @urgent_count == old @urgent_count - Int(i < old @urgent_count)
+    }
+  }
+
+  claim identical(@showing, old @showing)
+
   place = @place_of(id) else fail UnknownHeadline { id }
   _ = @remove(place)
 }
@@ -83,6 +131,47 @@ pub fn Playlist.headlines(self) -> List<Headline> {
 pub fn Playlist.on_air(self) -> HeadlineId? { @showing?.entry.id }
 
 pub fn Playlist.next_piece(edit self) -> Piece {
+  // A showing starts with the first character of the headline at the head.
+  claim if old @showing is none {
+    if old @order.size == 0 {
+      result is :idle and @showing is none
+    } else {
+      result == :character((old @order)[0].wording.characters[0])
+        and @showing is some(now)
+        and identical(now.entry, (old @order)[0])
+        and now.sent == 1
+    }
+  }
+
+  // It keeps to that wording, and breaks off only between words.
+  claim if old @showing is some(was) {
+    if was.sent == was.entry.wording.characters.size {
+      result is :end_mark and @showing is none
+    } else if was.is_between_words() and not (old self).is_led_by(was.entry) {
+      result is :break_mark and @showing is none
+    } else {
+      result == :character(was.entry.wording.characters[was.sent])
+        and @showing is some(now)
+        and identical(now.entry, was.entry)
+        and now.sent == was.sent + 1
+    }
+  }
+
+  // No word starts from a wording that's been replaced or withdrawn, or that has news ahead of it.
+  claim if @showing is some(now)
+      and (now.sent == 1 or now.entry.wording.characters[now.sent - 2] == ' ') {
+    @order.size > 0
+      and @order[0].id == now.entry.id
+      and @order[0].wording.characters == now.entry.wording.characters
+  }
+
+  // A headline loses its place, and its urgency, only when its latest wording has gone out whole.
+  claim if result is :end_mark and old @showing is some(was) {
+    (old self).sends_to_back(was.entry, self)
+  } else {
+    identical(@entries(), old @entries()) and @urgent_count == old @urgent_count
+  }
+
   Showing { entry, sent } = @showing.take() else return @start_showing()
   characters = entry.wording.characters
   if sent == characters.size {
@@ -110,13 +199,21 @@ fn Playlist.start_showing(edit self) -> Piece {
 fn Playlist.send_to_back(edit self, shown: Entry) {
   if @place_of(shown.id) is some(place) and @order[place].is_same_version(shown) {
     entry = @remove(place)
+    spec rest = @order
     @order.push_back(entry)
+    prove every i in 0..rest.size { identical(@order[i], rest[i]) }
   }
 }
 
 fn Playlist.place_of(self, id: HeadlineId) -> Int? {
-  for place, entry in @order {
-    if entry.id == id { return place }
+  claim if result is some(place) {
+    0 <= place < @order.size and @order[place].id == id
+  } else {
+    not @has(id)
+  }
+
+  for place in 0..@order.size {
+    if @order[place].id == id { return place }
   }
 
   none
@@ -124,7 +221,43 @@ fn Playlist.place_of(self, id: HeadlineId) -> Int? {
 
 fn Playlist.remove(edit self, place: Int) -> Entry {
   require 0 <= place < @order.size
+  claim identical(result, (old @order)[place])
+    and identical(@entries(), (old @entries()).without(place))
+  claim not @has(result.id)
 
   if place < @urgent_count { @urgent_count -= 1 }
-  @order.remove(place)
+  entry = @order.remove(place)
+  prove every i in 0..@order.size {
+    identical(@order[i], (old @order)[if i < place { i } else { i + 1 }])
+  }
+
+  entry
+}
+
+// The claims above are written in terms of these definitions, which are never compiled.
+
+spec fn Playlist.entries(self) -> [Entry] { @order.items() }
+
+spec fn Playlist.has(self, id: HeadlineId) -> Bool {
+  any i in 0..@order.size { @order[i].id == id }
+}
+
+spec fn Playlist.is_led_by(self, entry: Entry) -> Bool {
+  @order.size > 0 and identical(@order[0], entry)
+}
+
+spec fn Showing.is_between_words(self) -> Bool { @entry.wording.characters[@sent - 1] == ' ' }
+
+// Whether `after` has this entry moved to the back, or if it's no longer there, the same order.
+spec fn Playlist.sends_to_back(self, entry: Entry, after: Playlist) -> Bool {
+  if any i in 0..@order.size { identical(@order[i], entry) } {
+    every i in 0..@order.size {
+      if identical(@order[i], entry) {
+        identical(after.entries(), @entries().without(i) + [entry])
+          and after.urgent_count == @urgent_count - Int(i < @urgent_count)
+      }
+    }
+  } else {
+    identical(after.entries(), @entries()) and after.urgent_count == @urgent_count
+  }
 }
