@@ -261,3 +261,13 @@ spec fn Playlist.sends_to_back(self, entry: Entry, after: Playlist) -> Bool {
     identical(after.entries(), @entries()) and after.urgent_count == @urgent_count
   }
 }
+
+// The wording at the head of the running order.
+pub spec fn Playlist.head_wording(self) -> [Char] {
+  if @order.size > 0 { @order[0].wording.characters } else { [] }
+}
+
+// Whether this wording is on air, and just `sent` of its characters have gone out.
+pub spec fn Playlist.is_showing(self, characters: [Char], sent: Int) -> Bool {
+  @showing is some(now) and now.entry.wording.characters == characters and now.sent == sent
+}
