@@ -28,6 +28,17 @@ pub fn Chain.new(panels: PanelCount, panel_width: PanelWidth) -> Chain {
 
 // One clock pulse. Every dot moves one lamp to the left, across a seam if it's at one.
 pub fn Chain.pulse(edit self, is_lit: Bool) {
+  claim @panel_width == old @panel_width and @latches == old @latches
+  claim every panel in 0..@registers.size {
+    incoming = if panel + 1 < @registers.size {
+      has_dot((old @registers)[panel + 1], 0)
+    } else {
+      is_lit
+    }
+
+    is_shifted((old @registers)[panel], @registers[panel], @panel_width, incoming)
+  }
+
   top = @panel_width - 1
   last = @registers.size - 1
 
@@ -54,4 +65,13 @@ pub fn dot_at(words: [u64], panel_width: PanelWidth, x: Size) -> Bool {
   require x / panel_width < words.size
 
   (words[x / panel_width] >> (x % panel_width)) & 1 == 1
+}
+
+spec fn has_dot(register: u64, lamp: Int) -> Bool { 0 <= lamp < 64 and (register >> lamp) & 1 == 1 }
+
+// Whether each dot has moved one lamp to the left, and the incoming one has taken the last lamp.
+spec fn is_shifted(before: u64, after: u64, width: PanelWidth, incoming: Bool) -> Bool {
+  every lamp in 0..64 {
+    has_dot(after, lamp) == (has_dot(before, lamp + 1) or (lamp == width - 1 and incoming))
+  }
 }

@@ -47,6 +47,16 @@ pub fn Scanner.is_lit(self, x: Size, row: Row) -> Bool {
 
 // Shifts one dot in. It calls next_column if the picture is due to move.
 pub fn Scanner.pulse(edit self, next_column: fn() -> Column) {
+  claim @has_kept_in_step_with(old self)
+  claim if old @pulses + 1 < @width() {
+    @pulses == old @pulses + 1
+      and @row == old @row
+      and @lit_row == old @lit_row
+      and @chain.latches == old @chain.latches
+  } else {
+    @has_just_lit(old @row)
+  }
+
   @scroll_if_due(next_column)
   @chain.pulse((@ring.column(@pulses) >> @row) & 1 == 1)
   if @pulses + 1 < @width() { @pulses += 1 } else { @light_row() }
@@ -54,6 +64,8 @@ pub fn Scanner.pulse(edit self, next_column: fn() -> Column) {
 
 // Shifts in the rest of the current row, and lights it.
 pub fn Scanner.scan_row(edit self, next_column: fn() -> Column) {
+  claim @has_kept_in_step_with(old self) and @has_just_lit(old @row)
+
   @scroll_if_due(next_column)
   @chain.shift_in_row(@ring, @row)
   @light_row()
@@ -61,9 +73,17 @@ pub fn Scanner.scan_row(edit self, next_column: fn() -> Column) {
 
 // Scans the rest of the current frame, and records each row from the latches as it's lit.
 pub fn Scanner.scan_frame(edit self, edit frame: Frame, next_column: fn() -> Column) {
+  claim @has_kept_in_step_with(old self) and @has_just_lit(rows - 1)
+
   if not frames.fits(frame, @chain) { frame = frames.dark_for(@chain) }
   if @row > 0 { @recall_rows(edit frame) }
   for row in @row..rows {
+    invariant if row == old @row {
+      identical(self, old self)
+    } else {
+      @has_kept_in_step_with(old self) and @has_just_lit(row - 1)
+    }
+
     @scan_row(next_column)
     frames.record_row(edit frame, row, @chain.latches)
   }
@@ -95,4 +115,23 @@ fn Scanner.light_row(edit self) {
   @lit_row = @row
   @row = (@row + 1) % rows
   @pulses = 0
+}
+
+// Whether the picture moved one lamp if a step was due at the start of a frame, and otherwise
+// stood still.
+spec fn Scanner.has_kept_in_step_with(self, before: Scanner) -> Bool {
+  if before.row == 0 and before.pulses == 0 and before.frames_to_hold <= 0 {
+    @ring.width == before.ring.width
+      and every x in 0..@ring.width - 1 { @ring.column(x) == before.ring.column(x + 1) }
+  } else {
+    identical(@ring, before.ring)
+  }
+}
+
+spec fn Scanner.has_just_lit(self, row: Int) -> Bool {
+  @lit_row is some(lit)
+    and lit == row
+    and @chain.latches == @chain.registers
+    and @row == (row + 1) % rows
+    and @pulses == 0
 }
