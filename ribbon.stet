@@ -5,6 +5,8 @@
 
 pub module
 
+must only panic explicitly
+
 import ./parts/chain
 import ./parts/font
 import ./parts/frame as frames

@@ -58,6 +58,7 @@ fn read_sheet(text: Str) -> Map<Text, Glyph> {
 }
 
 fn read_drawing(lines: [Str]) -> Glyph {
+  if lines.size != rows or lines[0].size >= max_width { panic("a drawing fits in a glyph") }
   var columns = [Column(0); max_width]
   for row, line in lines {
     if line.size != lines[0].size { panic("a drawing's rows are equally wide") }

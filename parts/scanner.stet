@@ -91,6 +91,8 @@ pub fn Scanner.scan_frame(edit self, edit frame: Frame, next_column: fn() -> Col
 
 // Records the rows of this frame that have already been lit. The picture hasn't moved since.
 fn Scanner.recall_rows(self, edit frame: Frame) {
+  require frames.fits(frame, @chain)
+
   var spare = copy @chain
   for row in 0..@row {
     spare.shift_in_row(@ring, row)
