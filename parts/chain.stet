@@ -29,15 +29,7 @@ pub fn Chain.new(panels: PanelCount, panel_width: PanelWidth) -> Chain {
 // One clock pulse. Every dot moves one lamp to the left, across a seam if it's at one.
 pub fn Chain.pulse(edit self, is_lit: Bool) {
   claim @panel_width == old @panel_width and @latches == old @latches
-  claim every panel in 0..@registers.size {
-    incoming = if panel + 1 < @registers.size {
-      has_dot((old @registers)[panel + 1], 0)
-    } else {
-      is_lit
-    }
-
-    is_shifted((old @registers)[panel], @registers[panel], @panel_width, incoming)
-  }
+  claim @is_one_pulse_after(old self, is_lit)
 
   top = @panel_width - 1
   last = @registers.size - 1
@@ -65,6 +57,20 @@ pub fn dot_at(words: [u64], panel_width: PanelWidth, x: Size) -> Bool {
   require x / panel_width < words.size
 
   (words[x / panel_width] >> (x % panel_width)) & 1 == 1
+}
+
+// Each register takes in the dot that leaves its neighbor on the right, and the last takes the new
+// one.
+pub spec fn Chain.is_one_pulse_after(self, before: Chain, is_lit: Bool) -> Bool {
+  @registers.size == before.registers.size and every panel in 0..@registers.size {
+    incoming = if panel + 1 < @registers.size {
+      has_dot(before.registers[panel + 1], 0)
+    } else {
+      is_lit
+    }
+
+    is_shifted(before.registers[panel], @registers[panel], @panel_width, incoming)
+  }
 }
 
 spec fn has_dot(register: u64, lamp: Int) -> Bool { 0 <= lamp < 64 and (register >> lamp) & 1 == 1 }

@@ -48,6 +48,7 @@ pub fn Scanner.is_lit(self, x: Size, row: Row) -> Bool {
 // Shifts one dot in. It calls next_column if the picture is due to move.
 pub fn Scanner.pulse(edit self, next_column: fn() -> Column) {
   claim @has_kept_in_step_with(old self)
+  claim @chain.is_one_pulse_after(old @chain, (@ring.column(old @pulses) >> old @row) & 1 == 1)
   claim if old @pulses + 1 < @width() {
     @pulses == old @pulses + 1
       and @row == old @row
