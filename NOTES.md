@@ -16,3 +16,16 @@
 5. Letters never tear. All the rows of a frame show the same picture.
 6. Each column crosses each panel seam exactly once. None is dropped or doubled.
 7. A frame that's read back is what the lamps showed.
+
+## Other rules that a user would notice
+- A new routine headline joins the back of the running order, as does one that has just gone out whole.
+- An interrupted headline restarts as soon as no urgent one is waiting.
+- A headline that's in its last word finishes, and counts as shown, even if an urgent one has come.
+- A word has begun once its first column is on the sign. What's already on the sign always scrolls off
+  unchanged.
+- A corrected headline keeps its place and its urgency. If it isn't on air, it waits for its turn.
+- A correction to the same wording does nothing.
+- Any run of white space, even a no-break space, is one word boundary. A hyphen isn't one.
+- With no headlines, the sign scrolls dark.
+- If `next_frame` is called partway through a scan, it finishes that frame, and reads the rows that
+  were already lit from the ring.

@@ -1,4 +1,83 @@
 # ribbon
 
-A simulated lamp ribbon that scrolls news around a building through chained shift registers, and lets
-urgent headlines cut in cleanly.
+A simulated lamp ribbon, for previewing the moving sign outside a newsroom. You submit, correct and
+withdraw headlines. It feeds them in a proportional font through the panels' chained shift registers,
+lights one row at a time, and gives you each frame.
+
+Add this folder with `stet add DIR news/ribbon`, and then:
+
+```stet
+import news/ribbon { Ribbon }
+
+fn main() {
+  var sign = Ribbon(panels: 3, panel_width: 32)
+  story = sign.submit("Rain by noon")
+  for _ in 0..5 { _ = sign.next_frame() }
+
+  sign.submit("FIRE", :urgent)  // This cuts in after "Rain".
+  sign.correct(story, "Sun by noon")
+  for _ in 0..87 { _ = sign.next_frame() }
+  Console.print("{sign.next_frame()}")
+}
+```
+```text
+...####.......#............................#####.###.####..#####..............###...............
+...#...#............................#......#......#..#...#.#..........#......#...#..............
+...#...#..##..#.###................###.....#......#..#...#.#.........###.....#.....#..#.###.....
+...####.....#.#.#..#..............#####....####...#..####..####.....#####.....###..#..#.#..#....
+...#.#....###.#.#..#...............###.....#......#..#.#...#.........###.........#.#..#.#..#....
+...#..#..#..#.#.#..#................#......#......#..#..#..#..........#......#...#.#..#.#..#....
+...#...#..###.#.#..#.....#.#.#.............#.....###.#...#.#####..............###...###.#..#....
+................................................................................................
+```
+
+A diamond ends each headline, and three dots before it show that one was broken off.
+For a longer story, build the demo with `stet build demo/main.stet -o tmp/demo`. `tmp/demo` prints
+stills, and `tmp/demo --live` moves the sign in your terminal.
+
+| Call | What it does |
+|-|-|
+| `Ribbon(panels, panel_width, frames_per_step = 1)` | Makes a dark sign, 8 lamps high. A panel is 1 to 64 lamps wide. |
+| `submit(text, priority = :routine)` | Adds a headline, and returns its id. An `:urgent` one cuts in at the next word boundary, and the one it interrupts restarts afterward. |
+| `correct(id, text)` | Replaces a wording. If it's on air, the old one stops at the next word boundary, and the new one starts from its beginning. |
+| `withdraw(id)` | Removes a headline. If it's on air, it stops at the next word boundary. |
+| `headlines()`, `on_air()` | The running order, and the headline that's coming in. |
+| `next_frame()`, `next_frame_into(edit frame)` | Finishes a scan, and returns what the lamps showed. A `Frame` has `is_lit(x, row)` and `column(x)`, and prints as above. |
+| `scan_row()`, `pulse()` | Runs the clock for one row, or one pulse. |
+| `lit_row()`, `is_lit(x, row)`, `register(panel)` | The hardware at this instant. |
+
+The package has no clock, so call it at your own frame rate. Its only picture memory is a ring with
+one byte for each column of lamps, so keep the frames that you want to see again.
+
+The font, in parts/font.txt, has ASCII, most Western European letters, and newsroom punctuation. A
+blank headline, a character that the font lacks, or an unknown id makes a call fail and change nothing.
+
+On one x86-64 core, bench/main.stet scans a frame of 32 panels of 32 lamps in 0.4 µs, and gives them
+a single pulse in 8 ns. `correct` and `withdraw` search the running order, which takes about 30 µs
+with 100,000 headlines.
+
+## What's proved
+About the characters that are sent to the sign:
+- An urgent headline goes ahead of every routine one, and behind earlier urgent ones. Only the headline
+  at the head of that order can start a word, and only in its latest wording.
+- A headline is broken off only between words, and only if it's been overtaken, corrected or withdrawn.
+- A headline that's broken off keeps its place, and every showing starts from the first character.
+- Whatever edits come during a showing, its characters are the start of one wording, and are all of
+  it if it ends with a plain diamond (proved.stet).
+
+About the sign:
+- The picture in the ring moves only at the start of a frame, and only by one column.
+- A single pulse shifts in the row's next dot, and moves each dot in the registers one lamp to the
+  left, across a seam if it's at one. The latches change only on a row's last pulse.
+- No index, shift or sum in the package's own code can go wrong, apart from a 64-bit count overflowing.
+
+## What's only tested
+- That the lamps and the frames show the ring's picture, and so that a reader sees no tearing, and
+  sees each column cross each seam once. `scan_row` and `next_frame` write a whole row at once, and
+  are compared with a plain sign that moves every dot on every pulse (tests/model.tests).
+- The font, the tidying of text, the turning of characters into columns, and the scrolling speed.
+  tests/street.tests reads frames back into words, and looks for splices and stale wording.
+- `Ribbon`'s own methods, which pass each call on to the proved parts.
+
+A panel count, panel width, speed or lamp position that's out of range is checked at run time, and
+panics. So would a wording that couldn't be drawn, which `submit` and `correct` refuse first.
