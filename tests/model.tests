@@ -2,7 +2,7 @@
 // font.
 
 import random
-import ribbon { Headline, HeadlineId, Priority, Ribbon, rows }
+import ribbon { Frame, Headline, HeadlineId, Priority, Ribbon, rows }
 import ../parts/font
 
 // The desk keeps whole words, and two queues.
@@ -131,6 +131,7 @@ table Phrase | words: Str {
   triple     | "l: i !."
 }
 
+type Few = Int where 1 <= it <= 3
 type Pick = Int where 0 <= it < 4
 type Count = Int where 1 <= it <= 24
 
@@ -141,6 +142,7 @@ type Step =
   | pulses(Count)
   | scan_rows(Count)
   | frames(Count)
+  | frame_into(Few, Few)  // It reuses a frame from a sign with this many panels, of this width.
 
 fn expect_same_state(real: Ribbon, model: Sign) {
   expect real.headlines() == model.desk.headlines() and real.on_air() == model.desk.on_air
@@ -150,9 +152,29 @@ fn expect_same_state(real: Ribbon, model: Sign) {
       == register + List.filled(64 - register.size, false)
   }
 
-  if model.lit_row is some(row) {
-    expect List.filled_by(model.width, x => real.is_lit(x, row)) == model.lamps[row]
+  for row in 0..rows {
+    expect List.filled_by(model.width, x => real.is_lit(x, row))
+      == if model.lit_row == row { model.lamps[row] } else { List.filled(model.width, false) }
   }
+}
+
+fn expect_same_frame(frame: Frame, model: Sign) {
+  expect frame.width() == model.width
+  for row in 0..rows {
+    expect List.filled_by(model.width, x => frame.is_lit(x, row)) == model.lamps[row]
+  }
+
+  expect List.filled_by(model.width, x => frame.column(x)) == model.tape.last_items(model.width)
+  lines = model.lamps.map(lamps => lamps.map(is_lit => if is_lit { "#" } else { "." }).join(""))
+  expect "{frame}" == lines.join("\n")
+}
+
+// Returns a frame with some lamps lit, so that any that are left over would show.
+fn used_frame(panels: Int, panel_width: Int) -> Frame {
+  var other = Ribbon(panels, panel_width)
+  other.submit("|#")
+  for _ in 0..3 { _ = other.next_frame() }
+  other.next_frame()
 }
 
 fn compare(panels: Int, panel_width: Int, frames_per_step: Int, steps: [Step]) {
@@ -188,17 +210,19 @@ fn compare(panels: Int, panel_width: Int, frames_per_step: Int, steps: [Step]) {
       :frames(count) => for _ in 0..count {
         frame = real.next_frame()
         model.run_to_multiple_of(model.width * rows)
-        for row in 0..rows {
-          expect List.filled_by(model.width, x => frame.is_lit(x, row)) == model.lamps[row]
-        }
+        expect_same_frame(frame, model)
+      }
+      :frame_into(other_panels, other_width) => {
+        var frame = used_frame(other_panels, other_width)
+        real.next_frame_into(edit frame)
+        model.run_to_multiple_of(model.width * rows)
+        expect_same_frame(frame, model)
       }
     }
 
     expect_same_state(real, model)
   }
 }
-
-type Few = Int where 1 <= it <= 3
 
 test "it matches a plain sign" (
   panels: Few,
@@ -236,4 +260,18 @@ test "it matches a plain sign with wide panels, for more than a lap of the ring"
   }
 
   compare(panels, panel_width, 1, steps)
+}
+
+test "it matches a plain sign when it's given a frame of any shape, at any row" {
+  reuse = Step.frame_into(each(1..=3), each(1..=3))
+  var steps: List<Step> = [:submit(:triple, :routine), :frames(3), reuse]
+  for row in 1..rows { steps.extend([:scan_rows(row), reuse]) }
+  compare(2, 2, 1, steps)
+}
+
+test "it matches a plain sign at slow speeds" {
+  frames_per_step = each(4, 5, 17, 300)
+  var steps: List<Step> = [:submit(:triple, :routine)]
+  for _ in 0..frames_per_step { steps.extend([:frames(2), :scan_rows(9), :pulses(19)]) }
+  compare(2, 1, frames_per_step, steps)
 }
