@@ -3,7 +3,7 @@
 // It's drawn in font.txt, in strips with a blank line between them. A strip is a line of names, and
 // then a line for each row of lamps, with # for a lit dot. A name is the character itself, apart
 // from the three in the last strip. The sheet is read at build time, so a slip in it stops the
-// build.
+// build. Each character is also shown in tests/specimen.txt.
 
 pub const rows = 8
 
