@@ -35,6 +35,23 @@ test "an urgent headline cuts in after three dots, and the other restarts" {
     """
 }
 
+test "an urgent headline waits for the whole of a hyphenated word" {
+  var sign = Ribbon(5, 8)
+  sign.submit("i-i-i i")
+  _ = sign.after(1)
+  sign.submit("!", :urgent)
+  expect "{sign.after(37)}" == """
+    ..#.....#.....#.......................#.
+    ...............................#......#.
+    ..#.....#.....#...............###.....#.
+    ..#.###.#.###.#..............#####....#.
+    ..#.....#.....#...............###.....#.
+    ..#.....#.....#................#........
+    ..#.....#.....#.....#.#.#.............#.
+    ........................................
+    """
+}
+
 test "a withdrawn headline scrolls off, and leaves the sign dark" {
   var sign = Ribbon(2, 8)
   dark = sign.next_frame()
