@@ -37,7 +37,7 @@ pub fn Ring.scroll(edit self, column: Column) {
 // Cuts one row of the picture into a word for each panel, with the panel's leftmost dot in bit 0.
 pub simd fn Ring.read_row(self, row: Row, panel_width: PanelWidth, edit words: [u64]) {
   require words.size * panel_width == @width
-  tested claim every panel in 0..words.size {
+  claim every panel in 0..words.size {
     every bit in 0..64 {
       ((words[panel] >> bit) & 1 == 1)
         == (bit < panel_width and (@column(panel * panel_width + bit) >> row) & 1 == 1)
