@@ -13,6 +13,7 @@ pub type Ring { pub readonly width: Size, columns: List<Column>, leftmost: Size 
 
 pub fn Ring.new(width: Size) -> Ring {
   require width > 0
+  claim result.width == width and every column in result.picture() { column == 0 }
 
   Ring { width, columns: List.filled(width + padding, Column(0)), leftmost: 0 }
 }
@@ -20,6 +21,7 @@ pub fn Ring.new(width: Size) -> Ring {
 // Returns the column that's x lamps from the left.
 pub fn Ring.column(self, x: Size) -> Column {
   require x < @width
+  claim result == @picture()[x]
 
   @columns[@slot(x)]
 }
@@ -29,6 +31,7 @@ pub fn Ring.scroll(edit self, column: Column) {
   claim @width == old @width
   claim every x in 0..@width - 1 { @column(x) == (old self).column(x + 1) }
   claim @column(@width - 1) == column
+  claim @picture() == (old @picture())[1..] + [column]
 
   @columns[@leftmost] = column
   @leftmost = if @leftmost + 1 < @width { @leftmost + 1 } else { 0 }
@@ -77,4 +80,11 @@ fn Ring.slot(self, x: Size) -> Size {
   require x < @width
 
   if @leftmost + x < @width { @leftmost + x } else { @leftmost + x - @width }
+}
+
+// The columns from left to right.
+pub spec fn Ring.picture(self) -> [Column] {
+  claim result.size == @width
+
+  @columns[@leftmost..@width] + @columns[..@leftmost]
 }
