@@ -5,7 +5,7 @@
 // it moved any later, the lower rows would be a step ahead of the upper ones, and letters would
 // tear.
 
-import ./chain { Chain, PanelCount, PanelWidth, dot_at }
+import ./chain { Chain, PanelCount, PanelWidth, dot_at, shows_row }
 import ./font { Column, Row, rows }
 import ./frame as frames { Frame }
 import ./ring { Ring }
@@ -28,6 +28,10 @@ pub type Scanner {
   // The row that the latches are driving. It's none until the first row has been shifted in.
   pub readonly lit_row: Row? = none,
 } where pulses < ring.width and ring.width == chain.registers.size * chain.panel_width
+  // The dots that have been shifted in so far are the start of the row.
+  claim every x in 0..@pulses {
+    @chain.dot(@ring.width - @pulses + x) == has_bit(@ring.picture()[x], @row)
+  }
 
 pub fn Scanner.new(
   panels: PanelCount,
@@ -60,7 +64,8 @@ pub fn Scanner.pulse(edit self, next_column: fn() -> Column) {
 
   @scroll_if_due(next_column)
   @chain.pulse((@ring.column(@pulses) >> @row) & 1 == 1)
-  if @pulses + 1 < @width() { @pulses += 1 } else { @light_row() }
+  @pulses = if @pulses + 1 < @ring.width { @pulses + 1 } else { 0 }
+  if @pulses == 0 { @light_row() }
 }
 
 // Shifts in the rest of the current row, and lights it.
@@ -69,6 +74,7 @@ pub fn Scanner.scan_row(edit self, next_column: fn() -> Column) {
 
   @scroll_if_due(next_column)
   @chain.shift_in_row(@ring, @row)
+  @pulses = 0
   @light_row()
 }
 
@@ -114,10 +120,11 @@ fn Scanner.scroll_if_due(edit self, next_column: fn() -> Column) {
 }
 
 fn Scanner.light_row(edit self) {
+  proved require @pulses == 0
+
   @chain.latch()
   @lit_row = @row
   @row = (@row + 1) % rows
-  @pulses = 0
 }
 
 // Whether the picture moved one lamp if a step was due at the start of a frame, and otherwise
@@ -131,10 +138,12 @@ spec fn Scanner.has_kept_in_step_with(self, before: Scanner) -> Bool {
   }
 }
 
+// Whether the latches have just taken this row of the picture, and the next row is about to start.
 spec fn Scanner.has_just_lit(self, row: Int) -> Bool {
   @lit_row is some(lit)
     and lit == row
     and @chain.latches == @chain.registers
+    and shows_row(@chain.latches, @chain.panel_width, @ring.picture(), row)
     and @row == (row + 1) % rows
     and @pulses == 0
 }
