@@ -73,35 +73,45 @@ pub fn Scanner.scan_row(edit self, next_column: fn() -> Column) {
   claim @has_kept_in_step_with(old self) and @has_just_lit(old @row)
 
   @scroll_if_due(next_column)
-  @chain.shift_in_row(@ring, @row)
-  @pulses = 0
-  @light_row()
+  @finish_row()
 }
 
 // Scans the rest of the current frame, and records each row from the latches as it's lit.
 pub fn Scanner.scan_frame(edit self, edit frame: Frame, next_column: fn() -> Column) {
   claim @has_kept_in_step_with(old self) and @has_just_lit(rows - 1)
+  claim frames.shows(frame, @ring.picture())
 
+  @scroll_if_due(next_column)
   if not frames.fits(frame, @chain) { frame = frames.dark_for(@chain) }
   if @row > 0 { @recall_rows(edit frame) }
+  spec start = self
   for row in @row..rows {
-    invariant if row == old @row {
-      identical(self, old self)
-    } else {
-      @has_kept_in_step_with(old self) and @has_just_lit(row - 1)
-    }
+    invariant @has_held(start)
+      and if row == start.row { @row == row } else { @has_just_lit(row - 1) }
+    invariant frames.fits(frame, @chain) and frames.has_top_of(frame, @ring.picture(), row)
 
-    @scan_row(next_column)
+    @finish_row()
     frames.record_row(edit frame, row, @chain.latches)
   }
+}
+
+fn Scanner.finish_row(edit self) {
+  claim @has_held(old self) and @has_just_lit(old @row)
+
+  @chain.shift_in_row(@ring, @row)
+  @pulses = 0
+  @light_row()
 }
 
 // Records the rows of this frame that have already been lit. The picture hasn't moved since.
 fn Scanner.recall_rows(self, edit frame: Frame) {
   require frames.fits(frame, @chain)
+  claim frames.fits(frame, @chain) and frames.has_top_of(frame, @ring.picture(), @row)
 
   var spare = copy @chain
   for row in 0..@row {
+    invariant frames.fits(frame, @chain) and frames.has_top_of(frame, @ring.picture(), row)
+
     spare.shift_in_row(@ring, row)
     frames.record_row(edit frame, row, spare.registers)
   }
@@ -136,6 +146,13 @@ spec fn Scanner.has_kept_in_step_with(self, before: Scanner) -> Bool {
   } else {
     identical(@ring, before.ring)
   }
+}
+
+// Whether the picture and its timing are as they were.
+spec fn Scanner.has_held(self, before: Scanner) -> Bool {
+  identical(@ring, before.ring)
+    and @frames_to_hold == before.frames_to_hold
+    and @frames_per_step == before.frames_per_step
 }
 
 // Whether the latches have just taken this row of the picture, and the next row is about to start.
