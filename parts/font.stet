@@ -21,9 +21,13 @@ pub type Glyph { columns: [Column; max_width], pub readonly width: Int }
 
 pub fn Glyph.column(self, x: Int) -> Column {
   require 0 <= x < @width
+  claim result == @shape()[x]
 
   @columns[x]
 }
+
+// All of a glyph's columns, from the left.
+pub spec fn Glyph.shape(self) -> [Column] { @columns[..@width] }
 
 const sheet: [u8] = embed "font.txt"
 const drawings: Map<Text, Glyph> = read_sheet(sheet.utf8() else panic("the sheet is UTF-8"))

@@ -185,6 +185,13 @@ pub fn Playlist.next_piece(edit self) -> Piece {
   :character(character)
 }
 
+// Returns what `next_piece` would, and the playlist that it would leave. Only claims call this.
+pub fn Playlist.played(self) -> (Piece, Playlist) {
+  var after = self
+  piece = after.next_piece()
+  (piece, after)
+}
+
 fn Playlist.is_at_head(self, entry: Entry) -> Bool {
   @order.first() is some(head) and head.is_same_version(entry)
 }
