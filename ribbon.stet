@@ -10,7 +10,7 @@ must only panic explicitly
 import ./parts/chain
 import ./parts/font
 import ./parts/frame as frames
-import ./parts/pen { Pen }
+import ./parts/pen { Pen, has_sent }
 import ./parts/playlist { Playlist }
 import ./parts/scanner { Scanner }
 import ./parts/wording { Wording }
@@ -37,6 +37,11 @@ pub fn Ribbon.new(
   panel_width: PanelWidth,
   frames_per_step: FramesPerStep = 1,
 ) -> Ribbon {
+  claim result.panels() == panels and result.width() == panels * panel_width
+  claim result.scanner.frames_per_step == frames_per_step and result.scanner.is_step_due()
+  claim result.lit_row() is none and every column in result.picture() { column == 0 }
+  claim result.pen.unsent() == [] and result.on_air() is none and result.headlines() == []
+
   Ribbon {
     playlist: Playlist(),
     pen: Pen(),
@@ -71,13 +76,32 @@ pub fn Ribbon.on_air(self) -> HeadlineId? { @playlist.on_air() }
 pub fn Ribbon.width(self) -> Size { @scanner.width() }
 
 // Gives the shift registers one clock pulse. A row takes `width()` of them.
-pub fn Ribbon.pulse(edit self) { @scanner.pulse(() => @pen.next_column(edit @playlist)) }
+pub fn Ribbon.pulse(edit self) {
+  claim @has_run_from(old self) and @scanner.is_one_pulse_after(old @scanner)
+
+  // The dot that leaves each panel is the one that enters the panel on its left.
+  claim every panel in 1..@panels() {
+    has_bit(@register(panel - 1), @scanner.chain.panel_width - 1)
+      == has_bit((old self).register(panel), 0)
+  }
+
+  // The lamps never show a row that's only partly shifted in.
+  claim if @scanner.pulses == 0 { @is_lighting(old @scanner.row) } else { @looks_like(old self) }
+
+  @scanner.pulse(() => @pen.next_column(edit @playlist))
+}
 
 // Runs the clock until the next row lights up.
-pub fn Ribbon.scan_row(edit self) { @scanner.scan_row(() => @pen.next_column(edit @playlist)) }
+pub fn Ribbon.scan_row(edit self) {
+  claim @has_run_from(old self) and @is_lighting(old @scanner.row)
+
+  @scanner.scan_row(() => @pen.next_column(edit @playlist))
+}
 
 // Runs the clock until the bottom row lights up, and returns the whole of that frame.
 pub fn Ribbon.next_frame(edit self) -> Frame {
+  claim @has_run_from(old self) and @is_lighting(rows - 1) and frames.shows(result, @picture())
+
   var frame = frames.dark_for(@scanner.chain)
   @next_frame_into(edit frame)
   frame
@@ -85,6 +109,8 @@ pub fn Ribbon.next_frame(edit self) -> Frame {
 
 // Does what `next_frame` does, but reuses the memory of an earlier frame.
 pub fn Ribbon.next_frame_into(edit self, edit frame: Frame) {
+  claim @has_run_from(old self) and @is_lighting(rows - 1) and frames.shows(frame, @picture())
+
   @scanner.scan_frame(edit frame, () => @pen.next_column(edit @playlist))
 }
 
@@ -106,3 +132,34 @@ pub fn Ribbon.register(self, panel: Size) -> u64 {
 }
 
 pub fn Ribbon.panels(self) -> PanelCount { @scanner.chain.registers.size }
+
+// The claims above are written in terms of these definitions, which are never compiled.
+
+// The columns that the current frame shows, from left to right.
+internal spec fn Ribbon.picture(self) -> [font.Column] { @scanner.picture() }
+
+// Whether the clock has run within one frame. If the picture was due to move, the column that came
+// in is the one that the pen sent. Otherwise the pen and the playlist have waited.
+spec fn Ribbon.has_run_from(self, before: Ribbon) -> Bool {
+  @scanner.has_kept_in_step_with(before.scanner)
+    and if before.scanner.is_step_due() {
+      has_sent(@picture()[@width() - 1], @pen, @playlist, before.pen, before.playlist)
+    } else {
+      identical(@pen, before.pen) and identical(@playlist, before.playlist)
+    }
+}
+
+// Whether the lamps have just changed to this row of the picture, and all other rows are dark.
+spec fn Ribbon.is_lighting(self, lit: Row) -> Bool {
+  @scanner.has_just_lit(lit) and @lit_row() == lit and every x in 0..@width() {
+    every row in 0..rows {
+      @is_lit(x, row) == (row == lit and has_bit(@picture()[x], row))
+    }
+  }
+}
+
+spec fn Ribbon.looks_like(self, other: Ribbon) -> Bool {
+  @lit_row() == other.lit_row() and @width() == other.width() and every x in 0..@width() {
+    every row in 0..rows { @is_lit(x, row) == other.is_lit(x, row) }
+  }
+}

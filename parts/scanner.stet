@@ -16,14 +16,14 @@ pub type FramesPerStep = Int where it >= 1
 pub type Scanner {
   ring: Ring,
   pub readonly chain: Chain,
-  frames_per_step: FramesPerStep,
+  pub readonly frames_per_step: FramesPerStep,
 
   // How many more frames will start before the picture moves again.
-  frames_to_hold: Int = 0,
+  pub readonly frames_to_hold: Int = 0,
 
   // The row that's being shifted in, and how many of its dots have been.
-  row: Row = 0,
-  pulses: Size = 0,
+  pub readonly row: Row = 0,
+  pub readonly pulses: Size = 0,
 
   // The row that the latches are driving. It's none until the first row has been shifted in.
   pub readonly lit_row: Row? = none,
@@ -52,15 +52,7 @@ pub fn Scanner.is_lit(self, x: Size, row: Row) -> Bool {
 // Shifts one dot in. It calls next_column if the picture is due to move.
 pub fn Scanner.pulse(edit self, next_column: fn() -> Column) {
   claim @has_kept_in_step_with(old self)
-  claim @chain.is_one_pulse_after(old @chain, (@ring.column(old @pulses) >> old @row) & 1 == 1)
-  claim if old @pulses + 1 < @width() {
-    @pulses == old @pulses + 1
-      and @row == old @row
-      and @lit_row == old @lit_row
-      and @chain.latches == old @chain.latches
-  } else {
-    @has_just_lit(old @row)
-  }
+  claim @is_one_pulse_after(old self)
 
   @scroll_if_due(next_column)
   @chain.pulse((@ring.column(@pulses) >> @row) & 1 == 1)
@@ -137,26 +129,52 @@ fn Scanner.light_row(edit self) {
   @row = (@row + 1) % rows
 }
 
-// Whether the picture moved one lamp if a step was due at the start of a frame, and otherwise
-// stood still.
-spec fn Scanner.has_kept_in_step_with(self, before: Scanner) -> Bool {
-  if before.row == 0 and before.pulses == 0 and before.frames_to_hold <= 0 {
-    @ring.width == before.ring.width
-      and every x in 0..@ring.width - 1 { @ring.column(x) == before.ring.column(x + 1) }
-  } else {
-    identical(@ring, before.ring)
-  }
+pub spec fn Scanner.picture(self) -> [Column] { @ring.picture() }
+
+// Whether a frame is about to start, and the picture has stayed for long enough.
+pub spec fn Scanner.is_step_due(self) -> Bool {
+  @row == 0 and @pulses == 0 and @frames_to_hold <= 0
+}
+
+// Whether the picture moved one lamp if a step was due, and otherwise stood still. Each frame that
+// starts counts toward the next step.
+pub spec fn Scanner.has_kept_in_step_with(self, before: Scanner) -> Bool {
+  @frames_per_step == before.frames_per_step
+    and @chain.panel_width == before.chain.panel_width
+    and if before.is_step_due() {
+      @ring.width == before.ring.width
+        and @picture()[..@ring.width - 1] == before.picture()[1..]
+        and @frames_to_hold == @frames_per_step - 1
+    } else {
+      identical(@ring, before.ring)
+        and @frames_to_hold == before.frames_to_hold - Int(before.row == 0 and before.pulses == 0)
+    }
+}
+
+// Whether the row's next dot has been shifted in. The latches change only if it was the last.
+pub spec fn Scanner.is_one_pulse_after(self, before: Scanner) -> Bool {
+  @ring.width == before.ring.width
+    and @chain.is_one_pulse_after(before.chain, has_bit(@picture()[before.pulses], before.row))
+    and if before.pulses + 1 < @ring.width {
+      @pulses == before.pulses + 1
+        and @row == before.row
+        and @lit_row == before.lit_row
+        and @chain.latches == before.chain.latches
+    } else {
+      @has_just_lit(before.row)
+    }
 }
 
 // Whether the picture and its timing are as they were.
 spec fn Scanner.has_held(self, before: Scanner) -> Bool {
   identical(@ring, before.ring)
+    and @chain.panel_width == before.chain.panel_width
     and @frames_to_hold == before.frames_to_hold
     and @frames_per_step == before.frames_per_step
 }
 
 // Whether the latches have just taken this row of the picture, and the next row is about to start.
-spec fn Scanner.has_just_lit(self, row: Int) -> Bool {
+pub spec fn Scanner.has_just_lit(self, row: Int) -> Bool {
   @lit_row is some(lit)
     and lit == row
     and @chain.latches == @chain.registers
