@@ -54,17 +54,58 @@ pub fn Ribbon.new(
 // for this ribbon.
 pub fn Ribbon.submit(edit self, text: Str, priority: Priority = :routine) -> ignorable HeadlineId
     fails BadWording {
+  spec before = (old self).headlines()
+  spec place = if priority is :urgent {
+    before.count(headline => headline.priority is :urgent)
+  } else {
+    before.size
+  }
+
+  claim @has_left_sign_alone(old self)
+  claim if Wording(text) returns words {
+    succeeds
+      and not (old self).lists(result)
+      and @headlines().size == before.size + 1
+      and @headlines()[place] == Headline { id: result, text: words.text(), priority }
+      and @headlines().without(place) == before
+  } else {
+    fails and identical(self, old self)
+  }
+
   @playlist.submit(Wording(text), priority)
 }
 
 // Replaces a headline's wording. If it's on air, the old wording stops at the next word boundary,
 // and the new one starts from its beginning.
 pub fn Ribbon.correct(edit self, id: HeadlineId, text: Str) fails UnknownHeadline | BadWording {
+  claim @has_left_sign_alone(old self)
+  claim if Wording(text) returns words and (old self).lists(id) {
+    succeeds
+      and @headlines() == (old self).headlines().map(headline => if headline.id == id {
+        Headline { ..headline, text: words.text() }
+      } else {
+        headline
+      })
+  } else {
+    fails and identical(self, old self)
+  }
+
   @playlist.correct(id, Wording(text))
 }
 
 // Removes a headline. If it's on air, it stops at the next word boundary.
-pub fn Ribbon.withdraw(edit self, id: HeadlineId) fails UnknownHeadline { @playlist.withdraw(id) }
+pub fn Ribbon.withdraw(edit self, id: HeadlineId) fails UnknownHeadline {
+  claim @has_left_sign_alone(old self)
+  claim fails == not (old self).lists(id)
+  claim not @lists(id)
+  claim every place, headline in (old self).headlines() {
+    if headline.id == id { @headlines() == (old self).headlines().without(place) }
+  }
+
+  claim if fails { identical(self, old self) }
+
+  @playlist.withdraw(id)
+}
 
 // Returns the headlines in their running order.
 pub fn Ribbon.headlines(self) -> List<Headline> { @playlist.headlines() }
@@ -137,6 +178,18 @@ pub fn Ribbon.panels(self) -> PanelCount { @scanner.chain.registers.size }
 
 // The columns that the current frame shows, from left to right.
 internal spec fn Ribbon.picture(self) -> [font.Column] { @scanner.picture() }
+
+spec fn Ribbon.lists(self, id: HeadlineId) -> Bool {
+  any headline in @headlines() { headline.id == id }
+}
+
+// Whether an edit has touched only the running order, and not the lamps, the picture, the glyph
+// that's coming in or the wording on air.
+spec fn Ribbon.has_left_sign_alone(self, before: Ribbon) -> Bool {
+  identical(@scanner, before.scanner)
+    and identical(@pen, before.pen)
+    and @playlist.has_showing_of(before.playlist)
+}
 
 // Whether the clock has run within one frame. If the picture was due to move, the column that came
 // in is the one that the pen sent. Otherwise the pen and the playlist have waited.

@@ -91,6 +91,11 @@ pub fn Playlist.correct(edit self, id: HeadlineId, take wording: Wording) fails 
     }
   }
 
+  // A correction that's refused, or that repeats the wording, does nothing at all.
+  claim if fails or (old self).has_wording(id, (old wording).characters) {
+    identical(self, old self)
+  }
+
   // What's on air is left alone, so it can't be spliced.
   claim identical(@showing, old @showing)
 
@@ -121,6 +126,14 @@ pub fn Playlist.withdraw(edit self, id: HeadlineId) fails UnknownHeadline {
 }
 
 pub fn Playlist.headlines(self) -> List<Headline> {
+  claim result.size == @order.size and every place, headline in result {
+    headline.id == @order[place].id
+      and headline.text == @order[place].wording.text()
+      and (headline.priority is :urgent) == (place < @urgent_count)
+  }
+
+  claim result.count(headline => headline.priority is :urgent) == @urgent_count
+
   List.filled_by(@order.size, place => Headline {
     id: @order[place].id,
     text: @order[place].wording.text(),
@@ -249,6 +262,12 @@ spec fn Playlist.has(self, id: HeadlineId) -> Bool {
   any i in 0..@order.size { @order[i].id == id }
 }
 
+spec fn Playlist.has_wording(self, id: HeadlineId, characters: [Char]) -> Bool {
+  any i in 0..@order.size {
+    @order[i].id == id and @order[i].wording.characters == characters
+  }
+}
+
 spec fn Playlist.is_led_by(self, entry: Entry) -> Bool {
   @order.size > 0 and identical(@order[0], entry)
 }
@@ -277,4 +296,9 @@ pub spec fn Playlist.head_wording(self) -> [Char] {
 // Whether this wording is on air, and just `sent` of its characters have gone out.
 pub spec fn Playlist.is_showing(self, characters: [Char], sent: Int) -> Bool {
   @showing is some(now) and now.entry.wording.characters == characters and now.sent == sent
+}
+
+// Whether the same wording is on air in both, and has got as far, or else neither has one.
+pub spec fn Playlist.has_showing_of(self, other: Playlist) -> Bool {
+  identical(@showing, other.showing)
 }

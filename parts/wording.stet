@@ -5,6 +5,7 @@ import ./font
 
 // Words with one space between them. The font has a glyph for every character.
 pub type Wording { pub readonly characters: List<Char> } where characters.size > 0
+  claim every character in @characters { font.glyph(character) is not none }
 
 pub type BadWording = blank | no_glyph(Char)
 
@@ -30,6 +31,8 @@ pub fn Wording.new(text: Str) -> Wording fails BadWording {
 }
 
 pub fn Wording.text(self) -> Text {
+  claim result.char_list() == @characters
+
   var text = ""
   for character in @characters { text.push_char(character) }
   text
