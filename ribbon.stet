@@ -183,6 +183,9 @@ spec fn Ribbon.lists(self, id: HeadlineId) -> Bool {
   any headline in @headlines() { headline.id == id }
 }
 
+// These let proved.stet see the parts.
+internal spec fn Ribbon.scan(self) -> Scanner { @scanner }
+
 // Whether an edit has touched only the running order, and not the lamps, the picture, the glyph
 // that's coming in or the wording on air.
 spec fn Ribbon.has_left_sign_alone(self, before: Ribbon) -> Bool {

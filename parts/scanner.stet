@@ -33,6 +33,15 @@ pub type Scanner {
     @chain.dot(@ring.width - @pulses + x) == has_bit(@ring.picture()[x], @row)
   }
 
+  // The lamps show the row above the one that's being shifted in, from the very same picture. Only
+  // the bottom row stays lit into the next frame.
+  claim if @row > 0 {
+    @lit_row == @row - 1
+      and shows_row(@chain.latches, @chain.panel_width, @ring.picture(), @row - 1)
+  } else {
+    @lit_row is none or @lit_row == rows - 1
+  }
+
 pub fn Scanner.new(
   panels: PanelCount,
   panel_width: PanelWidth,
@@ -123,6 +132,7 @@ fn Scanner.scroll_if_due(edit self, next_column: fn() -> Column) {
 
 fn Scanner.light_row(edit self) {
   proved require @pulses == 0
+  proved require shows_row(@chain.registers, @chain.panel_width, @ring.picture(), @row)
 
   @chain.latch()
   @lit_row = @row
