@@ -3,6 +3,7 @@
 
 import ./parts/font { Column, rows }
 import ./parts/frame as frames { Frame }
+import ./parts/pen { shape_of }
 import ./parts/playlist { HeadlineId, Piece, Playlist, Priority }
 import ./parts/wording { Wording }
 import ./ribbon { FramesPerStep, PanelCount, PanelWidth, Ribbon }
@@ -57,7 +58,37 @@ pub type Call =
 
 spec fn Call.runs_clock(self) -> Bool { self is :pulse | :scan_row | :next_frame }
 
-fn make(edit sign: Ribbon, call: Call) {
+// Makes one call. Its claims follow the playlist's rules out to the columns that come onto the
+// sign.
+pub fn make(edit sign: Ribbon, call: Call) {
+  spec before = old sign
+  spec starts_glyph = call.runs_clock() and is_glyph_due(before)
+
+  // Until a glyph is whole, nothing else comes in, and the showing stays where it is.
+  claim if not starts_glyph {
+    incoming(call, before, sign) + sign.unsent() == before.unsent()
+      and sign.on_air() == before.on_air()
+      and sign.wording_on_air() == before.wording_on_air()
+      and sign.sent() == before.sent()
+  }
+
+  claim if starts_glyph {
+    is_next_glyph(incoming(call, before, sign) + sign.unsent(), before, sign)
+  }
+
+  // A word comes only from the first of `headlines()`, as it's worded now. So none starts from a
+  // wording that's been corrected or withdrawn, or while an urgent headline is waiting ahead of it.
+  claim if starts_glyph and is_between_words(before) and sign.on_air() is some(id) {
+    before.headlines().first() is some(first)
+      and first.id == id
+      and first.text.char_list() == sign.wording_on_air()
+  }
+
+  // The clock changes the running order only at an end mark, so an interrupted headline isn't lost.
+  claim if call.runs_clock() and not (starts_glyph and is_at_end(before)) {
+    sign.headlines() == before.headlines()
+  }
+
   match call {
     :submit(text, priority) => _ = sign.submit(text, priority) catch _ {}
     :correct(id, text) => sign.correct(id, text) catch _ {}
@@ -119,24 +150,29 @@ pub fn run_from_new(
 
     spec before = sign
     make(edit sign, call)
-    spec tape = if call.runs_clock() { tape.run(before, sign) } else { tape }
+    spec tape = tape.after(call, before, sign)
   }
 
   spec before = sign
   frame = sign.next_frame()
-  (frame, proof_only(tape.run(before, sign)))
+  (frame, proof_only(tape.after(:next_frame, before, sign)))
 }
 
-spec fn Tape.run(self, before: Ribbon, after: Ribbon) -> Tape {
+spec fn Tape.after(self, call: Call, before: Ribbon, after: Ribbon) -> Tape {
+  starts_frame = call.runs_clock() and before.scan().row == 0 and before.scan().pulses == 0
   Tape {
-    columns: @columns + incoming(before, after),
-    frames_started: @frames_started + Int(before.scan().row == 0 and before.scan().pulses == 0),
+    columns: @columns + incoming(call, before, after),
+    frames_started: @frames_started + Int(starts_frame),
   }
 }
 
-// The column, if any, that came in at the right while the clock ran.
-spec fn incoming(before: Ribbon, after: Ribbon) -> [Column] {
-  if before.scan().is_step_due() { [after.picture()[after.width() - 1]] } else { [] }
+// The column, if any, that came in at the right during a call.
+spec fn incoming(call: Call, before: Ribbon, after: Ribbon) -> [Column] {
+  if call.runs_clock() and before.scan().is_step_due() {
+    [after.picture()[after.width() - 1]]
+  } else {
+    []
+  }
 }
 
 spec fn Tape.is_behind(self, sign: Ribbon) -> Bool {
@@ -145,4 +181,82 @@ spec fn Tape.is_behind(self, sign: Ribbon) -> Bool {
     and @columns[steps..] == sign.picture()
     and 0 <= sign.scan().frames_to_hold < sign.scan().frames_per_step
     and @frames_started + sign.scan().frames_to_hold == steps * sign.scan().frames_per_step
+}
+
+// The columns of a showing that have come onto the sign, and how many characters they've begun.
+pub spec data Sighting { columns: [Column], count: Int }
+
+// Follows the first headline onto the sign, through any calls, until it goes off air or they run
+// out.
+pub fn watch_showing(edit sign: Ribbon, calls: [Call]) -> ProofOnly<Sighting> {
+  proved require sign.on_air() is none and sign.unsent() == [] and sign.scan().is_step_due()
+  proved require sign.headlines().size > 0
+  spec whole = (old sign).headlines()[0].text.char_list()
+
+  // With the rest of the glyph that's coming in, the columns spell the start of that wording, with
+  // nothing spliced in or missing. An end mark follows only all of it, and a break mark only a
+  // whole word.
+  claim 1 <= result.count <= whole.size
+    and if sign.on_air() is not none {
+      result.columns + sign.unsent() == drawn(whole[..result.count])
+    } else if result.count == whole.size {
+      result.columns + sign.unsent() == drawn(whole) + shape_of(:end_mark)
+    } else {
+      whole[result.count - 1] == ' '
+        and result.columns + sign.unsent() == drawn(whole[..result.count]) + shape_of(:break_mark)
+    }
+
+  spec start = sign
+  make(edit sign, :pulse)
+  spec var seen = Sighting { columns: incoming(:pulse, start, sign), count: 1 }
+  for call in calls {
+    invariant sign.on_air() is not none
+      and sign.wording_on_air() == whole
+      and sign.sent() == seen.count
+    invariant seen.columns + sign.unsent() == drawn(whole[..seen.count])
+
+    spec before = sign
+    make(edit sign, call)
+    spec seen = Sighting {
+      columns: seen.columns + incoming(call, before, sign),
+      count: max(seen.count, sign.sent()),
+    }
+
+    if sign.on_air() is none { break }
+  }
+
+  proof_only(seen)
+}
+
+spec fn drawn(characters: [Char]) -> [Column] {
+  characters.flat_map(character => shape_of(:character(character)))
+}
+
+// Whether the next pulse brings in the first column of a glyph.
+spec fn is_glyph_due(sign: Ribbon) -> Bool { sign.scan().is_step_due() and sign.unsent() == [] }
+
+spec fn is_between_words(sign: Ribbon) -> Bool {
+  sign.sent() == 0 or sign.wording_on_air()[sign.sent() - 1] == ' '
+}
+
+spec fn is_at_end(sign: Ribbon) -> Bool {
+  sign.on_air() is not none and sign.sent() == sign.wording_on_air().size
+}
+
+// Whether these columns are a glyph that may come next, and the showing has moved on to match.
+spec fn is_next_glyph(columns: [Column], before: Ribbon, after: Ribbon) -> Bool {
+  if after.on_air() is not none {
+    // It's the wording's next character, which for a new showing is its first.
+    after.sent() == before.sent() + 1
+      and columns == shape_of(:character(after.wording_on_air()[before.sent()]))
+      and (before.on_air() is none
+        or (after.on_air() == before.on_air()
+          and after.wording_on_air() == before.wording_on_air()))
+  } else if before.on_air() is none {
+    before.headlines() == [] and columns == [0]
+  } else if is_at_end(before) {
+    columns == shape_of(:end_mark)
+  } else {
+    is_between_words(before) and columns == shape_of(:break_mark)
+  }
 }

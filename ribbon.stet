@@ -185,6 +185,9 @@ spec fn Ribbon.lists(self, id: HeadlineId) -> Bool {
 
 // These let proved.stet see the parts.
 internal spec fn Ribbon.scan(self) -> Scanner { @scanner }
+internal spec fn Ribbon.wording_on_air(self) -> [Char] { @playlist.wording_on_air() }
+internal spec fn Ribbon.sent(self) -> Int { @playlist.sent() }
+internal spec fn Ribbon.unsent(self) -> [font.Column] { @pen.unsent() }
 
 // Whether an edit has touched only the running order, and not the lamps, the picture, the glyph
 // that's coming in or the wording on air.

@@ -59,7 +59,8 @@ pub spec fn has_sent(
   if old_pen.unsent().size > 0 {
     [column] + pen.unsent() == old_pen.unsent() and identical(playlist, old_playlist)
   } else {
-    (piece, after) = old_playlist.played()
-    [column] + pen.unsent() == shape_of(piece) and identical(playlist, after)
+    any piece: Piece {
+      playlist.has_played(piece, old_playlist) and [column] + pen.unsent() == shape_of(piece)
+    }
   }
 }

@@ -144,31 +144,7 @@ pub fn Playlist.headlines(self) -> List<Headline> {
 pub fn Playlist.on_air(self) -> HeadlineId? { @showing?.entry.id }
 
 pub fn Playlist.next_piece(edit self) -> Piece {
-  // A showing starts with the first character of the headline at the head.
-  claim if old @showing is none {
-    if old @order.size == 0 {
-      result is :idle and @showing is none
-    } else {
-      result == :character((old @order)[0].wording.characters[0])
-        and @showing is some(now)
-        and identical(now.entry, (old @order)[0])
-        and now.sent == 1
-    }
-  }
-
-  // It keeps to that wording, and breaks off only between words.
-  claim if old @showing is some(was) {
-    if was.sent == was.entry.wording.characters.size {
-      result is :end_mark and @showing is none
-    } else if was.is_between_words() and not (old self).is_led_by(was.entry) {
-      result is :break_mark and @showing is none
-    } else {
-      result == :character(was.entry.wording.characters[was.sent])
-        and @showing is some(now)
-        and identical(now.entry, was.entry)
-        and now.sent == was.sent + 1
-    }
-  }
+  claim @has_played(result, old self)
 
   // No word starts from a wording that's been replaced or withdrawn, or that has news ahead of it.
   claim if @showing is some(now)
@@ -176,13 +152,6 @@ pub fn Playlist.next_piece(edit self) -> Piece {
     @order.size > 0
       and @order[0].id == now.entry.id
       and @order[0].wording.characters == now.entry.wording.characters
-  }
-
-  // A headline loses its place, and its urgency, only when its latest wording has gone out whole.
-  claim if result is :end_mark and old @showing is some(was) {
-    (old self).sends_to_back(was.entry, self)
-  } else {
-    identical(@entries(), old @entries()) and @urgent_count == old @urgent_count
   }
 
   Showing { entry, sent } = @showing.take() else return @start_showing()
@@ -196,13 +165,6 @@ pub fn Playlist.next_piece(edit self) -> Piece {
   character = characters[sent]
   @showing = Showing { entry, sent: sent + 1 }
   :character(character)
-}
-
-// Returns what `next_piece` would, and the playlist that it would leave. Only claims call this.
-pub fn Playlist.played(self) -> (Piece, Playlist) {
-  var after = self
-  piece = after.next_piece()
-  (piece, after)
 }
 
 fn Playlist.is_at_head(self, entry: Entry) -> Bool {
@@ -256,6 +218,49 @@ fn Playlist.remove(edit self, place: Int) -> Entry {
 
 // The claims above are written in terms of these definitions, which are never compiled.
 
+// Whether this piece was the next to go out, and the playlist has moved on by just that piece.
+pub spec fn Playlist.has_played(self, piece: Piece, before: Playlist) -> Bool {
+  is_next = if before.showing is some(was) {
+    @has_continued(was, piece, before)
+  } else {
+    @has_started(piece, before)
+  }
+
+  // A headline loses its place, and its urgency, only when its latest wording has gone out whole.
+  is_next
+    and if piece is :end_mark and before.showing is some(was) {
+      before.sends_to_back(was.entry, self)
+    } else {
+      identical(@entries(), before.entries()) and @urgent_count == before.urgent_count
+    }
+}
+
+// A showing starts with the first character of the headline at the head.
+spec fn Playlist.has_started(self, piece: Piece, before: Playlist) -> Bool {
+  if before.order.size == 0 {
+    piece is :idle and @showing is none
+  } else {
+    piece == :character(before.order[0].wording.characters[0])
+      and @showing is some(now)
+      and identical(now.entry, before.order[0])
+      and now.sent == 1
+  }
+}
+
+// It keeps to that wording, and breaks off only between words.
+spec fn Playlist.has_continued(self, was: Showing, piece: Piece, before: Playlist) -> Bool {
+  if was.sent == was.entry.wording.characters.size {
+    piece is :end_mark and @showing is none
+  } else if was.is_between_words() and not before.is_led_by(was.entry) {
+    piece is :break_mark and @showing is none
+  } else {
+    piece == :character(was.entry.wording.characters[was.sent])
+      and @showing is some(now)
+      and identical(now.entry, was.entry)
+      and now.sent == was.sent + 1
+  }
+}
+
 spec fn Playlist.entries(self) -> [Entry] { @order.items() }
 
 spec fn Playlist.has(self, id: HeadlineId) -> Bool {
@@ -301,4 +306,13 @@ pub spec fn Playlist.is_showing(self, characters: [Char], sent: Int) -> Bool {
 // Whether the same wording is on air in both, and has got as far, or else neither has one.
 pub spec fn Playlist.has_showing_of(self, other: Playlist) -> Bool {
   identical(@showing, other.showing)
+}
+
+// The wording on air, and how many of its characters have gone out.
+pub spec fn Playlist.wording_on_air(self) -> [Char] {
+  if @showing is some(now) { now.entry.wording.characters } else { [] }
+}
+
+pub spec fn Playlist.sent(self) -> Int {
+  if @showing is some(now) { now.sent } else { 0 }
 }
