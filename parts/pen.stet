@@ -25,6 +25,7 @@ pub fn Pen.next_column(edit self, edit playlist: Playlist) -> Column {
 }
 
 fn glyph_for(piece: Piece) -> Glyph {
+  proved require if piece is :character(character) { font.glyph(character) is not none }
   claim result.shape() == shape_of(piece)
 
   match piece {
