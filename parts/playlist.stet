@@ -73,6 +73,14 @@ pub fn Playlist.submit(edit self, take wording: Wording, priority: Priority) -> 
     :routine => @order.push_back(entry)
     :urgent => {
       @order.insert(@urgent_count, entry)
+
+      // Without this step, the proof that ids stay distinct only just passes.
+      prove every i in 0..@order.size {
+        if i != place {
+          identical(@order[i], (old @order)[if i < place { i } else { i - 1 }])
+        }
+      }
+
       @urgent_count += 1
     }
   }
