@@ -16,6 +16,7 @@ Frame is Shown {
 
     var text = ""
     for row in 0..rows {
+      // The rows above this one have been printed.
       invariant text.bytes == top_lines(self, row)
 
       if row > 0 { text.push('\n') }

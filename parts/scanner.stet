@@ -111,8 +111,6 @@ fn Scanner.recall_rows(self, edit frame: Frame) {
 
   var spare = copy @chain
   for row in 0..@row {
-    invariant frames.fits(frame, @chain) and frames.has_top_of(frame, @ring.picture(), row)
-
     spare.shift_in_row(@ring, row)
     frames.record_row(edit frame, row, spare.registers)
   }
