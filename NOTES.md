@@ -21,8 +21,10 @@
 - A new routine headline joins the back of the running order, as does one that has just gone out whole.
 - An interrupted headline restarts as soon as no urgent one is waiting.
 - A headline that's in its last word finishes, and counts as shown, even if an urgent one has come.
-- A word has begun once its first column is on the sign. What's already on the sign always scrolls off
-  unchanged.
+- A word has begun once its first column is on the sign, which counts from the first pulse of the frame
+  that shows it. What's already on the sign always scrolls off unchanged.
+- A headline whose last word is "…" or "..." ends with three dots and a diamond, just as one that was
+  broken off does.
 - A corrected headline keeps its place and its urgency. If it isn't on air, it waits for its turn.
 - A correction to the same wording does nothing.
 - Any run of white space, even a no-break space, is one word boundary. A hyphen isn't one.

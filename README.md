@@ -57,27 +57,43 @@ a single pulse in 8 ns. `correct` and `withdraw` search the running order, which
 with 100,000 headlines.
 
 ## What's proved
-About the characters that are sent to the sign:
-- An urgent headline goes ahead of every routine one, and behind earlier urgent ones. Only the headline
-  at the head of that order can start a word, and only in its latest wording.
-- A headline is broken off only between words, and only if it's been overtaken, corrected or withdrawn.
-- A headline that's broken off keeps its place, and every showing starts from the first character.
-- Whatever edits come during a showing, its characters are the start of one wording, and are all of
-  it if it ends with a plain diamond (proved.stet).
+These hold for `Ribbon`'s own calls, on a sign of any size and speed, with edits between any two
+pulses. The claims are on its methods in ribbon.stet, and those about a run of calls are in proved.stet.
 
-About the sign:
-- The picture in the ring moves only at the start of a frame, and only by one column.
-- A single pulse shifts in the row's next dot, and moves each dot in the registers one lamp to the
-  left, across a seam if it's at one. The latches change only on a row's last pulse.
-- No index, shift or sum in the package's own code can go wrong, apart from a 64-bit count overflowing.
+About the headlines:
+- `submit` puts an urgent headline ahead of every routine one and behind earlier urgent ones, and a
+  routine one at the back. `correct` and `withdraw` change only the headline that they name. None of
+  them touches what's on the sign, and a call that's refused changes nothing.
+- Only the headline at the head of that order can start a word, and only in its latest wording.
+- A headline is broken off only between words, and only if its wording is no longer at the head. It
+  keeps its place, and every showing starts from the first character.
+- Each glyph comes onto the sign whole and in order. Whatever edits come during a showing, its columns
+  spell the start of one wording, and all of it if it ends with an end mark.
 
-## What's only tested
-- That the lamps and the frames show the ring's picture, and so that a reader sees no tearing, and
-  sees each column cross each seam once. `scan_row` and `next_frame` write a whole row at once, and
-  are compared with a plain sign that moves every dot on every pulse (tests/model.tests).
-- The font, the tidying of text, the turning of characters into columns, and the scrolling speed.
-  tests/street.tests reads frames back into words, and looks for splices and stale wording.
-- `Ribbon`'s own methods, which pass each call on to the proved parts.
+About the lamps:
+- The picture moves only at the start of a frame, by one column, once every `frames_per_step` frames.
+  So each column visits every lamp in turn, and crosses each seam exactly once.
+- A pulse moves each dot in the registers one lamp to the left, across a seam if it's at one. The lamps
+  change only when a row is complete, and then show that row of the picture, with the other rows dark.
+  That's so whether the row came by `pulse`, `scan_row` or `next_frame`.
+- A frame from `next_frame` or `next_frame_into` is that same picture, whether you read it by lamps or
+  by columns, or print it. So it's what the lamps showed, and no letter tears. That includes rows that
+  were lit before the call, and a reused frame from any other sign.
 
-A panel count, panel width, speed or lamp position that's out of range is checked at run time, and
-panics. So would a wording that couldn't be drawn, which `submit` and `correct` refuse first.
+No index, shift or sum in the package's own code can go wrong, apart from a 64-bit count overflowing.
+
+## Where the proofs stop
+They start from a headline's tidied text and from the font's glyphs, and take both as given. They
+assume the claims of Stet's standard library, and say nothing about time or memory. These are only tested:
+- Which texts are accepted, and how they're tidied: that white space, and nothing else, is a word
+  boundary, and that no word is changed (parts/wording.tests). It's proved only that the font can draw
+  every text that's accepted.
+- That each glyph looks like its character. tests/specimen.txt shows them all, and was proofread by eye.
+- Which failure a refused call gives, its message, and `==` on frames.
+
+The whole package is also compared with a plain sign that moves every dot on every pulse
+(tests/model.tests), and tests/street.tests reads frames back into words, and looks for splices and
+stale wording.
+
+A panel count, panel width, speed, panel number or lamp position that's out of range is checked at run
+time, and panics.
