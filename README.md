@@ -65,8 +65,8 @@ About the headlines:
   routine one at the back. `correct` and `withdraw` change only the headline that they name. None of
   them touches what's on the sign, and a call that's refused changes nothing.
 - Only the headline at the head of that order can start a word, and only in its latest wording.
-- A headline is broken off only between words, and only if its wording is no longer at the head. It
-  keeps its place, and every showing starts from the first character.
+- A headline is broken off only between words, and only if it's been overtaken, corrected or withdrawn.
+  It keeps its place, and every showing starts from the first character.
 - Each glyph comes onto the sign whole and in order. Whatever edits come during a showing, its columns
   spell the start of one wording, and all of it if it ends with an end mark.
 

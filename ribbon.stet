@@ -195,6 +195,7 @@ spec fn Ribbon.has_left_sign_alone(self, before: Ribbon) -> Bool {
   identical(@scanner, before.scanner)
     and identical(@pen, before.pen)
     and @playlist.has_showing_of(before.playlist)
+    and @playlist.has_kept_head_of(before.playlist)
 }
 
 // Whether the clock has run within one frame. If the picture was due to move, the column that came

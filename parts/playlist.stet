@@ -324,3 +324,16 @@ pub spec fn Playlist.wording_on_air(self) -> [Char] {
 pub spec fn Playlist.sent(self) -> Int {
   if @showing is some(now) { now.sent } else { 0 }
 }
+
+// Whether the head counts as the same version in both, if it's the same headline in the same words.
+// If it didn't, its showing would be broken off for nothing.
+pub spec fn Playlist.has_kept_head_of(self, other: Playlist) -> Bool {
+  if @order.size > 0
+      and other.order.size > 0
+      and @order[0].id == other.order[0].id
+      and @head_wording() == other.head_wording() {
+    identical(@order[0], other.order[0])
+  } else {
+    true
+  }
+}
