@@ -102,6 +102,21 @@ test "a corrected headline keeps its place and its urgency" {
   expect playlist.play(12) == " /Y Z◆E◆x◆b◆"
 }
 
+test "an urgent headline isn't kept off the sign by one that's corrected again and again" {
+  // The first is broken off each time, and the second is corrected in its last word.
+  rest = each(" votes counted", "")
+  var playlist = Playlist()
+  count = playlist.add("1000{rest}", :urgent)
+  var shown = playlist.play(1)
+  playlist.add("FIRE", :urgent)
+  for votes in 1001..1020 {
+    playlist.correct(count, Wording("{votes}{rest}"))
+    shown.add(playlist.play(2))
+  }
+
+  expect shown.starts_with(if rest == "" { "1000◆FIRE◆10" } else { "1000 /FIRE◆10" })
+}
+
 test "a correction that changes nothing doesn't restart the headline" {
   var playlist = Playlist()
   id = playlist.add("a b")
