@@ -89,6 +89,18 @@ pub fn make(edit sign: Ribbon, call: Call) {
     sign.headlines() == before.headlines()
   }
 
+  // An urgent headline that's waiting stays urgent, and each showing that starts brings it nearer.
+  claim every place, waiting in before.headlines() {
+    if waiting.priority is :urgent
+        and before.on_air() != waiting.id
+        and call != :withdraw(waiting.id) {
+      turns =
+        turns_before(before, place) - Int(before.on_air() is none and sign.on_air() is not none)
+      is_due_within(sign, waiting.id, place, turns)
+        or is_due_within(sign, waiting.id, place - 1, turns)
+    }
+  }
+
   match call {
     :submit(text, priority) => _ = sign.submit(text, priority) catch _ {}
     :correct(id, text) => sign.correct(id, text) catch _ {}
@@ -97,6 +109,46 @@ pub fn make(edit sign: Ribbon, call: Call) {
     :scan_row => sign.scan_row()
     :next_frame => _ = sign.next_frame()
   }
+}
+
+// Makes any calls until the urgent headline at this place comes on air or is withdrawn, and returns
+// how many other showings started first.
+pub fn wait_for_urgent(edit sign: Ribbon, place: Size, calls: [Call]) -> Int {
+  require place < sign.headlines().size and sign.headlines()[place].priority is :urgent
+  require sign.on_air() != sign.headlines()[place].id
+
+  // Whatever the newsroom does, it waits for no more showings than there are headlines still to
+  // start ahead of it.
+  claim result <= turns_before(old sign, place)
+
+  id = sign.headlines()[place].id
+  spec turns = turns_before(sign, place)
+  var showings = 0, at: Int = place
+  for call in calls {
+    invariant sign.on_air() != id and is_due_within(sign, id, at, turns - showings)
+
+    if call == :withdraw(id) { break }
+    was_off_air = sign.on_air() is none
+    make(edit sign, call)
+    if sign.on_air() == id { break }
+    if was_off_air and sign.on_air() is not none { showings += 1 }
+    if sign.headlines().get(at)?.id != id { at -= 1 }
+  }
+
+  showings
+}
+
+// How many headlines are ahead of this place, apart from one that has already started.
+spec fn turns_before(sign: Ribbon, place: Int) -> Int {
+  place - Int(sign.headlines().size > 0 and sign.on_air() == sign.headlines()[0].id)
+}
+
+// Whether this headline is urgent, at this place, and has at most this many turns before it.
+spec fn is_due_within(sign: Ribbon, id: HeadlineId, place: Int, turns: Int) -> Bool {
+  0 <= place < sign.headlines().size
+    and sign.headlines()[place].id == id
+    and sign.headlines()[place].priority is :urgent
+    and turns_before(sign, place) <= turns
 }
 
 // Looks at the lamps at any instant before a frame's bottom row is lit, makes any calls, and reads
