@@ -39,7 +39,7 @@ stills, and `tmp/demo --live` moves the sign in your terminal.
 |-|-|
 | `Ribbon(panels, panel_width, frames_per_step = 1)` | Makes a dark sign, 8 lamps high. A panel is 1 to 64 lamps wide. |
 | `submit(text, priority = :routine)` | Adds a headline, and returns its id. An `:urgent` one cuts in at the next word boundary, and the one it interrupts restarts afterward. |
-| `correct(id, text)` | Replaces a wording. If it's on air, the old one stops at the next word boundary, and the new one starts from its beginning. |
+| `correct(id, text)` | Replaces a wording. If it's on air, the old one stops at the next word boundary, and the new one starts from its beginning, after any urgent ones that are waiting. |
 | `withdraw(id)` | Removes a headline. If it's on air, it stops at the next word boundary. |
 | `headlines()`, `on_air()` | The running order, and the headline that's coming in. |
 | `next_frame()`, `next_frame_into(edit frame)` | Finishes a scan, and returns what the lamps showed. A `Frame` has `is_lit(x, row)` and `column(x)`, and prints as above. |
@@ -66,7 +66,10 @@ About the headlines:
   them touches what's on the sign, and a call that's refused changes nothing.
 - Only the headline at the head of that order can start a word, and only in its latest wording.
 - A headline is broken off only between words, and only if it's been overtaken, corrected or withdrawn.
-  It keeps its place, and every showing starts from the first character.
+  It keeps its place, except that an urgent one goes behind the other urgent ones. Every showing starts
+  from the first character.
+- An urgent headline waits for no more showings than there are headlines ahead of it, however often
+  they're corrected.
 - Each glyph comes onto the sign whole and in order. Whatever edits come during a showing, its columns
   spell the start of one wording, and all of it if it ends with an end mark.
 

@@ -84,9 +84,16 @@ pub fn make(edit sign: Ribbon, call: Call) {
       and first.text.char_list() == sign.wording_on_air()
   }
 
-  // The clock changes the running order only at an end mark, so an interrupted headline isn't lost.
+  // An interrupted headline isn't lost. Short of an end mark, the clock leaves the running order
+  // alone, except that an urgent headline that's broken off goes behind the other urgent ones.
   claim if call.runs_clock() and not (starts_glyph and is_at_end(before)) {
-    sign.headlines() == before.headlines()
+    listed = before.headlines()
+    urgent = listed.count(headline => headline.priority is :urgent)
+    if urgent > 0 and before.on_air() == listed[0].id and sign.on_air() is none {
+      sign.headlines() == listed[1..urgent] + [listed[0]] + listed[urgent..]
+    } else {
+      sign.headlines() == listed
+    }
   }
 
   // An urgent headline that's waiting stays urgent, and each showing that starts brings it nearer.

@@ -76,7 +76,7 @@ pub fn Ribbon.submit(edit self, text: Str, priority: Priority = :routine) -> ign
 }
 
 // Replaces a headline's wording. If it's on air, the old wording stops at the next word boundary,
-// and the new one starts from its beginning.
+// and the new one starts from its beginning, after any urgent headlines that are waiting.
 pub fn Ribbon.correct(edit self, id: HeadlineId, text: Str) fails UnknownHeadline | BadWording {
   claim @has_left_sign_alone(old self)
   claim if Wording(text) returns words and (old self).lists(id) {

@@ -2,8 +2,8 @@
 //
 // One rule drives it: at each word boundary, a showing carries on only if its wording is still at
 // the head of the running order. So an urgent headline, a correction and a withdrawal only have to
-// edit that order. A headline keeps its place until its latest wording has gone out whole, so one
-// that was broken off comes up again by itself.
+// edit that order. A headline goes to the back only when its latest wording has gone out whole, so
+// one that was broken off comes up again by itself.
 
 import ./wording { Wording }
 
@@ -165,11 +165,15 @@ pub fn Playlist.next_piece(edit self) -> Piece {
   Showing { entry, sent } = @showing.take() else return @start_showing()
   characters = entry.wording.characters
   if sent == characters.size {
-    @send_to_back(entry)
+    if @is_outdated_urgent(entry) { @give_way() } else { @send_to_back(entry) }
     return :end_mark
   }
 
-  if characters[sent - 1] == ' ' and not @is_at_head(entry) { return :break_mark }
+  if characters[sent - 1] == ' ' and not @is_at_head(entry) {
+    if @is_outdated_urgent(entry) { @give_way() }
+    return :break_mark
+  }
+
   character = characters[sent]
   @showing = Showing { entry, sent: sent + 1 }
   :character(character)
@@ -177,6 +181,30 @@ pub fn Playlist.next_piece(edit self) -> Piece {
 
 fn Playlist.is_at_head(self, entry: Entry) -> Bool {
   @order.first() is some(head) and head.is_same_version(entry)
+}
+
+// Whether this is an urgent headline that was corrected while it was on air.
+fn Playlist.is_outdated_urgent(self, shown: Entry) -> Bool {
+  @urgent_count > 0 and @order[0].id == shown.id and not @order[0].is_same_version(shown)
+}
+
+// Sends the head behind the other urgent headlines. If it started again ahead of them, a run of
+// corrections could keep them off the sign for good.
+fn Playlist.give_way(edit self) {
+  require @urgent_count > 0
+  claim @has_given_way(old self) and identical(@showing, old @showing)
+
+  head = @remove(0)
+  spec rest = @order
+  @order.insert(@urgent_count, head)
+  prove every i in 0..@order.size {
+    if i != @urgent_count {
+      identical(@order[i], rest[if i < @urgent_count { i } else { i - 1 }])
+    }
+  }
+
+  @urgent_count += 1
+  prove @has_given_way(old self)
 }
 
 fn Playlist.start_showing(edit self) -> Piece {
@@ -234,9 +262,12 @@ pub spec fn Playlist.has_played(self, piece: Piece, before: Playlist) -> Bool {
     @has_started(piece, before)
   }
 
-  // A headline loses its place, and its urgency, only when its latest wording has gone out whole.
+  // A headline goes to the back, and loses its urgency, only when its latest wording has gone out
+  // whole.
   is_next
-    and if piece is :end_mark and before.showing is some(was) {
+    and if @showing is none and before.has_corrected_urgent_on_air() {
+      @has_given_way(before)
+    } else if piece is :end_mark and before.showing is some(was) {
       before.sends_to_back(was.entry, self)
     } else {
       identical(@entries(), before.entries()) and @urgent_count == before.urgent_count
@@ -299,6 +330,24 @@ spec fn Playlist.sends_to_back(self, entry: Entry, after: Playlist) -> Bool {
   } else {
     identical(after.entries(), @entries()) and after.urgent_count == @urgent_count
   }
+}
+
+spec fn Playlist.has_corrected_urgent_on_air(self) -> Bool {
+  @showing is some(now)
+    and @urgent_count > 0
+    and @order[0].id == now.entry.id
+    and not @is_led_by(now.entry)
+}
+
+// Whether the head has become the last of the urgent headlines, and nothing else has changed
+// places.
+spec fn Playlist.has_given_way(self, before: Playlist) -> Bool {
+  last = @urgent_count - 1
+  @urgent_count == before.urgent_count
+    and @order.size == before.order.size
+    and every i in 0..@order.size {
+      identical(@order[i], before.order[if i < last { i + 1 } else if i == last { 0 } else { i }])
+    }
 }
 
 // The wording at the head of the running order.

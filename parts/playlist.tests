@@ -90,7 +90,7 @@ test "a correction during the last word goes out next" {
   expect playlist.play(14) == "1◆won 42◆next◆"
 }
 
-test "a corrected headline keeps its place and its urgency" {
+test "a corrected headline keeps its place, but an urgent one on air follows other urgent ones" {
   var playlist = Playlist()
   waiting = playlist.add("a")
   playlist.add("b")
@@ -99,7 +99,7 @@ test "a corrected headline keeps its place and its urgency" {
   playlist.correct(waiting, Wording("x"))
   playlist.correct(urgent, Wording("Y Z"))
   playlist.add("E", :urgent)
-  expect playlist.play(12) == " /Y Z◆E◆x◆b◆"
+  expect playlist.play(12) == " /E◆Y Z◆x◆b◆"
 }
 
 test "an urgent headline isn't kept off the sign by one that's corrected again and again" {

@@ -42,6 +42,13 @@ fn Desk.headlines(self) -> List<Headline> {
     + @routine.map(story => Headline { id: story.id, text: story.text, priority: :routine })
 }
 
+// A story that's still urgent has had its turn, and queues again.
+fn Desk.go_off_air(edit self) {
+  @urgent =
+    @urgent.filter(story => @on_air != story.id) + @urgent.filter(story => @on_air == story.id)
+  @on_air = none
+}
+
 // Returns the glyphs of the next word and its space, or of a mark.
 fn Desk.next_glyphs(edit self) -> List<font.Glyph> {
   if @on_air is none {
@@ -56,10 +63,10 @@ fn Desk.next_glyphs(edit self) -> List<font.Glyph> {
       @routine.push(story)
     }
 
-    @on_air = none
+    @go_off_air()
     return [font.end_mark]
   } else if @is_outdated or (not @is_on_air_urgent and not @urgent.is_empty()) {
-    @on_air = none
+    @go_off_air()
     return [font.break_mark]
   }
 
