@@ -33,7 +33,7 @@ fn main() {
 
 A diamond ends each headline, and three dots before it show that one was broken off.
 For a longer story, build the demo with `stet build demo/main.stet -o tmp/demo`. `tmp/demo` prints
-stills, and `tmp/demo --live` moves the sign in your terminal.
+stills, and `tmp/demo --live` moves the sign in your terminal. Both need 76 columns.
 
 | Call | What it does |
 |-|-|

@@ -3,8 +3,9 @@
 
 import ribbon { Frame, Ribbon }
 
+// With a bar at each seam, the sign fits in a terminal of 80 columns.
 const panels = 3
-const panel_width = 32
+const panel_width = 24
 const frame_count = 576
 
 // Draws two rows of lamps on each line, with a bar at each seam.
