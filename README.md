@@ -63,7 +63,8 @@ pulses. The claims are on its methods in ribbon.stet, and those about a run of c
 About the headlines:
 - `submit` puts an urgent headline ahead of every routine one and behind earlier urgent ones, and a
   routine one at the back. `correct` and `withdraw` change only the headline that they name. None of
-  them touches what's on the sign, and a call that's refused changes nothing.
+  them touches what's on the sign, and a call that's refused changes nothing. A ribbon never gives out
+  the same id twice.
 - Only the headline at the head of that order can start a word, and only in its latest wording.
 - A headline is broken off only between words, and only if it's been overtaken, corrected or withdrawn.
   It keeps its place, except that an urgent one goes behind the other urgent ones. Every showing starts

@@ -45,6 +45,7 @@ pub type Playlist {
     every j in 0..i { @order[i].id != @order[j].id }
   }
   claim if @showing is some(showing) { Int(showing.entry.id) <= @submitted }
+  claim every pub method { @submitted >= old @submitted }
 
   // The count of corrections can be trusted to tell whether the wording on air is still current.
   claim if @showing is some(showing) {
@@ -64,6 +65,7 @@ pub fn Playlist.submit(edit self, take wording: Wording, priority: Priority) -> 
   claim @order.size == old @order.size + 1 and identical(@entries().without(place), old @entries())
   claim @order[place].id == result and @order[place].wording.characters == (old wording).characters
   claim @urgent_count == old @urgent_count + Int(priority is :urgent)
+  claim Int(result) > old @submitted
   claim identical(@showing, old @showing)
 
   @submitted += 1
