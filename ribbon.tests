@@ -69,3 +69,8 @@ test "a refused call changes nothing" {
   expect sign.correct(HeadlineId(99), "Bye") fails UnknownHeadline { .. }
   expect sign.headlines() == [Headline { id, text: "Hi", priority: :routine }]
 }
+
+test "a refusal says what was wrong" {
+  expect "{BadWording.blank}" == "the headline has no words"
+  expect "{UnknownHeadline { id: HeadlineId(99) }}" == "there's no headline 99"
+}
