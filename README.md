@@ -51,10 +51,11 @@ one byte for each column of lamps, so keep the frames that you want to see again
 
 The font, in parts/font.txt, has ASCII, most Western European letters, and newsroom punctuation. A
 blank headline, a character that the font lacks, or an unknown id makes a call fail and change nothing.
+An id is only good for the ribbon that gave it, and another ribbon may take it for one of its own.
 
 On one x86-64 core, bench/main.stet scans a frame of 32 panels of 32 lamps in 0.4 µs, and gives them
 a single pulse in 8 ns. `correct` and `withdraw` search the running order, which takes about 30 µs
-with 100,000 headlines.
+with 100,000 headlines. An urgent `submit` also takes longer as the order grows.
 
 ## What's proved
 These hold for `Ribbon`'s own calls, on a sign of any size and speed, with edits between any two
