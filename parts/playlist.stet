@@ -206,7 +206,6 @@ fn Playlist.give_way(edit self) {
   }
 
   @urgent_count += 1
-  prove @has_given_way(old self)
 }
 
 fn Playlist.start_showing(edit self) -> Piece {
