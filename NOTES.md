@@ -1,26 +1,13 @@
 # Notes
 
 ## Open questions about the spec
-- **May one urgent headline cut into another?** Here it may not. Urgent headlines go out whole, in
-  the order they came, since otherwise a burst of them would leave none readable. But one that's
-  corrected on air starts again behind the others, so its correction waits for them.
-- **Should a correction wait for the old wording to finish?** Here it doesn't. A wording that's known
-  to be wrong stops at the next word boundary, and the new one starts from its beginning.
 - **Should a headline that keeps being corrected lose its turn?** Here it starts again each time. So a
   live score that changes faster than it scrolls is never shown whole, and no other routine headline
   is shown until it settles. It could go to the back instead, but then a correction would wait a lap.
-- **Should a correction to a headline that has just gone out jump the queue?** Here it waits a whole lap,
-  even if the wrong wording is still crossing the sign. To hurry it, withdraw it and submit an urgent one.
 - **Is a no-break space a word boundary?** Here it is, so "$5 billion" or "2 000 000" can be broken off
   as "$5" or "2 000", even if typed with one. If it weren't, text that's full of them would delay urgent news.
-- **Should the break mark be one that no text can imitate?** Here a headline whose last word is "…" or
-  "..." ends with three dots and a diamond, just as one that was broken off does.
 - **Should a frame be readable after its last row is lit?** Here `next_frame` then gives the following
   one. A caller who finishes a frame by `pulse` or `scan_row` has to read each row with `is_lit` as it's lit.
-- **Should one ribbon refuse another's ids?** Here each counts from 1, so an id from another ribbon
-  corrects or withdraws whichever headline has that number, with no warning.
-- **How often is a headline shown?** Here headlines take turns until they're withdrawn. An urgent one
-  is urgent until it has gone out whole once, and then takes turns with the others.
 
 ## Rules that must always hold
 1. An urgent headline cuts in at the next word boundary: never inside a word, and never a word late.
@@ -33,6 +20,13 @@
 7. A frame that's read back is what the lamps showed.
 
 ## Other rules that a user would notice
+- Headlines take turns until they're withdrawn. An urgent one is urgent until it has gone out whole
+  once, and then takes turns with the others.
+- One urgent headline never cuts into another. They go out in the order they came, but one that's
+  corrected on air starts again behind the other urgent ones, so its correction waits for them.
+- A correction doesn't wait for the old wording to finish, but only for its next word boundary.
+- A correction to a headline that has just gone out waits a whole lap, even if the wrong wording is
+  still crossing the sign. To hurry it, withdraw it and submit an urgent one.
 - A new routine headline joins the back of the running order, as does one that has just gone out whole.
 - An interrupted headline restarts as soon as no urgent one is waiting.
 - A headline that's in its last word finishes, and counts as shown, even if an urgent one has come.
@@ -41,6 +35,10 @@
 - A corrected headline keeps its urgency. If it isn't on air, it keeps its place and waits for its turn.
 - A correction to the same wording does nothing.
 - Any run of white space is one word boundary. A hyphen isn't one.
+- Text may imitate the break mark. A headline whose last word is "…" or "..." ends with three dots and
+  a diamond, just as one that was broken off does.
+- Each ribbon counts its ids from 1, so an id from another ribbon corrects or withdraws whichever
+  headline has that number, with no warning.
 - Two frames are `==` only if their signs have the same panels, even when the same lamps are lit.
 - With no headlines, the sign scrolls dark.
 - If `next_frame` is called partway through a scan, it finishes that frame, and reads the rows that
