@@ -93,3 +93,76 @@ test "a reader sees only whole words of one wording, and never one that's out of
     showing = ""
   }
 }
+
+// Runs the sign for as long as this text takes to come in, and checks that it did. The playlist
+// hasn't been asked for more, so an edit that follows comes during the last character.
+fn expect_next(edit sign: Ribbon, text: Str) {
+  columns = text.char_list().flat_map(character => columns_of(character))
+  expect List.filled_by(columns.size, _ => sign.next_frame().column(sign.width() - 1)) == columns
+}
+
+test "a live score doesn't keep another headline off the sign" {
+  var sign = Ribbon(1, 8), columns = List<u8>()
+  score = sign.submit("Votes counted so far 0")
+  sign.submit("Rain by noon")
+  for n in 1..=12_000 {
+    columns.push(sign.next_frame().column(7))
+    if n % 40 == 0 { sign.correct(score, "Votes counted so far {n}") }
+  }
+
+  expect columns.contains("Rain by noon◆".char_list().flat_map(character => columns_of(character)))
+}
+
+test "a routine headline gets one fresh start in each turn" {
+  var sign = Ribbon(1, 8)
+  id = sign.submit("A 1")
+  sign.submit("B")
+  sign.submit("C")
+  expect_next(edit sign, "A")
+  sign.correct(id, "A 2")
+  expect_next(edit sign, " /A")
+  sign.correct(id, "A 3")
+  expect_next(edit sign, " /B◆C◆A")
+  sign.correct(id, "A 4")
+  expect_next(edit sign, " /A 4◆B◆C◆")
+}
+
+test "corrections in the last word count too, and several in one showing count once" {
+  var sign = Ribbon(1, 8)
+  id = sign.submit("1")
+  sign.submit("B")
+  expect_next(edit sign, "1")
+  sign.correct(id, "2")
+  sign.correct(id, "3")
+  expect_next(edit sign, "◆3")
+  sign.correct(id, "4")
+  expect_next(edit sign, "◆B◆4◆B◆")
+}
+
+test "a showing that's broken off only for urgent news neither counts nor clears the count" {
+  var sign = Ribbon(1, 8)
+  id = sign.submit("A 1")
+  sign.submit("B")
+  expect_next(edit sign, "A")
+  sign.submit("X", :urgent)
+  expect_next(edit sign, " /X◆A")
+  sign.correct(id, "A 2")
+  expect_next(edit sign, " /A")
+  sign.submit("Y", :urgent)
+  expect_next(edit sign, " /Y◆A")
+  sign.correct(id, "A 3")
+  expect_next(edit sign, " /B◆X◆Y◆A 3◆B◆")
+}
+
+test "an urgent headline starts again however often it's corrected" {
+  var sign = Ribbon(1, 8)
+  sign.submit("B")
+  id = sign.submit("U 1", :urgent)
+  for n in 2..=4 {
+    expect_next(edit sign, "U")
+    sign.correct(id, "U {n}")
+    expect_next(edit sign, " /")
+  }
+
+  expect_next(edit sign, "U 4◆B◆U 4◆")
+}
