@@ -158,6 +158,53 @@ spec fn is_due_within(sign: Ribbon, id: HeadlineId, place: Int, turns: Int) -> B
     and turns_before(sign, place) <= turns
 }
 
+// Makes any calls until the routine headline at this place comes on air or is withdrawn, and counts
+// the showings that another has as a routine headline, including one that's under way. It leaves
+// out those that are broken off only for urgent news.
+pub fn wait_for_routine(
+  edit sign: Ribbon,
+  place: Size,
+  other: HeadlineId,
+  calls: [Call],
+) -> ProofOnly<Int> {
+  require place < sign.headlines().size and sign.headlines()[place].priority is :routine
+  require sign.on_air() != sign.headlines()[place].id
+
+  // Whatever the newsroom does, it waits for at most two showings of each routine headline ahead of
+  // it, and for none of any other.
+  claim result <= if is_routine_ahead(old sign, other, place) { 2 } else { 0 }
+
+  id = sign.headlines()[place].id
+  spec var showings = Int(sign.on_air() == other and is_routine_ahead(sign, other, place))
+  for call in calls {
+    if call == :withdraw(id) { break }
+    spec before = sign
+    make(edit sign, call)
+    if sign.on_air() == id { break }
+    spec showings += change_in_showings(other, before, sign)
+  }
+
+  proof_only(showings)
+}
+
+spec fn is_routine_ahead(sign: Ribbon, id: HeadlineId, place: Int) -> Bool {
+  any ahead, headline in sign.headlines() {
+    ahead < place and headline.id == id and headline.priority is :routine
+  }
+}
+
+// A routine showing counts from its start, and is taken back if it's broken off only for urgent
+// news.
+spec fn change_in_showings(id: HeadlineId, before: Ribbon, after: Ribbon) -> Int {
+  if before.on_air() is none and after.on_air() == id {
+    Int(before.headlines().first()?.priority == :routine)
+  } else if before.on_air() == id and after.on_air() is none {
+    -Int(before.is_only_overtaken() and not is_at_end(before))
+  } else {
+    0
+  }
+}
+
 // Looks at the lamps at any instant before a frame's bottom row is lit, makes any calls, and reads
 // that frame back. It returns none if the calls finished the frame first.
 pub fn read_back_later(edit sign: Ribbon, calls: [Call]) -> Frame? {

@@ -187,6 +187,7 @@ spec fn Ribbon.lists(self, id: HeadlineId) -> Bool {
 internal spec fn Ribbon.scan(self) -> Scanner { @scanner }
 internal spec fn Ribbon.wording_on_air(self) -> [Char] { @playlist.wording_on_air() }
 internal spec fn Ribbon.sent(self) -> Int { @playlist.sent() }
+internal spec fn Ribbon.is_only_overtaken(self) -> Bool { @playlist.is_only_overtaken() }
 internal spec fn Ribbon.unsent(self) -> [font.Column] { @pen.unsent() }
 
 // Whether an edit has touched only the running order, and not the lamps, the picture, the glyph

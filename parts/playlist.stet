@@ -351,6 +351,14 @@ spec fn Playlist.has_given_way(self, before: Playlist) -> Bool {
     }
 }
 
+// Whether urgent news is waiting for a routine headline that's on air, and hasn't been corrected or
+// withdrawn.
+pub spec fn Playlist.is_only_overtaken(self) -> Bool {
+  @showing is some(now)
+    and @urgent_count > 0
+    and any i in @urgent_count..@order.size { identical(@order[i], now.entry) }
+}
+
 // The wording at the head of the running order.
 pub spec fn Playlist.head_wording(self) -> [Char] {
   if @order.size > 0 { @order[0].wording.characters } else { [] }
