@@ -1,9 +1,6 @@
 # Notes
 
 ## Open questions about the spec
-- **Should a headline that keeps being corrected lose its turn?** Here it starts again each time. So a
-  live score that changes faster than it scrolls is never shown whole, and no other routine headline
-  is shown until it settles. It could go to the back instead, but then a correction would wait a lap.
 - **Is a no-break space a word boundary?** Here it is, so "$5 billion" or "2 000 000" can be broken off
   as "$5" or "2 000", even if typed with one. If it weren't, text that's full of them would delay urgent news.
 - **Should a frame be readable after its last row is lit?** Here `next_frame` then gives the following
@@ -18,6 +15,8 @@
 5. Letters never tear. All the rows of a frame show the same picture.
 6. Each column crosses each panel seam exactly once. None is dropped or doubled.
 7. A frame that's read back is what the lamps showed.
+8. However often headlines are corrected, a waiting routine headline waits for at most two showings of
+   each routine one ahead of it, not counting those broken off only for urgent news.
 
 ## Other rules that a user would notice
 - Headlines take turns until they're withdrawn. An urgent one is urgent until it has gone out whole
@@ -28,8 +27,16 @@
 - A correction to a headline that has just gone out waits a whole lap, even if the wrong wording is
   still crossing the sign. To hurry it, withdraw it and submit an urgent one.
 - A new routine headline joins the back of the running order, as does one that has just gone out whole.
-- An interrupted headline restarts as soon as no urgent one is waiting.
-- A headline that's in its last word finishes, and counts as shown, even if an urgent one has come.
+- An interrupted headline restarts as soon as no urgent one is waiting, unless its turn has ended.
+- A routine headline gets one fresh start in each turn. The first time that a showing of it ends with
+  its wording corrected, whether broken off or in its last word, it keeps its place. The second time, it
+  goes to the back in its latest wording. Going to the back, for either reason, clears the count.
+- Several corrections during one showing count once, even if the last puts the old wording back. One
+  that comes off air doesn't count, and nor does one to an urgent headline.
+- A showing that's broken off only for urgent news neither counts nor clears the count. If it was also
+  corrected, it counts.
+- A headline that's in its last word finishes, even if an urgent one has come. It counts as shown
+  unless it was corrected.
 - A word has begun once its first column is on the sign, which counts from the first pulse of the frame
   that shows it. What's already on the sign always scrolls off unchanged.
 - A corrected headline keeps its urgency. If it isn't on air, it keeps its place and waits for its turn.

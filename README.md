@@ -39,7 +39,7 @@ stills, and `tmp/demo --live` moves the sign in your terminal. Both need 76 colu
 |-|-|
 | `Ribbon(panels, panel_width, frames_per_step = 1)` | Makes a dark sign, 8 lamps high. A panel is 1 to 64 lamps wide. |
 | `submit(text, priority = :routine)` | Adds a headline, and returns its id. An `:urgent` one cuts in at the next word boundary, and the one it interrupts restarts afterward. |
-| `correct(id, text)` | Replaces a wording. If it's on air, the old one stops at the next word boundary, and the new one starts from its beginning, after any urgent ones that are waiting. |
+| `correct(id, text)` | Replaces a wording. If it's on air, the old one stops at the next word boundary, and the new one starts from its beginning, after any urgent ones that are waiting. A routine headline gets one such fresh start in each turn, and the second time it goes to the back. |
 | `withdraw(id)` | Removes a headline. If it's on air, it stops at the next word boundary. |
 | `headlines()`, `on_air()` | The running order, and the headline that's coming in. |
 | `next_frame()`, `next_frame_into(edit frame)` | Finishes a scan, and returns what the lamps showed. A `Frame` has `is_lit(x, row)` and `column(x)`, and prints as above. |
@@ -48,6 +48,9 @@ stills, and `tmp/demo --live` moves the sign in your terminal. Both need 76 colu
 
 The package has no clock, so call it at your own frame rate. Its only picture memory is a ring with
 one byte for each column of lamps, so keep the frames that you want to see again.
+
+A headline that's always corrected before its last word ends never counts as shown. If it's routine, the
+others still get their turns. If it's urgent, it stays urgent, and keeps the routine ones waiting.
 
 The font, in parts/font.txt, has ASCII, most Western European letters, and newsroom punctuation. A
 blank headline, a character that the font lacks, or an unknown id makes a call fail and change nothing.
@@ -68,10 +71,15 @@ About the headlines:
   the same id twice.
 - Only the headline at the head of that order can start a word, and only in its latest wording.
 - A headline is broken off only between words, and only if it's been overtaken, corrected or withdrawn.
-  It keeps its place, except that an urgent one goes behind the other urgent ones. Every showing starts
-  from the first character.
+  Every showing starts from the first character.
+- A headline that's broken off, or corrected in its last word, keeps its place, with two exceptions. An
+  urgent one goes behind the other urgent ones. A routine one goes to the back the second time in a turn
+  that a showing ends with its wording corrected.
 - An urgent headline waits for no more showings than there are headlines ahead of it, however often
   they're corrected.
+- A routine headline waits for at most two showings of each routine one ahead of it, and for none of one
+  behind it. That leaves out showings that are broken off only for urgent news, and the urgent news
+  itself, which has no limit.
 - Each glyph comes onto the sign whole and in order. Whatever edits come during a showing, its columns
   spell the start of one wording, and all of it if it ends with an end mark.
 

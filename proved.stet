@@ -85,12 +85,17 @@ pub fn make(edit sign: Ribbon, call: Call) {
   }
 
   // An interrupted headline isn't lost. Short of an end mark, the clock leaves the running order
-  // alone, except that an urgent headline that's broken off goes behind the other urgent ones.
+  // alone, except that an urgent headline that's broken off goes behind the other urgent ones, and
+  // a routine one that's corrected after its fresh start goes to the back.
   claim if call.runs_clock() and not (starts_glyph and is_at_end(before)) {
     listed = before.headlines()
     urgent = listed.count(headline => headline.priority is :urgent)
     if urgent > 0 and before.on_air() == listed[0].id and sign.on_air() is none {
       sign.headlines() == listed[1..urgent] + [listed[0]] + listed[urgent..]
+    } else if sign.on_air() is none
+        and before.list().has_corrected_routine_on_air()
+        and before.list().restarted() == before.on_air() {
+      sign.headlines() == listed.without(urgent) + [listed[urgent]]
     } else {
       sign.headlines() == listed
     }
@@ -108,6 +113,20 @@ pub fn make(edit sign: Ribbon, call: Call) {
     }
   }
 
+  perform(edit sign, call)
+
+  // The clock moves a waiting urgent headline up only when the head goes off air.
+  prove if call.runs_clock() {
+    every place, waiting in before.headlines() {
+      if waiting.priority is :urgent and before.on_air() != waiting.id {
+        now = place - Int(before.on_air() == before.headlines()[0].id and sign.on_air() is none)
+        sign.headlines()[now].id == waiting.id and sign.headlines()[now].priority is :urgent
+      }
+    }
+  }
+}
+
+fn perform(edit sign: Ribbon, call: Call) {
   match call {
     :submit(text, priority) => _ = sign.submit(text, priority) catch _ {}
     :correct(id, text) => sign.correct(id, text) catch _ {}
@@ -158,50 +177,59 @@ spec fn is_due_within(sign: Ribbon, id: HeadlineId, place: Int, turns: Int) -> B
     and turns_before(sign, place) <= turns
 }
 
-// Makes any calls until the routine headline at this place comes on air or is withdrawn, and counts
-// the showings that another has as a routine headline, including one that's under way. It leaves
-// out those that are broken off only for urgent news.
+// Makes any calls until the routine headline `id` comes on air or is withdrawn, and counts the
+// showings that `other` has as a routine headline, including one that's under way. It leaves out
+// those that are broken off only for urgent news.
 pub fn wait_for_routine(
   edit sign: Ribbon,
-  place: Size,
+  id: HeadlineId,
   other: HeadlineId,
   calls: [Call],
 ) -> ProofOnly<Int> {
-  require place < sign.headlines().size and sign.headlines()[place].priority is :routine
-  require sign.on_air() != sign.headlines()[place].id
+  proved require sign.list().is_waiting(id)
+  spec allowed = if (old sign).list().is_routine_ahead(other, id) { 2 } else { 0 }
 
   // Whatever the newsroom does, it waits for at most two showings of each routine headline ahead of
   // it, and for none of any other.
-  claim result <= if is_routine_ahead(old sign, other, place) { 2 } else { 0 }
+  claim result <= allowed
 
-  id = sign.headlines()[place].id
-  spec var showings = Int(sign.on_air() == other and is_routine_ahead(sign, other, place))
+  spec var showings = Int(sign.on_air() == other and sign.list().is_routine_ahead(other, id))
   for call in calls {
+    invariant sign.list().is_waiting(id)
+    invariant showings + sign.list().showings_left(other, id) <= allowed
+
     if call == :withdraw(id) { break }
     spec before = sign
-    make(edit sign, call)
+    make_while_waiting(edit sign, call, id, other)
     if sign.on_air() == id { break }
-    spec showings += change_in_showings(other, before, sign)
+    spec showings += sign.list().change_in_showings(other, before.list())
   }
 
   proof_only(showings)
 }
 
-spec fn is_routine_ahead(sign: Ribbon, id: HeadlineId, place: Int) -> Bool {
-  any ahead, headline in sign.headlines() {
-    ahead < place and headline.id == id and headline.priority is :routine
-  }
-}
+// One call of that wait.
+fn make_while_waiting(edit sign: Ribbon, call: Call, id: HeadlineId, other: HeadlineId) {
+  proved require sign.list().is_waiting(id) and call != :withdraw(id)
+  claim sign.on_air() == id or sign.list().has_kept_in_line(id, other, (old sign).list())
 
-// A routine showing counts from its start, and is taken back if it's broken off only for urgent
-// news.
-spec fn change_in_showings(id: HeadlineId, before: Ribbon, after: Ribbon) -> Int {
-  if before.on_air() is none and after.on_air() == id {
-    Int(before.headlines().first()?.priority == :routine)
-  } else if before.on_air() == id and after.on_air() is none {
-    -Int(before.is_only_overtaken() and not is_at_end(before))
+  spec before = sign
+  perform(edit sign, call)
+  spec was = before.list()
+  spec now = sign.list()
+  proof if not call.runs_clock() {
+    prove now.has_showing_of(was) and now.on_air() == was.on_air()
+    prove now.restarted() == was.restarted()
+      or (now.restarted() is none and was.restarted() is some(gone) and now.rank(gone) < 0)
+    prove now.rank(id) >= 0
+    prove if now.is_routine_ahead(other, id) { was.is_routine_ahead(other, id) }
+    prove now.has_kept_in_line(id, other, was)
+  } else if is_glyph_due(before) {
+    prove any piece: Piece { now.has_played(piece, was) }
+    playlist.playing_keeps_in_line(was, now, id, other)
   } else {
-    0
+    prove identical(now, was)
+    prove now.has_kept_in_line(id, other, was)
   }
 }
 

@@ -61,7 +61,7 @@ pub fn Ribbon.submit(edit self, text: Str, priority: Priority = :routine) -> ign
     before.size
   }
 
-  claim @has_left_sign_alone(old self)
+  claim @has_left_sign_alone(old self) and @playlist.restarted() == old @playlist.restarted()
   claim if Wording(text) returns words {
     succeeds
       and not (old self).lists(result)
@@ -76,9 +76,10 @@ pub fn Ribbon.submit(edit self, text: Str, priority: Priority = :routine) -> ign
 }
 
 // Replaces a headline's wording. If it's on air, the old wording stops at the next word boundary,
-// and the new one starts from its beginning, after any urgent headlines that are waiting.
+// and the new one starts from its beginning, after any urgent headlines that are waiting. A routine
+// headline gets one such fresh start in each turn, and the second time it goes to the back.
 pub fn Ribbon.correct(edit self, id: HeadlineId, text: Str) fails UnknownHeadline | BadWording {
-  claim @has_left_sign_alone(old self)
+  claim @has_left_sign_alone(old self) and @playlist.restarted() == old @playlist.restarted()
   claim if Wording(text) returns words and (old self).lists(id) {
     succeeds
       and @headlines() == (old self).headlines().map(headline => if headline.id == id {
@@ -98,6 +99,8 @@ pub fn Ribbon.withdraw(edit self, id: HeadlineId) fails UnknownHeadline {
   claim @has_left_sign_alone(old self)
   claim fails == not (old self).lists(id)
   claim not @lists(id)
+  claim @playlist.restarted()
+    == if old @playlist.restarted() == id { none } else { old @playlist.restarted() }
   claim every place, headline in (old self).headlines() {
     if headline.id == id { @headlines() == (old self).headlines().without(place) }
   }
@@ -185,9 +188,9 @@ spec fn Ribbon.lists(self, id: HeadlineId) -> Bool {
 
 // These let proved.stet see the parts.
 internal spec fn Ribbon.scan(self) -> Scanner { @scanner }
+internal spec fn Ribbon.list(self) -> Playlist { @playlist }
 internal spec fn Ribbon.wording_on_air(self) -> [Char] { @playlist.wording_on_air() }
 internal spec fn Ribbon.sent(self) -> Int { @playlist.sent() }
-internal spec fn Ribbon.is_only_overtaken(self) -> Bool { @playlist.is_only_overtaken() }
 internal spec fn Ribbon.unsent(self) -> [font.Column] { @pen.unsent() }
 
 // Whether an edit has touched only the running order, and not the lamps, the picture, the glyph

@@ -2,8 +2,9 @@
 //
 // One rule drives it: at each word boundary, a showing carries on only if its wording is still at
 // the head of the running order. So an urgent headline, a correction and a withdrawal only have to
-// edit that order. A headline goes to the back only when its latest wording has gone out whole, so
-// one that was broken off comes up again by itself.
+// edit that order. A headline that's broken off keeps its place, so it comes up again by itself. It
+// goes to the back when its latest wording has gone out whole, or if it's routine, when a second
+// showing in one turn ends with its wording corrected.
 
 import ./wording { Wording }
 
@@ -36,6 +37,9 @@ pub type Playlist {
   // The running order. Its first `urgent_count` entries are the urgent ones.
   order: Deque<Entry> = Deque(),
   urgent_count: Int = 0,
+
+  // Whether the first routine headline has had its one fresh start in this turn.
+  has_restarted: Bool = false,
   showing: Showing? = none,
   submitted: Int = 0,
 } where 0 <= urgent_count <= order.size
@@ -46,6 +50,16 @@ pub type Playlist {
   }
   claim if @showing is some(showing) { Int(showing.entry.id) <= @submitted }
   claim every pub method { @submitted >= old @submitted }
+
+  // The headline on air is the first of its priority, unless it's been withdrawn.
+  claim if @showing is some(showing) {
+    every i in 0..@order.size {
+      if @order[i].id == showing.entry.id { i == 0 or i == @urgent_count }
+    }
+  }
+
+  // No fresh start is charged to a headline that's yet to come.
+  claim if @has_restarted { @urgent_count < @order.size }
 
   // The count of corrections can be trusted to tell whether the wording on air is still current.
   claim if @showing is some(showing) {
@@ -66,7 +80,7 @@ pub fn Playlist.submit(edit self, take wording: Wording, priority: Priority) -> 
   claim @order[place].id == result and @order[place].wording.characters == (old wording).characters
   claim @urgent_count == old @urgent_count + Int(priority is :urgent)
   claim Int(result) > old @submitted
-  claim identical(@showing, old @showing)
+  claim identical(@showing, old @showing) and @has_restarted == old @has_restarted
 
   @submitted += 1
   id = HeadlineId(@submitted)
@@ -93,6 +107,7 @@ pub fn Playlist.submit(edit self, take wording: Wording, priority: Priority) -> 
 pub fn Playlist.correct(edit self, id: HeadlineId, take wording: Wording) fails UnknownHeadline {
   claim fails == not (old self).has(id)
   claim @order.size == old @order.size and @urgent_count == old @urgent_count
+  claim @has_restarted == old @has_restarted
   claim every i in 0..@order.size {
     if (old @order)[i].id == id {
       @order[i].id == id and @order[i].wording.characters == (old wording).characters
@@ -126,6 +141,7 @@ pub fn Playlist.withdraw(edit self, id: HeadlineId) fails UnknownHeadline {
     if (old @order)[i].id == id {
       identical(@entries(), (old @entries()).without(i))
         and @urgent_count == old @urgent_count - Int(i < old @urgent_count)
+        and @has_restarted == (old @has_restarted and i != old @urgent_count)
     }
   }
 
@@ -167,12 +183,12 @@ pub fn Playlist.next_piece(edit self) -> Piece {
   Showing { entry, sent } = @showing.take() else return @start_showing()
   characters = entry.wording.characters
   if sent == characters.size {
-    if @is_outdated_urgent(entry) { @give_way() } else { @send_to_back(entry) }
+    @end_showing(entry, is_whole: true)
     return :end_mark
   }
 
   if characters[sent - 1] == ' ' and not @is_at_head(entry) {
-    if @is_outdated_urgent(entry) { @give_way() }
+    @end_showing(entry, is_whole: false)
     return :break_mark
   }
 
@@ -185,15 +201,30 @@ fn Playlist.is_at_head(self, entry: Entry) -> Bool {
   @order.first() is some(head) and head.is_same_version(entry)
 }
 
-// Whether this is an urgent headline that was corrected while it was on air.
-fn Playlist.is_outdated_urgent(self, shown: Entry) -> Bool {
-  @urgent_count > 0 and @order[0].id == shown.id and not @order[0].is_same_version(shown)
+// Decides where a headline waits, now that a showing of it has ended.
+fn Playlist.end_showing(edit self, shown: Entry, is_whole: Bool) {
+  proved require @showing is none
+
+  // Urgent news may have gone ahead of it, and if it's in neither place, it's been withdrawn.
+  place = if @order.first()?.id == shown.id { 0 } else { @urgent_count }
+  if @order.get(place)?.id != shown.id { return }
+
+  if @order[place].is_same_version(shown) {
+    if is_whole { @send_to_back(place) }
+  } else if place < @urgent_count {
+    @give_way()
+  } else if @has_restarted {
+    @send_to_back(place)
+  } else {
+    @has_restarted = true
+  }
 }
 
 // Sends the head behind the other urgent headlines. If it started again ahead of them, a run of
 // corrections could keep them off the sign for good.
 fn Playlist.give_way(edit self) {
   require @urgent_count > 0
+  proved require @showing is none
   claim @has_given_way(old self) and identical(@showing, old @showing)
 
   head = @remove(0)
@@ -214,14 +245,14 @@ fn Playlist.start_showing(edit self) -> Piece {
   :character(entry.wording.characters[0])
 }
 
-// During its last word, the headline may have been overtaken, corrected or withdrawn.
-fn Playlist.send_to_back(edit self, shown: Entry) {
-  if @place_of(shown.id) is some(place) and @order[place].is_same_version(shown) {
-    entry = @remove(place)
-    spec rest = @order
-    @order.push_back(entry)
-    prove every i in 0..rest.size { identical(@order[i], rest[i]) }
-  }
+fn Playlist.send_to_back(edit self, place: Int) {
+  require 0 <= place < @order.size
+  proved require @showing is none
+
+  entry = @remove(place)
+  spec rest = @order
+  @order.push_back(entry)
+  prove every i in 0..rest.size { identical(@order[i], rest[i]) }
 }
 
 fn Playlist.place_of(self, id: HeadlineId) -> Int? {
@@ -244,6 +275,7 @@ fn Playlist.remove(edit self, place: Int) -> Entry {
     and identical(@entries(), (old @entries()).without(place))
   claim not @has(result.id)
 
+  if place == @urgent_count { @has_restarted = false }  // Its turn is over.
   if place < @urgent_count { @urgent_count -= 1 }
   entry = @order.remove(place)
   prove every i in 0..@order.size {
@@ -263,15 +295,21 @@ pub spec fn Playlist.has_played(self, piece: Piece, before: Playlist) -> Bool {
     @has_started(piece, before)
   }
 
-  // A headline goes to the back, and loses its urgency, only when its latest wording has gone out
-  // whole.
+  // A headline goes to the back, and loses its urgency, when its latest wording has gone out whole.
+  // A routine one also goes there if it's corrected on air after its fresh start.
   is_next
     and if @showing is none and before.has_corrected_urgent_on_air() {
       @has_given_way(before)
+    } else if @showing is none and before.has_corrected_routine_on_air() {
+      if before.has_restarted {
+        @has_sent_to_back(before.urgent_count, before)
+      } else {
+        @has_order_of(before) and @has_restarted
+      }
     } else if piece is :end_mark and before.showing is some(was) {
       before.sends_to_back(was.entry, self)
     } else {
-      identical(@entries(), before.entries()) and @urgent_count == before.urgent_count
+      @has_order_of(before) and @has_restarted == before.has_restarted
     }
 }
 
@@ -323,14 +361,24 @@ spec fn Showing.is_between_words(self) -> Bool { @entry.wording.characters[@sent
 spec fn Playlist.sends_to_back(self, entry: Entry, after: Playlist) -> Bool {
   if any i in 0..@order.size { identical(@order[i], entry) } {
     every i in 0..@order.size {
-      if identical(@order[i], entry) {
-        identical(after.entries(), @entries().without(i) + [entry])
-          and after.urgent_count == @urgent_count - Int(i < @urgent_count)
-      }
+      if identical(@order[i], entry) { after.has_sent_to_back(i, self) }
     }
   } else {
-    identical(after.entries(), @entries()) and after.urgent_count == @urgent_count
+    after.has_order_of(self) and after.has_restarted == @has_restarted
   }
+}
+
+// Whether the headline at this place has ended its turn. If it was routine, the next one starts
+// with a clear count.
+spec fn Playlist.has_sent_to_back(self, place: Int, before: Playlist) -> Bool {
+  0 <= place < before.order.size
+    and identical(@entries(), before.entries().without(place) + [before.order[place]])
+    and @urgent_count == before.urgent_count - Int(place < before.urgent_count)
+    and @has_restarted == (before.has_restarted and place < before.urgent_count)
+}
+
+spec fn Playlist.has_order_of(self, other: Playlist) -> Bool {
+  identical(@entries(), other.entries()) and @urgent_count == other.urgent_count
 }
 
 spec fn Playlist.has_corrected_urgent_on_air(self) -> Bool {
@@ -340,23 +388,28 @@ spec fn Playlist.has_corrected_urgent_on_air(self) -> Bool {
     and not @is_led_by(now.entry)
 }
 
+pub spec fn Playlist.has_corrected_routine_on_air(self) -> Bool {
+  @showing is some(now)
+    and @urgent_count < @order.size
+    and @order[@urgent_count].id == now.entry.id
+    and not identical(@order[@urgent_count], now.entry)
+}
+
 // Whether the head has become the last of the urgent headlines, and nothing else has changed
 // places.
 spec fn Playlist.has_given_way(self, before: Playlist) -> Bool {
   last = @urgent_count - 1
   @urgent_count == before.urgent_count
+    and @has_restarted == before.has_restarted
     and @order.size == before.order.size
     and every i in 0..@order.size {
       identical(@order[i], before.order[if i < last { i + 1 } else if i == last { 0 } else { i }])
     }
 }
 
-// Whether urgent news is waiting for a routine headline that's on air, and hasn't been corrected or
-// withdrawn.
-pub spec fn Playlist.is_only_overtaken(self) -> Bool {
-  @showing is some(now)
-    and @urgent_count > 0
-    and any i in @urgent_count..@order.size { identical(@order[i], now.entry) }
+// The headline that has had its fresh start in this turn, if any.
+pub spec fn Playlist.restarted(self) -> HeadlineId? {
+  if @has_restarted and @urgent_count < @order.size { @order[@urgent_count].id } else { none }
 }
 
 // The wording at the head of the running order.
@@ -393,5 +446,104 @@ pub spec fn Playlist.has_kept_head_of(self, other: Playlist) -> Bool {
     identical(@order[0], other.order[0])
   } else {
     true
+  }
+}
+
+// The rest is for the claim in proved.stet on how long a routine headline waits.
+
+// A headline's place among the routine ones. It's negative if it's urgent or isn't listed.
+pub spec fn Playlist.rank(self, id: HeadlineId) -> Int {
+  claim if result >= 0 {
+    @urgent_count + result < @order.size and @order[@urgent_count + result].id == id
+  }
+
+  claim every i in @urgent_count..@order.size {
+    if @order[i].id == id { result == i - @urgent_count }
+  }
+
+  (@entries().find_where(entry => entry.id == id) else -1) - @urgent_count
+}
+
+// Whether this is a routine headline, and isn't on air.
+pub spec fn Playlist.is_waiting(self, id: HeadlineId) -> Bool { @on_air() != id and @rank(id) >= 0 }
+
+pub spec fn Playlist.is_routine_ahead(self, other: HeadlineId, id: HeadlineId) -> Bool {
+  0 <= @rank(other) < @rank(id)
+}
+
+// Whether urgent news is waiting for a routine headline that's on air, and hasn't been corrected or
+// withdrawn.
+spec fn Playlist.is_only_overtaken(self) -> Bool {
+  @showing is some(now)
+    and @urgent_count > 0
+    and any i in @urgent_count..@order.size { identical(@order[i], now.entry) }
+}
+
+// A routine showing counts from its start, and is taken back if it's broken off only for urgent
+// news.
+pub spec fn Playlist.change_in_showings(self, id: HeadlineId, before: Playlist) -> Int {
+  if before.on_air() is none and @on_air() == id {
+    Int(before.urgent_count == 0)
+  } else if before.on_air() == id and @on_air() is none {
+    -Int(before.is_only_overtaken() and before.sent() < before.wording_on_air().size)
+  } else {
+    0
+  }
+}
+
+// How many more showings of `other` may start while `id` waits.
+pub spec fn Playlist.showings_left(self, other: HeadlineId, id: HeadlineId) -> Int {
+  if @is_routine_ahead(other, id) {
+    2 - Int(@restarted() == other) - Int(@on_air() == other)
+  } else {
+    0
+  }
+}
+
+// Whether `id` is still waiting, and any new showing of `other` has used up one that was left.
+pub spec fn Playlist.has_kept_in_line(
+  self,
+  id: HeadlineId,
+  other: HeadlineId,
+  before: Playlist,
+) -> Bool {
+  @is_waiting(id)
+    and @showings_left(other, id) + @change_in_showings(other, before)
+      <= before.showings_left(other, id)
+}
+
+// The cases are those of `has_played`: the order stands, or the headline on air gives way or goes
+// to the back.
+pub proof fn playing_keeps_in_line(
+  before: Playlist,
+  after: Playlist,
+  id: HeadlineId,
+  other: HeadlineId,
+) {
+  require before.is_waiting(id) and any piece: Piece { after.has_played(piece, before) }
+  claim after.on_air() == id or after.has_kept_in_line(id, other, before)
+
+  if after.has_order_of(before) {
+    prove after.rank(id) == before.rank(id) and after.rank(other) == before.rank(other)
+  } else if before.has_corrected_urgent_on_air() {
+    prove after.has_given_way(before)
+    prove after.rank(id) == before.rank(id)
+    prove if after.rank(other) >= 0 { after.rank(other) == before.rank(other) }
+  } else if before.urgent_count > 0 and before.on_air() == before.order[0].id {
+    prove after.has_sent_to_back(0, before)
+    prove after.rank(id) == before.rank(id)
+    prove if after.is_routine_ahead(other, id) {
+      before.order[before.urgent_count + after.rank(other)].id == other
+    }
+
+    prove if after.is_routine_ahead(other, id) { after.rank(other) == before.rank(other) }
+  } else {
+    prove after.has_sent_to_back(before.urgent_count, before)
+    prove after.rank(id) == before.rank(id) - 1
+    prove if after.is_routine_ahead(other, id) {
+      before.order[before.urgent_count + after.rank(other) + 1].id == other
+    }
+
+    prove if after.is_routine_ahead(other, id) { after.rank(other) == before.rank(other) - 1 }
   }
 }

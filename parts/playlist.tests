@@ -117,6 +117,65 @@ test "an urgent headline isn't kept off the sign by one that's corrected again a
   expect shown.starts_with(if rest == "" { "1000◆FIRE◆10" } else { "1000 /FIRE◆10" })
 }
 
+// Returns a playlist in which the first of two routine headlines has had its fresh start, and is on
+// air again.
+fn after_fresh_start() -> (Playlist, HeadlineId, HeadlineId) {
+  var playlist = Playlist()
+  first = playlist.add("a 1")
+  second = playlist.add("b 1")
+  expect playlist.play(1) == "a"
+  playlist.correct(first, Wording("a 2"))
+  expect playlist.play(3) == " /a"
+  (playlist, first, second)
+}
+
+test "a showing that's both corrected and overtaken counts" {
+  var playlist = Playlist()
+  id = playlist.add("a 1")
+  playlist.add("b")
+  for (text, expected) in [("a 2", " /X◆"), ("a 3", " /X◆b◆X◆a 3◆")] {
+    expect playlist.play(1) == "a"
+    playlist.correct(id, Wording(text))
+    playlist.add("X", :urgent)
+    expect playlist.play(expected.char_count()) == expected
+  }
+}
+
+test "a correction while a headline is off air doesn't count" {
+  var playlist = Playlist()
+  id = playlist.add("a 1")
+  playlist.add("b")
+  expect playlist.play(1) == "a"
+  playlist.add("X", :urgent)
+  expect playlist.play(3) == " /X"
+  playlist.correct(id, Wording("a 2"))
+  expect playlist.play(2) == "◆a"
+  playlist.correct(id, Wording("a 3"))
+  expect playlist.play(2) == " /"
+  playlist.correct(id, Wording("a 4"))
+  expect playlist.play(6) == "a 4◆b◆"
+}
+
+test "the next headline has its own fresh start, however the last one's turn ended" {
+  (ready, first, second) = after_fresh_start()
+  var playlist = ready
+  ending = each("whole", "corrected", "withdrawn")
+  if ending == "corrected" { playlist.correct(first, Wording("a 3")) }
+  if ending == "withdrawn" { playlist.withdraw(first) }
+  expected = if ending == "whole" { " 2◆b" } else { " /b" }
+  expect playlist.play(expected.char_count()) == expected
+  playlist.correct(second, Wording("b 2"))
+  expect playlist.play(6) == " /b 2◆"
+}
+
+test "withdrawing another headline doesn't clear the count" {
+  (ready, first, _) = after_fresh_start()
+  var playlist = ready
+  playlist.withdraw(playlist.add("X", each(Priority.all)))
+  playlist.correct(first, Wording("a 3"))
+  expect playlist.play(10) == " /b 1◆a 3◆"
+}
+
 test "a correction that changes nothing doesn't restart the headline" {
   var playlist = Playlist()
   id = playlist.add("a b")

@@ -7,7 +7,7 @@ import ../parts/font
 
 // The desk keeps whole words, and two queues.
 
-data Story { id: HeadlineId, text: Text }
+data Story { id: HeadlineId, text: Text, corrected_showings: Int = 0 }
 
 data Desk {
   urgent: List<Story> = [],
@@ -19,7 +19,7 @@ data Desk {
 }
 
 fn Desk.correct(edit self, id: HeadlineId, text: Str) {
-  if (@urgent + @routine).has(Story { id, text }) { return }
+  if (@urgent + @routine).any(story => story.id == id and story.text == text) { return }
   for edit story in @urgent {
     if story.id == id { story.text = text }
   }
@@ -42,8 +42,17 @@ fn Desk.headlines(self) -> List<Headline> {
     + @routine.map(story => Headline { id: story.id, text: story.text, priority: :routine })
 }
 
-// A story that's still urgent has had its turn, and queues again.
+// A story that's still urgent has had its turn, and queues again. So has a routine one, the second
+// time that a showing ends with its wording corrected.
 fn Desk.go_off_air(edit self) {
+  if @is_outdated and @routine.find_where(story => @on_air == story.id) is some(at) {
+    @routine[at].corrected_showings += 1
+    if @routine[at].corrected_showings == 2 {
+      story = @routine.remove(at)
+      @routine.push(Story { ..story, corrected_showings: 0 })
+    }
+  }
+
   @urgent =
     @urgent.filter(story => @on_air != story.id) + @urgent.filter(story => @on_air == story.id)
   @on_air = none
@@ -60,7 +69,7 @@ fn Desk.next_glyphs(edit self) -> List<font.Glyph> {
   } else if @words_left.is_empty() {
     if not @is_outdated {
       story = if @is_on_air_urgent { @urgent.remove(0) } else { @routine.remove(0) }
-      @routine.push(story)
+      @routine.push(Story { ..story, corrected_showings: 0 })
     }
 
     @go_off_air()
@@ -251,6 +260,23 @@ test "it matches a plain sign through a long, busy day" {
       2 | 3 => :correct(rng.below(4), phrase)
       4 | 5 | 6 => :withdraw(rng.below(4))
       7 => :pulses(1 + rng.below(24))
+      else => :frames(1 + rng.below(12))
+    })
+  }
+
+  compare(2, 1, 1, steps)
+}
+
+// Here the headline on air is the one that's usually edited, so it often uses up its fresh start.
+test "it matches a plain sign through an election night" {
+  var rng = random.new(each(0..8)), steps = List<Step>()
+  for _ in 0..1000 {
+    phrase = Phrase.all[rng.below(4)]
+    steps.push(match rng.below(24) {
+      0 => :submit(phrase, :routine)
+      1 => :submit(phrase, :urgent)
+      2 => :withdraw(rng.below(2))
+      3..=11 => :correct(rng.below(3) / 2, phrase)
       else => :frames(1 + rng.below(12))
     })
   }
