@@ -74,3 +74,10 @@ test "a refusal says what was wrong" {
   expect "{BadWording.blank}" == "the headline has no words"
   expect "{UnknownHeadline { id: HeadlineId(99) }}" == "there's no headline 99"
 }
+
+test "no-break spaces that join two words are listed as one, and any others are white space" {
+  var sign = Ribbon(1, 8)
+  sign.submit("\u{a0}2\u{202f}000\u{2007}\u{a0}000\u{a0} euros\u{202f}")
+  expect sign.submit("\u{a0}\u{202f}") fails :blank
+  expect sign.headlines().map(headline => headline.text) == ["2\u{a0}000\u{a0}000 euros"]
+}

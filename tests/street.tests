@@ -166,3 +166,11 @@ test "an urgent headline starts again however often it's corrected" {
 
   expect_next(edit sign, "U 4◆B◆U 4◆")
 }
+
+test "urgent news doesn't split a figure that's typed with a no-break space" {
+  var sign = Ribbon(1, 8)
+  sign.submit("Fine of $5\u{a0}billion upheld")
+  expect_next(edit sign, "Fine of $")
+  sign.submit("FIRE", :urgent)
+  expect_next(edit sign, "5 billion /FIRE◆Fine of $5 billion upheld◆")
+}
