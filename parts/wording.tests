@@ -1,5 +1,5 @@
-test "any run of white space is one word boundary, and the ends are trimmed" {
-  expect Wording(" Rates\t\trise\r\nto\u{a0}5% ").text() == "Rates rise to 5%"
+test "a run of white space is one space, and the ends are trimmed" {
+  expect Wording(" Rates\t\trise\r\nto\u{a0}5% ").text() == "Rates rise to\u{a0}5%"
 }
 
 test "a newsroom's punctuation and accents are kept, however an accent is encoded" {
@@ -38,21 +38,34 @@ test "no character that the font has is changed, or becomes a word boundary" {
 const white_space = "\t\n\u{b}\u{c}\r \u{85}\u{a0}\u{1680}\u{2000}\u{2001}\u{2002}\u{2003}\u{2004}"
   + "\u{2005}\u{2006}\u{2007}\u{2008}\u{2009}\u{200a}\u{2028}\u{2029}\u{202f}\u{205f}\u{3000}"
 
-test "each kind of white space is a word boundary" {
-  for gap in white_space.chars {
-    expect Wording("{gap}a{gap}b{gap}{gap}c{gap}").text() == "a b c"
+// What a run of white space between two words should become.
+fn space_for(gap: [Char]) -> Char {
+  if gap.all(space => space is '\u{a0}' | '\u{2007}' | '\u{202f}') { '\u{a0}' } else { ' ' }
+}
+
+test "each kind of white space is a word boundary, unless the whole run is no-break spaces" {
+  for one in white_space.chars {
+    for other in white_space.chars {
+      expect Wording("{one}a{one}b{one}{other}c{other}").characters
+        == ['a', space_for([one]), 'b', space_for([one, other]), 'c']
+      expect Wording("{one}{other}") fails :blank
+    }
   }
 }
 
 type Printable = u8 where 33 <= it <= 126
 type Word = List<Printable> where it.size > 0
 
-test "words come back as they were given" (first: Word, rest: List<(Word, u8)>) {
-  gaps = white_space.char_list()
+type Gap = List<u8> where it.size > 0
+
+test "words come back as they were given" (first: Word, rest: List<(Word, Gap)>) {
+  // No-break spaces are made common, so that a run often has nothing else.
+  spaces = ("\u{a0}\u{2007}\u{202f}".repeat(10) + white_space).char_list()
   var typed = first.map(byte => Char(byte)), tidy = first.map(byte => Char(byte))
-  for (word, pick) in rest {
-    typed += List.filled(1 + pick % 3, gaps[pick % gaps.size]) + word.map(byte => Char(byte))
-    tidy += [' '] + word.map(byte => Char(byte))
+  for (word, picks) in rest {
+    gap = picks.map(pick => spaces[pick % spaces.size])
+    typed += gap + word.map(byte => Char(byte))
+    tidy += [space_for(gap)] + word.map(byte => Char(byte))
   }
 
   expect Wording(typed.map(character => "{character}").join("")).characters == tidy

@@ -174,3 +174,41 @@ test "urgent news doesn't split a figure that's typed with a no-break space" {
   sign.submit("FIRE", :urgent)
   expect_next(edit sign, "5 billion /FIRE◆Fine of $5 billion upheld◆")
 }
+
+table Gap    | typed: Str               | joins: Bool {
+  space      | " "                      | false
+  no_break   | "\u{a0}"                 | true
+  figure     | "\u{2007}"               | true
+  narrow     | "\u{202f}"               | true
+  all_three  | "\u{202f}\u{a0}\u{2007}" | true
+  with_a_tab | "\u{a0}\t\u{202f}"       | false
+}
+
+type Interruption = urgent_news | correction | withdrawal
+
+test "whatever stops a headline, and whenever, it runs on to the first gap that doesn't join" (
+  gaps: [Gap; 4],
+  interruption: Interruption,
+) {
+  // Each word is one digit, so gap n is character 2n + 1.
+  whole = "0 1 2 3 4"
+  var typed = "0"
+  for n, gap in gaps { typed.add("{gap.typed}{n + 1}") }
+  for sent in 1..=whole.size {
+    var sign = Ribbon(1, 1)
+    id = sign.submit(typed)
+    expect_next(edit sign, whole[..sent])
+    match interruption {
+      :urgent_news => sign.submit("9", :urgent)
+      :correction => sign.correct(id, "9")
+      :withdrawal => sign.withdraw(id)
+    }
+
+    passed = (sent - 1) / 2
+    if gaps[passed..].find_where(gap => not gap.joins) is some(n) {
+      expect_next(edit sign, "{whole[sent..2 * (passed + n + 1)]}/")
+    } else {
+      expect_next(edit sign, "{whole[sent..]}◆")
+    }
+  }
+}
