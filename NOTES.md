@@ -1,8 +1,6 @@
 # Notes
 
 ## Open questions about the spec
-- **Is a no-break space a word boundary?** Here it is, so "$5 billion" or "2 000 000" can be broken off
-  as "$5" or "2 000", even if typed with one. If it weren't, text that's full of them would delay urgent news.
 - **Should a frame be readable after its last row is lit?** Here `next_frame` then gives the following
   one. A caller who finishes a frame by `pulse` or `scan_row` has to read each row with `is_lit` as it's lit.
 
@@ -17,6 +15,7 @@
 7. A frame that's read back is what the lamps showed.
 8. However often headlines are corrected, a waiting routine headline waits for at most two showings of
    each routine one ahead of it, not counting those broken off only for urgent news.
+9. No headline is ever broken off at a no-break space that joins two words.
 
 ## Other rules that a user would notice
 - Headlines take turns until they're withdrawn. An urgent one is urgent until it has gone out whole
@@ -41,7 +40,10 @@
   that shows it. What's already on the sign always scrolls off unchanged.
 - A corrected headline keeps its urgency. If it isn't on air, it keeps its place and waits for its turn.
 - A correction to the same wording does nothing.
-- Any run of white space is one word boundary. A hyphen isn't one.
+- A run of nothing but no-break spaces (U+00A0, U+2007 and U+202F) between two words joins them into one,
+  for urgent news, corrections and withdrawals alike. Any other run of white space is one word boundary,
+  and a hyphen isn't one. The ends are trimmed, and text that's all white space is blank.
+- Changing a space into a no-break one is a correction. Changing one no-break space for another isn't.
 - Text may imitate the break mark. A headline whose last word is "…" or "..." ends with three dots and
   a diamond, just as one that was broken off does.
 - Each ribbon counts its ids from 1, so an id from another ribbon corrects or withdraws whichever

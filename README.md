@@ -52,6 +52,11 @@ one byte for each column of lamps, so keep the frames that you want to see again
 A headline that's always corrected before its last word ends never counts as shown. If it's routine, the
 others still get their turns. If it's urgent, it stays urgent, and keeps the routine ones waiting.
 
+A no-break space (U+00A0, U+2007 or U+202F) joins two words into one, so "$5 billion" that's typed with
+one is never broken off as "$5". A run of them is drawn as one ordinary space, and listed as one U+00A0,
+but any other white space in the run makes it a word boundary. There's no limit on a joined word's
+length, and urgent news waits for all of it.
+
 The font, in parts/font.txt, has ASCII, most Western European letters, and newsroom punctuation. A
 blank headline, a character that the font lacks, or an unknown id makes a call fail and change nothing.
 An id is only good for the ribbon that gave it, and another ribbon may take it for one of its own.
@@ -98,9 +103,10 @@ No index, shift or sum in the package's own code can go wrong, apart from a 64-b
 ## Where the proofs stop
 They start from a headline's tidied text and from the font's glyphs, and take both as given. They
 assume the claims of Stet's standard library, and say nothing about time or memory. These are only tested:
-- Which texts are accepted, and how they're tidied: that white space, and nothing else, is a word
-  boundary, and that no word is changed (parts/wording.tests). It's proved only that the font can draw
-  every text that's accepted.
+- Which texts are accepted, and how they're tidied: which runs of white space are word boundaries and
+  which join two words, and that no word is changed (parts/wording.tests). It's proved only that the font
+  can draw every text that's accepted, and that a headline is broken off only after an ordinary space in
+  its tidied text, so never at a U+00A0 that `headlines` lists.
 - That each glyph looks like its character. tests/specimen.txt shows them all, and was proofread by eye.
 - Which failure a refused call gives, its message, and `==` on frames.
 

@@ -42,6 +42,9 @@ pub const break_mark: Glyph = drawings.get("break") else panic("the sheet has a 
 // One dark column.
 pub const dark = Glyph { columns: [0; max_width], width: 1 }
 
+// It's drawn as an ordinary space.
+pub const no_break_space = '\u{a0}'
+
 pub fn glyph(character: Char) -> read Glyph? { letters.get(character) }
 
 fn read_sheet(text: Str) -> Map<Text, Glyph> {
@@ -81,7 +84,11 @@ fn read_drawing(lines: [Str]) -> Glyph {
 fn by_character(named: Map<Text, Glyph>) -> Map<Char, Glyph> {
   var found = Map<Char, Glyph>()
   for name, drawing in named {
-    if name == "space" { found[' '] = drawing }
+    if name == "space" {
+      found[' '] = drawing
+      found[no_break_space] = drawing
+    }
+
     if name.char_list() is [character] { found[character] = drawing }
   }
 

@@ -184,6 +184,16 @@ test "a correction that changes nothing doesn't restart the headline" {
   expect playlist.play(3) == " b◆"
 }
 
+test "changing a space into a no-break one is a correction, but changing its kind isn't" {
+  var playlist = Playlist()
+  id = playlist.add("a b c")
+  expect playlist.play(1) == "a"
+  playlist.correct(id, Wording("a\u{a0}b c"))
+  expect playlist.play(3) == " /a"
+  playlist.correct(id, Wording("a\u{202f}b c"))
+  expect playlist.play(5) == "\u{a0}b c◆"
+}
+
 test "a withdrawn headline stops at a word boundary, and is gone for good" {
   var playlist = Playlist()
   id = playlist.add("one two", each(Priority.all))

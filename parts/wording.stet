@@ -1,9 +1,10 @@
 // The text of a headline, checked and tidied for the sign.
 
 import unicode
-import ./font
+import ./font { no_break_space }
 
-// Words with one space between them. The font has a glyph for every character.
+// Words with one space between them. A no-break space is part of a word, and never at either end of
+// one. The font has a glyph for every character.
 pub type Wording { pub readonly characters: List<Char> } where characters.size > 0
   claim every character in @characters { font.glyph(character) is not none }
 
@@ -20,8 +21,7 @@ BadWording is Shown {
 
 // A character that the font lacks is refused, since leaving it out could change what the news says.
 pub fn Wording.new(text: Str) -> Wording fails BadWording {
-  composed = unicode.nfc(text)
-  characters = unicode.words(composed).join(" ").char_list()
+  characters = tidy_spaces(unicode.nfc(text))
   if characters.is_empty() { fail :blank }
   for character in characters {
     if font.glyph(character) is none { fail :no_glyph(character) }
@@ -29,6 +29,25 @@ pub fn Wording.new(text: Str) -> Wording fails BadWording {
 
   Wording { characters }
 }
+
+// Trims the ends, and turns each other run of white space into one space. That's a no-break space
+// if the run has nothing else.
+fn tidy_spaces(text: Str) -> List<Char> {
+  var characters = List<Char>(), gap: Char? = none
+  characters.reserve(text.size)
+  for character in text.chars {
+    if character.is_space() {
+      gap = if is_no_break(character) and gap != ' ' { no_break_space } else { ' ' }
+    } else {
+      if gap.take() is some(space) and not characters.is_empty() { characters.push(space) }
+      characters.push(character)
+    }
+  }
+
+  characters
+}
+
+fn is_no_break(space: Char) -> Bool { space is '\u{a0}' | '\u{2007}' | '\u{202f}' }
 
 pub fn Wording.text(self) -> Text {
   claim result.char_list() == @characters

@@ -145,6 +145,7 @@ table Phrase | words: Str {
   pair       | "i l"
   other_pair | "i !"
   triple     | "l: i !."
+  joined     | "i\u{a0}l"
 }
 
 type Few = Int where 1 <= it <= 3
@@ -253,7 +254,7 @@ test "it matches a plain sign" (
 test "it matches a plain sign through a long, busy day" {
   var rng = random.new(each(0..8)), steps = List<Step>()
   for _ in 0..1000 {
-    phrase = Phrase.all[rng.below(4)]
+    phrase = Phrase.all[rng.below(Phrase.all.size)]
     steps.push(match rng.below(12) {
       0 => :submit(phrase, :routine)
       1 => :submit(phrase, :urgent)
@@ -271,7 +272,7 @@ test "it matches a plain sign through a long, busy day" {
 test "it matches a plain sign through an election night" {
   var rng = random.new(each(0..8)), steps = List<Step>()
   for _ in 0..1000 {
-    phrase = Phrase.all[rng.below(4)]
+    phrase = Phrase.all[rng.below(Phrase.all.size)]
     steps.push(match rng.below(24) {
       0 => :submit(phrase, :routine)
       1 => :submit(phrase, :urgent)

@@ -1,7 +1,8 @@
 // Checks that each character looks like itself. Every other test takes the font's word for that.
 //
 // specimen.txt has lines of text, each above the picture that the sign should show for it. It has
-// been proofread by eye, so if you change a glyph, mend its picture by hand, and read it again.
+// been proofread by eye, so if you change a glyph, mend its picture by hand, and read it again. The
+// space in its last line of text is a no-break one.
 
 import ribbon { Ribbon }
 import ../parts/font

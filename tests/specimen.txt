@@ -127,3 +127,13 @@ nopqrstuvwxyz
 #..##.#..#......###...###.....#..#....#..#........#..#....#..#........#..#.
 #...#.#..#.......#.....#......#..####..##.###......######..##.###.....#.#..
 ................##....##...................................................
+
+L L
+#........#....
+#........#....
+#........#....
+#........#....
+#........#....
+#........#....
+####.....####.
+..............
