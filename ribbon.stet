@@ -158,6 +158,10 @@ pub fn Ribbon.next_frame_into(edit self, edit frame: Frame) {
   @scanner.scan_frame(edit frame, () => @pen.next_column(edit @playlist))
 }
 
+// Returns the frame that has just been finished, from the pulse that lights its bottom row until
+// the next pulse, however the clock was run. At any other time it returns none.
+pub fn Ribbon.finished_frame(self) -> Frame? { none }
+
 // Returns the one row that's lit at this instant, or none if the first isn't lit yet.
 pub fn Ribbon.lit_row(self) -> Row? { @scanner.lit_row }
 

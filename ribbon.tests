@@ -81,3 +81,37 @@ test "no-break spaces that join two words are listed as one, and any others are 
   expect sign.submit("\u{a0}\u{202f}") fails :blank
   expect sign.headlines().map(headline => headline.text) == ["2\u{a0}000\u{a0}000 euros"]
 }
+
+fn Ribbon.finished_columns(self) -> List<u8>? {
+  @finished_frame().map(frame => List.filled_by(frame.width(), x => frame.column(x)))
+}
+
+test "a frame that's finished by pulse or scan_row can be read back, until the next pulse" {
+  var sign = Ribbon(2, 3)
+  id = sign.submit("H")
+  for _ in 0..48 {
+    expect sign.finished_frame() is none
+    sign.pulse()
+  }
+
+  for _ in 0..2 { expect sign.finished_columns() == [0, 0, 0, 0, 0, 127] }
+  sign.withdraw(id)
+  expect sign.finished_columns() == [0, 0, 0, 0, 0, 127]
+  sign.pulse()
+  expect sign.finished_frame() is none
+  for _ in 0..8 { sign.scan_row() }
+  expect sign.finished_columns() == [0, 0, 0, 0, 127, 8]
+}
+
+test "the finished frame equals the one that next_frame or next_frame_into gave" {
+  var sign = Ribbon(each(1, 3), each(1, 5, 64), each(1, 3))
+  sign.submit("Hi, all")
+  var reused = Ribbon(2, 2).after(1)
+  for head_start in 0..20 {
+    for _ in 0..head_start { sign.pulse() }
+    frame = sign.next_frame()
+    expect sign.finished_frame() == frame
+    sign.next_frame_into(edit reused)
+    expect sign.finished_frame() == reused
+  }
+}
