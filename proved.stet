@@ -234,10 +234,13 @@ fn make_while_waiting(edit sign: Ribbon, call: Call, id: HeadlineId, other: Head
 }
 
 // Looks at the lamps at any instant before a frame's bottom row is lit, makes any calls, and reads
-// that frame back. It returns none if the calls finished the frame first.
+// that frame back, whichever call finishes it.
 pub fn read_back_later(edit sign: Ribbon, calls: [Call]) -> Frame? {
   require sign.lit_row() is some(lit) and lit < rows - 1
   spec seen = old sign
+
+  // No frame is lost.
+  claim result is not none
 
   // The frame has the row that was seen, so no row of it is from another picture.
   claim if result is some(frame) and seen.lit_row() is some(row) {
@@ -249,10 +252,35 @@ pub fn read_back_later(edit sign: Ribbon, calls: [Call]) -> Frame? {
     invariant sign.scan().row > 0 and sign.picture() == seen.picture()
 
     make(edit sign, call)
-    if sign.lit_row() == rows - 1 { return none }
+    if sign.lit_row() == rows - 1 { return sign.finished_frame() }
   }
 
   sign.next_frame()
+}
+
+// Makes any call, and asks for the finished frame.
+pub fn read_back_now(edit sign: Ribbon, call: Call) -> Frame? {
+  spec before = old sign
+
+  // There's one just when the call ended by lighting the bottom row, and it has that row's lamps.
+  claim if call.runs_clock() {
+    (result is not none)
+      == (call is :next_frame or (sign.lit_row() == rows - 1 and before.lit_row() != rows - 1))
+  }
+
+  claim if call.runs_clock() and result is some(frame) {
+    frame.width() == sign.width()
+      and every x in 0..sign.width() { frame.is_lit(x, rows - 1) == sign.is_lit(x, rows - 1) }
+  }
+
+  // An edit makes no difference to it.
+  claim if not call.runs_clock() {
+    (result is none) == (before.finished_frame() is none)
+      and if result is some(frame) { frames.shows(frame, before.picture()) } else { true }
+  }
+
+  perform(edit sign, call)
+  sign.finished_frame()
 }
 
 // A tape starts with a sign's width of dark columns, and gains each column that comes in at the

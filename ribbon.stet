@@ -160,7 +160,12 @@ pub fn Ribbon.next_frame_into(edit self, edit frame: Frame) {
 
 // Returns the frame that has just been finished, from the pulse that lights its bottom row until
 // the next pulse, however the clock was run. At any other time it returns none.
-pub fn Ribbon.finished_frame(self) -> Frame? { none }
+pub fn Ribbon.finished_frame(self) -> Frame? {
+  claim (result is not none) == (@lit_row() == rows - 1 and @scanner.pulses == 0)
+  claim if result is some(frame) { frames.shows(frame, @picture()) }
+
+  none
+}
 
 // Returns the one row that's lit at this instant, or none if the first isn't lit yet.
 pub fn Ribbon.lit_row(self) -> Row? { @scanner.lit_row }

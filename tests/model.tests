@@ -164,6 +164,9 @@ type Step =
 fn expect_same_state(real: Ribbon, model: Sign) {
   expect real.headlines() == model.desk.headlines() and real.on_air() == model.desk.on_air
   expect real.lit_row() == model.lit_row
+  finished = real.finished_frame()
+  expect (finished is not none) == (model.pulses > 0 and model.pulses % (model.width * rows) == 0)
+  if finished is some(frame) { expect_same_frame(frame, model) }
   for panel, register in model.registers {
     expect List.filled_by(64, bit => (real.register(panel) >> bit) & 1 == 1)
       == register + List.filled(64 - register.size, false)
