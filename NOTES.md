@@ -1,8 +1,7 @@
 # Notes
 
 ## Open questions about the spec
-- **Should a frame be readable after its last row is lit?** Here `next_frame` then gives the following
-  one. A caller who finishes a frame by `pulse` or `scan_row` has to read each row with `is_lit` as it's lit.
+None.
 
 ## Rules that must always hold
 1. An urgent headline cuts in at the next word boundary: never inside a word, and never a word late.
@@ -12,7 +11,7 @@
 4. Once a headline is corrected or withdrawn, no new word of the old wording comes onto the sign.
 5. Letters never tear. All the rows of a frame show the same picture.
 6. Each column crosses each panel seam exactly once. None is dropped or doubled.
-7. A frame that's read back is what the lamps showed.
+7. A frame that's read back, by any call, is what the lamps showed.
 8. However often headlines are corrected, a waiting routine headline waits for at most two showings of
    each routine one ahead of it, not counting those broken off only for urgent news.
 9. No headline is ever broken off at a no-break space that joins two words.

@@ -44,6 +44,7 @@ stills, and `tmp/demo --live` moves the sign in your terminal. Both need 76 colu
 | `headlines()`, `on_air()` | The running order, and the headline that's coming in. |
 | `next_frame()`, `next_frame_into(edit frame)` | Finishes a scan, and returns what the lamps showed. A `Frame` has `is_lit(x, row)` and `column(x)`, and prints as above. |
 | `scan_row()`, `pulse()` | Runs the clock for one row, or one pulse. |
+| `finished_frame()` | Returns the frame that has just been finished, from the pulse that lights its bottom row until the next pulse, however the clock was run. At any other time it's none. It changes nothing. |
 | `lit_row()`, `is_lit(x, row)`, `register(panel)` | The hardware at this instant. |
 
 The package has no clock, so call it at your own frame rate. Its only picture memory is a ring with
@@ -94,9 +95,11 @@ About the lamps:
 - A pulse moves each dot in the registers one lamp to the left, across a seam if it's at one. The lamps
   change only when a row is complete, and then show that row of the picture, with the other rows dark.
   That's so whether the row came by `pulse`, `scan_row` or `next_frame`.
-- A frame from `next_frame` or `next_frame_into` is that same picture, whether you read it by lamps or
-  by columns, or print it. So it's what the lamps showed, and no letter tears. That includes rows that
-  were lit before the call, and a reused frame from any other sign.
+- A frame from `next_frame`, `next_frame_into` or `finished_frame` is that same picture, whether you read
+  it by lamps or by columns, or print it. So it's what the lamps showed, and no letter tears. That
+  includes rows that were lit before the call, and a reused frame from any other sign.
+- `finished_frame` has a frame just when the latest pulse lit the bottom row, whichever call gave that
+  pulse. An edit makes no difference to it.
 
 No index, shift or sum in the package's own code can go wrong, apart from a 64-bit count overflowing.
 

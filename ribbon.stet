@@ -164,7 +164,7 @@ pub fn Ribbon.finished_frame(self) -> Frame? {
   claim (result is not none) == (@lit_row() == rows - 1 and @scanner.pulses == 0)
   claim if result is some(frame) { frames.shows(frame, @picture()) }
 
-  none
+  @scanner.finished_frame()
 }
 
 // Returns the one row that's lit at this instant, or none if the first isn't lit yet.

@@ -84,7 +84,7 @@ pub fn Scanner.scan_frame(edit self, edit frame: Frame, next_column: fn() -> Col
 
   @scroll_if_due(next_column)
   if not frames.fits(frame, @chain) { frame = frames.dark_for(@chain) }
-  if @row > 0 { @recall_rows(edit frame) }
+  if @row > 0 { @recall_rows(edit frame, @row) }
   spec start = self
   for row in @row..rows {
     invariant @has_held(start)
@@ -96,6 +96,18 @@ pub fn Scanner.scan_frame(edit self, edit frame: Frame, next_column: fn() -> Col
   }
 }
 
+// Reads a frame back from the ring, if its bottom row was lit by the latest pulse. The picture
+// can't move until the next one.
+pub fn Scanner.finished_frame(self) -> Frame? {
+  claim (result is not none) == (@lit_row == rows - 1 and @pulses == 0)
+  claim if result is some(frame) { frames.shows(frame, @ring.picture()) }
+
+  if @lit_row is none or not @is_between_frames() { return none }
+  var frame = frames.dark_for(@chain)
+  @recall_rows(edit frame, rows)
+  frame
+}
+
 fn Scanner.finish_row(edit self) {
   claim @has_held(old self) and @has_just_lit(old @row)
 
@@ -104,13 +116,13 @@ fn Scanner.finish_row(edit self) {
   @light_row()
 }
 
-// Records the rows of this frame that have already been lit. The picture hasn't moved since.
-fn Scanner.recall_rows(self, edit frame: Frame) {
-  require frames.fits(frame, @chain)
-  claim frames.fits(frame, @chain) and frames.has_top_of(frame, @ring.picture(), @row)
+// Records the first `count` rows, which have already been lit. The picture hasn't moved since.
+fn Scanner.recall_rows(self, edit frame: Frame, count: Size) {
+  require frames.fits(frame, @chain) and count <= rows
+  claim frames.fits(frame, @chain) and frames.has_top_of(frame, @ring.picture(), count)
 
   var spare = copy @chain
-  for row in 0..@row {
+  for row in 0..count {
     spare.shift_in_row(@ring, row)
     frames.record_row(edit frame, row, spare.registers)
   }

@@ -27,6 +27,7 @@ fn wide_sign() {
   frame = sign.next_frame()
   last_six = List.filled_by(6, k => frame.column(sign.width() - 6 + k))
   confirm(last_six == [0, 0x7f, 8, 8, 8, 0x7f], "an H comes onto a sign a million lamps wide")
+  confirm(sign.finished_frame() == frame, "that frame can be read back again")
 }
 
 fn busy_newsroom() {
