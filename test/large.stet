@@ -19,6 +19,19 @@ fn long_headline() {
   confirm(columns == 20_000 * 24 - 4, "a 100 KB headline goes out whole")
 }
 
+fn long_joined_word() {
+  var sign = Ribbon(1, 8)
+  id = sign.submit("word\u{202f}".repeat(4000) + " end")
+  var frame = sign.next_frame(), columns = 1
+  sign.submit("FIRE", :urgent)
+  while sign.on_air() == id {
+    sign.next_frame_into(edit frame)
+    columns += 1
+  }
+
+  confirm(columns == 4000 * 24 + 1, "urgent news waits for all of a joined word, and no longer")
+}
+
 fn wide_sign() {
   var sign = Ribbon(16_384, 64)
   sign.submit("H")
@@ -45,6 +58,7 @@ fn busy_newsroom() {
 
 fn main() {
   long_headline()
+  long_joined_word()
   wide_sign()
   busy_newsroom()
 }
