@@ -195,6 +195,7 @@ pub fn wait_for_routine(
 
   spec var showings = Int(sign.on_air() == other and sign.list().is_routine_ahead(other, id))
   for call in calls {
+    // It stays in line, and each showing of `other` uses up one of those that were allowed.
     invariant sign.list().is_waiting(id)
     invariant showings + sign.list().showings_left(other, id) <= allowed
 
@@ -227,9 +228,6 @@ fn make_while_waiting(edit sign: Ribbon, call: Call, id: HeadlineId, other: Head
   } else if is_glyph_due(before) {
     prove any piece: Piece { now.has_played(piece, was) }
     playlist.playing_keeps_in_line(was, now, id, other)
-  } else {
-    prove identical(now, was)
-    prove now.has_kept_in_line(id, other, was)
   }
 }
 

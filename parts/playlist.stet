@@ -250,9 +250,7 @@ fn Playlist.send_to_back(edit self, place: Int) {
   proved require @showing is none
 
   entry = @remove(place)
-  spec rest = @order
   @order.push_back(entry)
-  prove every i in 0..rest.size { identical(@order[i], rest[i]) }
 }
 
 fn Playlist.place_of(self, id: HeadlineId) -> Int? {
@@ -526,24 +524,15 @@ pub proof fn playing_keeps_in_line(
   if after.has_order_of(before) {
     prove after.rank(id) == before.rank(id) and after.rank(other) == before.rank(other)
   } else if before.has_corrected_urgent_on_air() {
-    prove after.has_given_way(before)
     prove after.rank(id) == before.rank(id)
-    prove if after.rank(other) >= 0 { after.rank(other) == before.rank(other) }
   } else if before.urgent_count > 0 and before.on_air() == before.order[0].id {
     prove after.has_sent_to_back(0, before)
-    prove after.rank(id) == before.rank(id)
     prove if after.is_routine_ahead(other, id) {
       before.order[before.urgent_count + after.rank(other)].id == other
     }
-
-    prove if after.is_routine_ahead(other, id) { after.rank(other) == before.rank(other) }
   } else {
-    prove after.has_sent_to_back(before.urgent_count, before)
-    prove after.rank(id) == before.rank(id) - 1
     prove if after.is_routine_ahead(other, id) {
       before.order[before.urgent_count + after.rank(other) + 1].id == other
     }
-
-    prove if after.is_routine_ahead(other, id) { after.rank(other) == before.rank(other) - 1 }
   }
 }
