@@ -168,6 +168,14 @@ test "the next headline has its own fresh start, however the last one's turn end
   expect playlist.play(6) == " /b 2◆"
 }
 
+test "a showing counts even if its wording is corrected and then put back" {
+  (ready, first, _) = after_fresh_start()
+  var playlist = ready
+  playlist.correct(first, Wording("a 3"))
+  playlist.correct(first, Wording("a 2"))
+  expect playlist.play(10) == " /b 1◆a 2◆"
+}
+
 test "withdrawing another headline doesn't clear the count" {
   (ready, first, _) = after_fresh_start()
   var playlist = ready
