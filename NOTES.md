@@ -6,7 +6,7 @@ None.
 ## Rules that must always hold
 1. An urgent headline cuts in at the next word boundary: never inside a word, and never a word late.
    It waits only for the urgent ones ahead of it, and for one showing of each.
-2. An interrupted headline isn't lost. It restarts from its beginning.
+2. An interrupted headline isn't lost. It restarts from its beginning, unless its expiry has begun.
 3. Nobody reads a mix of two wordings. A correction is never spliced into the old one.
 4. Once a headline is corrected or withdrawn, no new word of the old wording comes onto the sign.
 5. Letters never tear. All the rows of a frame show the same picture.
@@ -15,10 +15,14 @@ None.
 8. However often headlines are corrected, a waiting routine headline waits for at most two showings of
    each routine one ahead of it, not counting those broken off only for urgent news.
 9. No headline is ever broken off at a no-break space that joins two words.
+10. No column of a headline comes onto the sign before its embargo frame begins.
+11. No showing starts once its headline's expiry has begun or its run is complete, and neither of those
+    ever breaks a showing off.
+12. Every headline that leaves by its schedule is reported exactly once.
 
 ## Other rules that a user would notice
-- Headlines take turns until they're withdrawn. An urgent one is urgent until it has gone out whole
-  once, and then takes turns with the others.
+- Headlines take turns until they're withdrawn, or leave by their schedules. An urgent one is urgent
+  until it has gone out whole once, and then takes turns with the others.
 - One urgent headline never cuts into another. They go out in the order they came, but one that's
   corrected on air starts again behind the other urgent ones, so its correction waits for them.
 - A correction doesn't wait for the old wording to finish, but only for its next word boundary.
@@ -51,3 +55,17 @@ None.
 - With no headlines, the sign scrolls dark.
 - If `next_frame` is called partway through a scan, it finishes that frame, and reads the rows that
   were already lit from the ring.
+- Time is counted in frames, from 1. A frame begins with its first pulse, whether or not the picture
+  moves, and what's due in it happens before the picture moves. Frame 0 and earlier have always begun.
+- A held headline affects nothing on the sign. It's released as if it were submitted at that moment,
+  and those released together join in order of id. It keeps its embargo in its schedule.
+- A headline that's on air when its expiry begins leaves when that showing ends, whole or not. Until
+  then it can be corrected, withdrawn or rescued. Any other leaves at once.
+- A showing ends as the first column of its end mark or break mark comes in. That's when a tally rises.
+- A correction that changes the wording sets the tally to 0. Rescheduling isn't a correction, and
+  replaces the whole schedule, so a part that's left out is dropped.
+- A schedule is refused if its expiry has begun or isn't later than its embargo, if its run isn't more
+  than the tally, or if it would hold a headline that's in the running order. The first of those that
+  applies is the reason given, and a bad wording or an unknown id comes before them all.
+- Reports come in the order that headlines left, and by id for those that expire off air together. One
+  whose run is complete is finished, even if it has also expired. A withdrawn one isn't reported.
