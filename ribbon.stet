@@ -13,6 +13,7 @@ import ./parts/frame as frames
 import ./parts/pen { Pen, has_sent }
 import ./parts/playlist { Playlist }
 import ./parts/scanner { Scanner }
+import ./parts/scheduler { Scheduler }
 import ./parts/wording { Wording }
 
 // How many lamps high the sign is.
@@ -29,7 +30,7 @@ pub type Priority = playlist.Priority
 pub type BadWording = wording.BadWording
 pub type UnknownHeadline = playlist.UnknownHeadline
 
-pub type Ribbon { playlist: Playlist, pen: Pen, scanner: Scanner }
+pub type Ribbon { scheduler: Scheduler, pen: Pen, scanner: Scanner }
 
 // Makes a dark sign. The picture moves one lamp to the left every `frames_per_step` frames.
 pub fn Ribbon.new(
@@ -43,7 +44,7 @@ pub fn Ribbon.new(
   claim result.pen.unsent() == [] and result.on_air() is none and result.headlines() == []
 
   Ribbon {
-    playlist: Playlist(),
+    scheduler: Scheduler(),
     pen: Pen(),
     scanner: Scanner(panels, panel_width, frames_per_step),
   }
@@ -61,7 +62,7 @@ pub fn Ribbon.submit(edit self, text: Str, priority: Priority = :routine) -> ign
     before.size
   }
 
-  claim @has_left_sign_alone(old self) and @playlist.restarted() == old @playlist.restarted()
+  claim @has_left_sign_alone(old self) and @list().restarted() == old @list().restarted()
   claim if Wording(text) returns words {
     succeeds
       and not (old self).lists(result)
@@ -72,14 +73,14 @@ pub fn Ribbon.submit(edit self, text: Str, priority: Priority = :routine) -> ign
     fails and identical(self, old self)
   }
 
-  @playlist.submit(Wording(text), priority)
+  @scheduler.submit(Wording(text), priority)
 }
 
 // Replaces a headline's wording. If it's on air, the old wording stops at the next word boundary,
 // and the new one starts from its beginning, after any urgent headlines that are waiting. A routine
 // headline gets one such fresh start in each turn, and the second time it goes to the back.
 pub fn Ribbon.correct(edit self, id: HeadlineId, text: Str) fails UnknownHeadline | BadWording {
-  claim @has_left_sign_alone(old self) and @playlist.restarted() == old @playlist.restarted()
+  claim @has_left_sign_alone(old self) and @list().restarted() == old @list().restarted()
   claim if Wording(text) returns words and (old self).lists(id) {
     succeeds
       and @headlines() == (old self).headlines().map(headline => if headline.id == id {
@@ -91,7 +92,7 @@ pub fn Ribbon.correct(edit self, id: HeadlineId, text: Str) fails UnknownHeadlin
     fails and identical(self, old self)
   }
 
-  @playlist.correct(id, Wording(text))
+  @scheduler.correct(id, Wording(text))
 }
 
 // Removes a headline. If it's on air, it stops at the next word boundary.
@@ -99,22 +100,25 @@ pub fn Ribbon.withdraw(edit self, id: HeadlineId) fails UnknownHeadline {
   claim @has_left_sign_alone(old self)
   claim fails == not (old self).lists(id)
   claim not @lists(id)
-  claim @playlist.restarted()
-    == if old @playlist.restarted() == id { none } else { old @playlist.restarted() }
+  claim @list().restarted()
+    == if old @list().restarted() == id { none } else { old @list().restarted() }
   claim every place, headline in (old self).headlines() {
     if headline.id == id { @headlines() == (old self).headlines().without(place) }
   }
 
   claim if fails { identical(self, old self) }
 
-  @playlist.withdraw(id)
+  @scheduler.withdraw(id)
 }
 
 // Returns the headlines in their running order.
-pub fn Ribbon.headlines(self) -> List<Headline> { @playlist.headlines() }
+pub fn Ribbon.headlines(self) -> List<Headline> { @scheduler.playlist.headlines() }
 
 // Returns the headline whose letters are coming in at the right, if any.
-pub fn Ribbon.on_air(self) -> HeadlineId? { @playlist.on_air() }
+pub fn Ribbon.on_air(self) -> HeadlineId? { @scheduler.playlist.on_air() }
+
+// How many frames have begun. Each begins with its first pulse, and the first is frame 1.
+pub fn Ribbon.frames_begun(self) -> Int { @scheduler.timetable.frames_begun }
 
 // How many lamps wide the sign is.
 pub fn Ribbon.width(self) -> Size { @scanner.width() }
@@ -132,14 +136,16 @@ pub fn Ribbon.pulse(edit self) {
   // The lamps never show a row that's only partly shifted in.
   claim if @scanner.pulses == 0 { @is_lighting(old @scanner.row) } else { @looks_like(old self) }
 
-  @scanner.pulse(() => @pen.next_column(edit @playlist))
+  @begin_frame_if_due()
+  @scanner.pulse(() => @pen.next_column(edit @scheduler))
 }
 
 // Runs the clock until the next row lights up.
 pub fn Ribbon.scan_row(edit self) {
   claim @has_run_from(old self) and @is_lighting(old @scanner.row)
 
-  @scanner.scan_row(() => @pen.next_column(edit @playlist))
+  @begin_frame_if_due()
+  @scanner.scan_row(() => @pen.next_column(edit @scheduler))
 }
 
 // Runs the clock until the bottom row lights up, and returns the whole of that frame.
@@ -155,7 +161,13 @@ pub fn Ribbon.next_frame(edit self) -> Frame {
 pub fn Ribbon.next_frame_into(edit self, edit frame: Frame) {
   claim @has_run_from(old self) and @is_lighting(rows - 1) and frames.shows(frame, @picture())
 
-  @scanner.scan_frame(edit frame, () => @pen.next_column(edit @playlist))
+  @begin_frame_if_due()
+  @scanner.scan_frame(edit frame, () => @pen.next_column(edit @scheduler))
+}
+
+// What's due in a frame happens before its first pulse moves the picture.
+fn Ribbon.begin_frame_if_due(edit self) {
+  if @scanner.is_between_frames() { @scheduler.begin_frame() }
 }
 
 // Returns the frame that has just been finished, from the pulse that lights its bottom row until
@@ -197,9 +209,9 @@ spec fn Ribbon.lists(self, id: HeadlineId) -> Bool {
 
 // These let proved.stet see the parts.
 internal spec fn Ribbon.scan(self) -> Scanner { @scanner }
-internal spec fn Ribbon.list(self) -> Playlist { @playlist }
-internal spec fn Ribbon.wording_on_air(self) -> [Char] { @playlist.wording_on_air() }
-internal spec fn Ribbon.sent(self) -> Int { @playlist.sent() }
+internal spec fn Ribbon.list(self) -> Playlist { @scheduler.playlist }
+internal spec fn Ribbon.wording_on_air(self) -> [Char] { @list().wording_on_air() }
+internal spec fn Ribbon.sent(self) -> Int { @list().sent() }
 internal spec fn Ribbon.unsent(self) -> [font.Column] { @pen.unsent() }
 
 // Whether an edit has touched only the running order, and not the lamps, the picture, the glyph
@@ -207,8 +219,8 @@ internal spec fn Ribbon.unsent(self) -> [font.Column] { @pen.unsent() }
 spec fn Ribbon.has_left_sign_alone(self, before: Ribbon) -> Bool {
   identical(@scanner, before.scanner)
     and identical(@pen, before.pen)
-    and @playlist.has_showing_of(before.playlist)
-    and @playlist.has_kept_head_of(before.playlist)
+    and @list().has_showing_of(before.list())
+    and @list().has_kept_head_of(before.list())
 }
 
 // Whether the clock has run within one frame. If the picture was due to move, the column that came
@@ -216,9 +228,9 @@ spec fn Ribbon.has_left_sign_alone(self, before: Ribbon) -> Bool {
 spec fn Ribbon.has_run_from(self, before: Ribbon) -> Bool {
   @scanner.has_kept_in_step_with(before.scanner)
     and if before.scanner.is_step_due() {
-      has_sent(@picture()[@width() - 1], @pen, @playlist, before.pen, before.playlist)
+      has_sent(@picture()[@width() - 1], @pen, @scheduler, before.pen, before.scheduler)
     } else {
-      identical(@pen, before.pen) and identical(@playlist, before.playlist)
+      identical(@pen, before.pen) and identical(@scheduler.playlist, before.scheduler.playlist)
     }
 }
 

@@ -115,3 +115,19 @@ test "the finished frame equals the one that next_frame or next_frame_into gave"
     expect sign.finished_frame() == reused
   }
 }
+
+test "a frame begins with its first pulse, whether or not the picture moves" {
+  var sign = Ribbon(2, 3, each(1, 5))
+  expect sign.frames_begun() == 0
+  for _ in 0..48 {
+    sign.pulse()
+    expect sign.frames_begun() == 1
+  }
+
+  sign.scan_row()
+  expect sign.frames_begun() == 2
+  _ = sign.next_frame()
+  expect sign.frames_begun() == 2
+  _ = sign.next_frame()
+  expect sign.frames_begun() == 3
+}

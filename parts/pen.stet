@@ -1,7 +1,8 @@
 // Turns the playlist's pieces into columns, one at a time, so no headline is ever drawn ahead.
 
 import ./font { Column, Glyph }
-import ./playlist { Piece, Playlist }
+import ./playlist { Piece }
+import ./scheduler { Scheduler }
 
 pub type Pen { glyph: Glyph, drawn: Size } where drawn <= glyph.width
 
@@ -13,11 +14,11 @@ pub fn Pen.new() -> Pen {
 
 // The playlist isn't asked for a piece until its first column is due, so that news which comes at
 // the last moment still counts.
-pub fn Pen.next_column(edit self, edit playlist: Playlist) -> Column {
-  claim has_sent(result, self, playlist, old self, old playlist)
+pub fn Pen.next_column(edit self, edit scheduler: Scheduler) -> Column {
+  claim has_sent(result, self, scheduler, old self, old scheduler)
 
   if @drawn == @glyph.width {
-    self = Pen { glyph: glyph_for(playlist.next_piece()), drawn: 0 }
+    self = Pen { glyph: glyph_for(scheduler.next_piece()), drawn: 0 }
   }
 
   @drawn += 1
@@ -53,15 +54,15 @@ pub spec fn shape_of(piece: Piece) -> [Column] {
 pub spec fn has_sent(
   column: Column,
   pen: Pen,
-  playlist: Playlist,
+  scheduler: Scheduler,
   old_pen: Pen,
-  old_playlist: Playlist,
+  old_scheduler: Scheduler,
 ) -> Bool {
   if old_pen.unsent().size > 0 {
-    [column] + pen.unsent() == old_pen.unsent() and identical(playlist, old_playlist)
+    [column] + pen.unsent() == old_pen.unsent() and identical(scheduler, old_scheduler)
   } else {
     any piece: Piece {
-      playlist.has_played(piece, old_playlist) and [column] + pen.unsent() == shape_of(piece)
+      scheduler.has_played(piece, old_scheduler) and [column] + pen.unsent() == shape_of(piece)
     }
   }
 }

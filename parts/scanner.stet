@@ -128,7 +128,8 @@ fn Scanner.recall_rows(self, edit frame: Frame, count: Size) {
   }
 }
 
-fn Scanner.is_between_frames(self) -> Bool { @row == 0 and @pulses == 0 }
+// Whether the next pulse begins a frame.
+pub fn Scanner.is_between_frames(self) -> Bool { @row == 0 and @pulses == 0 }
 
 fn Scanner.scroll_if_due(edit self, next_column: fn() -> Column) {
   if not @is_between_frames() { return }

@@ -10,6 +10,7 @@ import ../parts/font
 data Story { id: HeadlineId, text: Text, corrected_showings: Int = 0 }
 
 data Desk {
+  frame: Int = 0,
   urgent: List<Story> = [],
   routine: List<Story> = [],
   on_air: HeadlineId? = none,
@@ -110,6 +111,7 @@ fn Sign.new(panels: Int, panel_width: Int, frames_per_step: Int) -> Sign {
 }
 
 fn Sign.pulse(edit self) {
+  if @pulses % (@width * rows) == 0 { @desk.frame += 1 }
   if @pulses % (@width * rows * @frames_per_step) == 0 {
     if @waiting.is_empty() {
       @waiting =
@@ -163,7 +165,7 @@ type Step =
 
 fn expect_same_state(real: Ribbon, model: Sign) {
   expect real.headlines() == model.desk.headlines() and real.on_air() == model.desk.on_air
-  expect real.lit_row() == model.lit_row
+  expect real.frames_begun() == model.desk.frame and real.lit_row() == model.lit_row
   finished = real.finished_frame()
   expect (finished is not none) == (model.pulses > 0 and model.pulses % (model.width * rows) == 0)
   if finished is some(frame) { expect_same_frame(frame, model) }
