@@ -13,6 +13,7 @@ import ./parts/frame as frames
 import ./parts/pen { Pen, has_sent }
 import ./parts/playlist { Playlist }
 import ./parts/scanner { Scanner }
+import ./parts/schedule as schedules
 import ./parts/scheduler { Scheduler }
 import ./parts/wording { Wording }
 
@@ -27,6 +28,7 @@ pub type FramesPerStep = scanner.FramesPerStep
 pub type Headline = playlist.Headline
 pub type HeadlineId = playlist.HeadlineId
 pub type Priority = playlist.Priority
+pub type Standing = schedules.Standing
 pub type BadWording = wording.BadWording
 pub type UnknownHeadline = playlist.UnknownHeadline
 
@@ -78,7 +80,8 @@ pub fn Ribbon.submit(edit self, text: Str, priority: Priority = :routine) -> ign
 
 // Replaces a headline's wording. If it's on air, the old wording stops at the next word boundary,
 // and the new one starts from its beginning, after any urgent headlines that are waiting. A routine
-// headline gets one such fresh start in each turn, and the second time it goes to the back.
+// headline gets one such fresh start in each turn, and the second time it goes to the back. A
+// new wording starts with a tally of 0.
 pub fn Ribbon.correct(edit self, id: HeadlineId, text: Str) fails UnknownHeadline | BadWording {
   claim @has_left_sign_alone(old self) and @list().restarted() == old @list().restarted()
   claim if Wording(text) returns words and (old self).lists(id) {
@@ -113,6 +116,11 @@ pub fn Ribbon.withdraw(edit self, id: HeadlineId) fails UnknownHeadline {
 
 // Returns the headlines in their running order.
 pub fn Ribbon.headlines(self) -> List<Headline> { @scheduler.playlist.headlines() }
+
+// Returns a headline's tally.
+pub fn Ribbon.standing(self, id: HeadlineId) -> Standing fails UnknownHeadline {
+  @scheduler.standing(id)
+}
 
 // Returns the headline whose letters are coming in at the right, if any.
 pub fn Ribbon.on_air(self) -> HeadlineId? { @scheduler.playlist.on_air() }

@@ -31,6 +31,11 @@ fn Entry.is_same_version(self, other: Entry) -> Bool {
 // One trip of a headline onto the sign. `sent` counts the characters that have gone out.
 type Showing { entry: Entry, sent: Int } where 1 <= sent <= entry.wording.characters.size
 
+fn Showing.is_whole(self) -> Bool { @sent == @entry.wording.characters.size }
+
+// A showing that's about to end. It counts as shown if it went out whole, and wasn't corrected.
+pub data Ending { id: HeadlineId, is_shown: Bool }
+
 pub type Piece = character(Char) | end_mark | break_mark | idle
 
 pub type Playlist {
@@ -104,7 +109,9 @@ pub fn Playlist.submit(edit self, take wording: Wording, priority: Priority) -> 
   id
 }
 
-pub fn Playlist.correct(edit self, id: HeadlineId, take wording: Wording) fails UnknownHeadline {
+// Returns whether the wording has changed.
+pub fn Playlist.correct(edit self, id: HeadlineId, take wording: Wording) -> ignorable Bool
+    fails UnknownHeadline {
   claim fails == not (old self).has(id)
   claim @order.size == old @order.size and @urgent_count == old @urgent_count
   claim @has_restarted == old @has_restarted
@@ -128,9 +135,10 @@ pub fn Playlist.correct(edit self, id: HeadlineId, take wording: Wording) fails 
   edit entry = @order[place]
 
   // A wire may send one correction twice, which shouldn't restart the headline twice.
-  if entry.wording.characters == wording.characters { return }
+  if entry.wording.characters == wording.characters { return false }
   entry.wording = Frozen.of(wording)
   entry.corrections += 1
+  true
 }
 
 pub fn Playlist.withdraw(edit self, id: HeadlineId) fails UnknownHeadline {
@@ -169,6 +177,14 @@ pub fn Playlist.headlines(self) -> List<Headline> {
 
 pub fn Playlist.on_air(self) -> HeadlineId? { @showing?.entry.id }
 
+// Returns the showing that the next piece will end, if any, unless its headline has been withdrawn.
+pub fn Playlist.ending(self) -> Ending? {
+  showing = try @showing
+  if not @is_over(showing) { return none }
+  entry = @order[try @place_of_shown(showing.entry)]
+  Ending { id: entry.id, is_shown: showing.is_whole() and entry.is_same_version(showing.entry) }
+}
+
 pub fn Playlist.next_piece(edit self) -> Piece {
   claim @has_played(result, old self)
 
@@ -180,35 +196,39 @@ pub fn Playlist.next_piece(edit self) -> Piece {
       and @order[0].wording.characters == now.entry.wording.characters
   }
 
-  Showing { entry, sent } = @showing.take() else return @start_showing()
-  characters = entry.wording.characters
-  if sent == characters.size {
-    @end_showing(entry, is_whole: true)
-    return :end_mark
+  showing = @showing.take() else return @start_showing()
+  if @is_over(showing) {
+    @end_showing(showing.entry, showing.is_whole())
+    return if showing.is_whole() { :end_mark } else { :break_mark }
   }
 
-  if characters[sent - 1] == ' ' and not @is_at_head(entry) {
-    @end_showing(entry, is_whole: false)
-    return :break_mark
-  }
-
-  character = characters[sent]
+  Showing { entry, sent } = take showing
+  character = entry.wording.characters[sent]
   @showing = Showing { entry, sent: sent + 1 }
   :character(character)
+}
+
+fn Playlist.is_over(self, showing: Showing) -> Bool {
+  has_ended_word = showing.entry.wording.characters[showing.sent - 1] == ' '
+  showing.is_whole() or (has_ended_word and not @is_at_head(showing.entry))
 }
 
 fn Playlist.is_at_head(self, entry: Entry) -> Bool {
   @order.first() is some(head) and head.is_same_version(entry)
 }
 
+// Finds the headline of the latest showing. Urgent news may have gone ahead of it, and if it's in
+// neither place, it's been withdrawn.
+fn Playlist.place_of_shown(self, shown: Entry) -> Int? {
+  place = if @order.first()?.id == shown.id { 0 } else { @urgent_count }
+  if @order.get(place)?.id == shown.id { place } else { none }
+}
+
 // Decides where a headline waits, now that a showing of it has ended.
 fn Playlist.end_showing(edit self, shown: Entry, is_whole: Bool) {
   proved require @showing is none
 
-  // Urgent news may have gone ahead of it, and if it's in neither place, it's been withdrawn.
-  place = if @order.first()?.id == shown.id { 0 } else { @urgent_count }
-  if @order.get(place)?.id != shown.id { return }
-
+  place = @place_of_shown(shown) else return
   if @order[place].is_same_version(shown) {
     if is_whole { @send_to_back(place) }
   } else if place < @urgent_count {

@@ -2,12 +2,12 @@
 // font.
 
 import random
-import ribbon { Frame, Headline, HeadlineId, Priority, Ribbon, rows }
+import ribbon { Frame, Headline, HeadlineId, Priority, Ribbon, Standing, rows }
 import ../parts/font
 
 // The desk keeps whole words, and two queues.
 
-data Story { id: HeadlineId, text: Text, corrected_showings: Int = 0 }
+data Story { id: HeadlineId, text: Text, corrected_showings: Int = 0, tally: Int = 0 }
 
 data Desk {
   frame: Int = 0,
@@ -19,16 +19,21 @@ data Desk {
   is_on_air_urgent: Bool = false,
 }
 
+fn Desk.stories(self) -> List<Story> { @urgent + @routine }
+
+fn Desk.story(self, id: HeadlineId) -> Story {
+  @stories().first_where(story => story.id == id) else panic("the desk has it")
+}
+
+fn Desk.replace(edit self, changed: Story) {
+  @urgent = @urgent.map(story => if story.id == changed.id { changed } else { story })
+  @routine = @routine.map(story => if story.id == changed.id { changed } else { story })
+}
+
 fn Desk.correct(edit self, id: HeadlineId, text: Str) {
-  if (@urgent + @routine).any(story => story.id == id and story.text == text) { return }
-  for edit story in @urgent {
-    if story.id == id { story.text = text }
-  }
-
-  for edit story in @routine {
-    if story.id == id { story.text = text }
-  }
-
+  story = @story(id)
+  if story.text == text { return }
+  @replace(Story { ..story, text, tally: 0 })
   if @on_air == id { @is_outdated = true }
 }
 
@@ -70,7 +75,7 @@ fn Desk.next_glyphs(edit self) -> List<font.Glyph> {
   } else if @words_left.is_empty() {
     if not @is_outdated {
       story = if @is_on_air_urgent { @urgent.remove(0) } else { @routine.remove(0) }
-      @routine.push(Story { ..story, corrected_showings: 0 })
+      @routine.push(Story { ..story, corrected_showings: 0, tally: story.tally + 1 })
     }
 
     @go_off_air()
@@ -166,6 +171,10 @@ type Step =
 fn expect_same_state(real: Ribbon, model: Sign) {
   expect real.headlines() == model.desk.headlines() and real.on_air() == model.desk.on_air
   expect real.frames_begun() == model.desk.frame and real.lit_row() == model.lit_row
+  for story in model.desk.stories() {
+    expect real.standing(story.id) == Standing { tally: story.tally }
+  }
+
   finished = real.finished_frame()
   expect (finished is not none) == (model.pulses > 0 and model.pulses % (model.width * rows) == 0)
   if finished is some(frame) { expect_same_frame(frame, model) }

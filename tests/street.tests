@@ -6,7 +6,7 @@ import ribbon { Ribbon }
 import ../parts/font
 
 // These tests write ◆ for an end mark, and / for a break mark.
-fn columns_of(character: Char) -> List<u8> {
+pub fn columns_of(character: Char) -> List<u8> {
   glyph = match character {
     '◆' => font.end_mark
     '/' => font.break_mark
@@ -96,7 +96,7 @@ test "a reader sees only whole words of one wording, and never one that's out of
 
 // Runs the sign for as long as this text takes to come in, and checks that it did. The playlist
 // hasn't been asked for more, so an edit that follows comes during the last character.
-fn expect_next(edit sign: Ribbon, text: Str) {
+pub fn expect_next(edit sign: Ribbon, text: Str) {
   columns = text.char_list().flat_map(character => columns_of(character))
   expect List.filled_by(columns.size, _ => sign.next_frame().column(sign.width() - 1)) == columns
 }
