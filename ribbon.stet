@@ -28,7 +28,11 @@ pub type FramesPerStep = scanner.FramesPerStep
 pub type Headline = playlist.Headline
 pub type HeadlineId = playlist.HeadlineId
 pub type Priority = playlist.Priority
+pub type Schedule = schedules.Schedule
 pub type Standing = schedules.Standing
+pub type Report = schedules.Report
+pub type Reason = schedules.Reason
+pub type BadSchedule = schedules.BadSchedule
 pub type BadWording = wording.BadWording
 pub type UnknownHeadline = playlist.UnknownHeadline
 
@@ -75,7 +79,20 @@ pub fn Ribbon.submit(edit self, text: Str, priority: Priority = :routine) -> ign
     fails and identical(self, old self)
   }
 
-  @scheduler.submit(Wording(text), priority)
+  @scheduler.submit(Wording(text), priority, Schedule {})
+}
+
+// Does what `submit` does, for a headline that has a schedule. It's a call of its own so that
+// callers of `submit` have no new failure to handle.
+pub fn Ribbon.submit_scheduled(
+  edit self,
+  text: Str,
+  schedule: Schedule,
+  priority: Priority = :routine,
+) -> ignorable HeadlineId fails BadWording | BadSchedule {
+  words = Wording(text)
+  @scheduler.check_new(schedule)
+  @scheduler.submit(words, priority, schedule)
 }
 
 // Replaces a headline's wording. If it's on air, the old wording stops at the next word boundary,
@@ -117,10 +134,14 @@ pub fn Ribbon.withdraw(edit self, id: HeadlineId) fails UnknownHeadline {
 // Returns the headlines in their running order.
 pub fn Ribbon.headlines(self) -> List<Headline> { @scheduler.playlist.headlines() }
 
-// Returns a headline's tally.
+// Returns a headline's schedule and tally.
 pub fn Ribbon.standing(self, id: HeadlineId) -> Standing fails UnknownHeadline {
   @scheduler.standing(id)
 }
+
+// Hands over a report on each headline that has left by its schedule since the last such call, in
+// the order they left.
+pub fn Ribbon.take_reports(edit self) -> List<Report> { @scheduler.take_reports() }
 
 // Returns the headline whose letters are coming in at the right, if any.
 pub fn Ribbon.on_air(self) -> HeadlineId? { @scheduler.playlist.on_air() }

@@ -141,7 +141,9 @@ pub fn Playlist.correct(edit self, id: HeadlineId, take wording: Wording) -> ign
   true
 }
 
-pub fn Playlist.withdraw(edit self, id: HeadlineId) fails UnknownHeadline {
+// Returns the headline's latest wording.
+pub fn Playlist.withdraw(edit self, id: HeadlineId) -> ignorable Frozen<Wording>
+    fails UnknownHeadline {
   claim fails == not (old self).has(id)
   claim if fails { identical(self, old self) }
   claim not @has(id)
@@ -156,7 +158,7 @@ pub fn Playlist.withdraw(edit self, id: HeadlineId) fails UnknownHeadline {
   claim identical(@showing, old @showing)
 
   place = @place_of(id) else fail UnknownHeadline { id }
-  _ = @remove(place)
+  @remove(place).wording
 }
 
 pub fn Playlist.headlines(self) -> List<Headline> {

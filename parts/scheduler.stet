@@ -1,20 +1,33 @@
 // Runs the playlist by the timetable.
 
 import ./playlist { Ending, HeadlineId, Piece, Playlist, Priority, UnknownHeadline }
-import ./schedule { Standing }
+import ./schedule { BadSchedule, Report, Schedule, Standing }
 import ./timetable { Timetable }
 import ./wording { Wording }
 
 pub type Scheduler {
   pub readonly playlist: Playlist = Playlist(),
   pub readonly timetable: Timetable = Timetable(),
+
+  // Those that haven't been handed over yet, in the order their headlines left.
+  pub readonly reports: List<Report> = [],
 }
 
 pub fn Scheduler.new() -> Scheduler { Scheduler {} }
 
-pub fn Scheduler.submit(edit self, take wording: Wording, priority: Priority) -> HeadlineId {
+// Fails if a new headline can't be given this schedule.
+pub fn Scheduler.check_new(self, schedule: Schedule) fails BadSchedule {
+  Standing { schedule }.check()
+}
+
+pub fn Scheduler.submit(
+  edit self,
+  take wording: Wording,
+  priority: Priority,
+  schedule: Schedule,
+) -> HeadlineId {
   id = @playlist.submit(wording, priority)
-  @timetable.put(id, Standing {})
+  @timetable.put(id, Standing { schedule })
   id
 }
 
@@ -32,6 +45,8 @@ pub fn Scheduler.standing(self, id: HeadlineId) -> Standing fails UnknownHeadlin
   @timetable.standings.get(id) else fail UnknownHeadline { id }
 }
 
+pub fn Scheduler.take_reports(edit self) -> List<Report> { replace(edit @reports, []) }
+
 pub fn Scheduler.begin_frame(edit self) { @timetable.begin_frame() }
 
 pub fn Scheduler.next_piece(edit self) -> Piece {
@@ -39,9 +54,15 @@ pub fn Scheduler.next_piece(edit self) -> Piece {
   @playlist.next_piece()
 }
 
+// Counts a showing that's about to end, and removes its headline if that was its last.
 fn Scheduler.close_showing(edit self, ending: Ending) {
   id = ending.id
   if ending.is_shown { @timetable.set_tally(id, @timetable.standing(id).tally + 1) }
+  standing = @timetable.standing(id)
+  reason = standing.reason_to_leave() else return
+  wording = @playlist.withdraw(id) catch _ { panic("an ending's headline is in the running order") }
+  @timetable.remove(id)
+  @reports.push(Report { id, text: wording.text(), tally: standing.tally, reason })
 }
 
 // The claims above are written in terms of these definitions, which are never compiled.

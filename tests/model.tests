@@ -2,12 +2,20 @@
 // font.
 
 import random
-import ribbon { Frame, Headline, HeadlineId, Priority, Ribbon, Standing, rows }
+import ribbon {
+  BadSchedule, Frame, Headline, HeadlineId, Priority, Report, Ribbon, Schedule, Standing, rows,
+}
 import ../parts/font
 
 // The desk keeps whole words, and two queues.
 
-data Story { id: HeadlineId, text: Text, corrected_showings: Int = 0, tally: Int = 0 }
+data Story {
+  id: HeadlineId,
+  text: Text,
+  corrected_showings: Int = 0,
+  schedule: Schedule = Schedule {},
+  tally: Int = 0,
+}
 
 data Desk {
   frame: Int = 0,
@@ -17,6 +25,7 @@ data Desk {
   words_left: List<Text> = [],
   is_outdated: Bool = false,
   is_on_air_urgent: Bool = false,
+  reports: List<Report> = [],
 }
 
 fn Desk.stories(self) -> List<Story> { @urgent + @routine }
@@ -28,6 +37,15 @@ fn Desk.story(self, id: HeadlineId) -> Story {
 fn Desk.replace(edit self, changed: Story) {
   @urgent = @urgent.map(story => if story.id == changed.id { changed } else { story })
   @routine = @routine.map(story => if story.id == changed.id { changed } else { story })
+}
+
+fn Desk.refusal(self, schedule: Schedule) -> BadSchedule? {
+  if schedule.run is some(run) and run <= 0 { return :run_not_above_tally }
+  none
+}
+
+fn Desk.submit(edit self, story: Story, priority: Priority) {
+  if priority is :urgent { @urgent.push(story) } else { @routine.push(story) }
 }
 
 fn Desk.correct(edit self, id: HeadlineId, text: Str) {
@@ -61,7 +79,16 @@ fn Desk.go_off_air(edit self) {
 
   @urgent =
     @urgent.filter(story => @on_air != story.id) + @urgent.filter(story => @on_air == story.id)
+  for story in @stories() {
+    if @on_air == story.id and story.schedule.run == story.tally { @leave(story) }
+  }
+
   @on_air = none
+}
+
+fn Desk.leave(edit self, story: Story) {
+  @withdraw(story.id)
+  @reports.push(Report { id: story.id, text: story.text, tally: story.tally, reason: :finished })
 }
 
 // Returns the glyphs of the next word and its space, or of a mark.
@@ -159,8 +186,16 @@ type Few = Int where 1 <= it <= 3
 type Pick = Int where 0 <= it < 4
 type Count = Int where 1 <= it <= 24
 
+type Run = Int where 0 <= it <= 3
+
+data Plan { run: Run? }
+
+fn Plan.schedule(self) -> Schedule { Schedule { run: @run } }
+
 type Step =
   | submit(Phrase, Priority)
+  | submit_scheduled(Phrase, Priority, Plan)
+  | take_reports
   | correct(Pick, Phrase)
   | withdraw(Pick)
   | pulses(Count)
@@ -172,7 +207,7 @@ fn expect_same_state(real: Ribbon, model: Sign) {
   expect real.headlines() == model.desk.headlines() and real.on_air() == model.desk.on_air
   expect real.frames_begun() == model.desk.frame and real.lit_row() == model.lit_row
   for story in model.desk.stories() {
-    expect real.standing(story.id) == Standing { tally: story.tally }
+    expect real.standing(story.id) == Standing { schedule: story.schedule, tally: story.tally }
   }
 
   finished = real.finished_frame()
@@ -216,12 +251,19 @@ fn compare(panels: Int, panel_width: Int, frames_per_step: Int, steps: [Step]) {
     match step {
       :submit(phrase, priority) => {
         story = Story { id: real.submit(phrase.words, priority), text: phrase.words }
-        if priority is :urgent {
-          model.desk.urgent.push(story)
+        model.desk.submit(story, priority)
+      }
+      :submit_scheduled(phrase, priority, plan) => {
+        schedule = plan.schedule()
+        if model.desk.refusal(schedule) is some(refusal) {
+          expect real.submit_scheduled(phrase.words, schedule, priority) fails BadSchedule(given)
+            and given == refusal
         } else {
-          model.desk.routine.push(story)
+          id = real.submit_scheduled(phrase.words, schedule, priority)
+          model.desk.submit(Story { id, text: phrase.words, schedule }, priority)
         }
       }
+      :take_reports => expect real.take_reports() == replace(edit model.desk.reports, [])
       :correct(pick, phrase) => if listed.get(pick) is some(headline) {
         real.correct(headline.id, phrase.words)
         model.desk.correct(headline.id, phrase.words)
@@ -253,6 +295,8 @@ fn compare(panels: Int, panel_width: Int, frames_per_step: Int, steps: [Step]) {
 
     expect_same_state(real, model)
   }
+
+  expect real.take_reports() == model.desk.reports
 }
 
 test "it matches a plain sign" (
@@ -297,6 +341,26 @@ test "it matches a plain sign through an election night" {
   }
 
   compare(2, 1, 1, steps)
+}
+
+test "it matches a plain sign through a day of schedules" {
+  var rng = random.new(each(0..8)), steps = List<Step>()
+  for _ in 0..1000 {
+    phrase = Phrase.all[rng.below(Phrase.all.size)]
+    plan = Plan { run: if rng.below(2) == 0 { rng.below(4) } else { none } }
+    steps.push(match rng.below(24) {
+      0 | 1 => :submit_scheduled(phrase, :routine, plan)
+      2 => :submit_scheduled(phrase, :urgent, plan)
+      3 | 4 => :correct(rng.below(4), phrase)
+      5 => :withdraw(rng.below(4))
+      6 => :take_reports
+      7 => :pulses(1 + rng.below(24))
+      8 => :scan_rows(1 + rng.below(24))
+      else => :frames(1 + rng.below(12))
+    })
+  }
+
+  compare(2, 1, each(1, 2), steps)
 }
 
 test "it matches a plain sign with wide panels, for more than a lap of the ring" {
