@@ -161,6 +161,36 @@ pub fn Playlist.withdraw(edit self, id: HeadlineId) -> ignorable Frozen<Wording>
   @remove(place).wording
 }
 
+// One sweep of the running order takes about as long as this many withdrawals.
+const withdrawals_per_sweep = 32
+
+// Withdraws several headlines, which are all in the running order, and returns their wordings.
+pub fn Playlist.withdraw_all(edit self, ids: [HeadlineId]) -> Map<HeadlineId, Frozen<Wording>> {
+  if ids.size > withdrawals_per_sweep { return @sweep(Set.of(ids)) }
+  var wordings = Map<HeadlineId, Frozen<Wording>>()
+  for id in ids {
+    wordings[id] = @withdraw(id) catch _ { panic("it's in the running order") }
+  }
+
+  wordings
+}
+
+fn Playlist.sweep(edit self, ids: Set<HeadlineId>) -> Map<HeadlineId, Frozen<Wording>> {
+  var wordings = Map<HeadlineId, Frozen<Wording>>(), kept = Deque<Entry>(), urgent_count = 0
+  for place, entry in @order {
+    if ids.has(entry.id) {
+      wordings[entry.id] = entry.wording
+    } else {
+      kept.push_back(entry)
+      if place < @urgent_count { urgent_count += 1 }
+    }
+  }
+
+  if @order.get(@urgent_count) is some(first) and ids.has(first.id) { @has_restarted = false }
+  (@order, @urgent_count) = (kept, urgent_count)
+  wordings
+}
+
 pub fn Playlist.headlines(self) -> List<Headline> {
   claim result.size == @order.size and every place, headline in result {
     headline.id == @order[place].id

@@ -1,7 +1,7 @@
 // Runs the playlist by the timetable.
 
 import ./playlist { Ending, HeadlineId, Piece, Playlist, Priority, UnknownHeadline }
-import ./schedule { BadSchedule, Report, Schedule, Standing }
+import ./schedule { BadSchedule, Reason, Report, Schedule, Standing }
 import ./timetable { Timetable }
 import ./wording { Wording }
 
@@ -17,7 +17,7 @@ pub fn Scheduler.new() -> Scheduler { Scheduler {} }
 
 // Fails if a new headline can't be given this schedule.
 pub fn Scheduler.check_new(self, schedule: Schedule) fails BadSchedule {
-  Standing { schedule }.check()
+  Standing { schedule }.check(@timetable.frames_begun)
 }
 
 pub fn Scheduler.submit(
@@ -47,7 +47,17 @@ pub fn Scheduler.standing(self, id: HeadlineId) -> Standing fails UnknownHeadlin
 
 pub fn Scheduler.take_reports(edit self) -> List<Report> { replace(edit @reports, []) }
 
-pub fn Scheduler.begin_frame(edit self) { @timetable.begin_frame() }
+pub fn Scheduler.begin_frame(edit self) {
+  var expired = @timetable.begin_frame()
+
+  // One that's on air leaves when its showing ends.
+  expired.retain(id => @playlist.on_air() != id)
+  if expired.is_empty() { return }
+  wordings = @playlist.withdraw_all(expired)
+  for id in expired {
+    @report(id, wordings.get(id) else panic("it was withdrawn"), :expired)
+  }
+}
 
 pub fn Scheduler.next_piece(edit self) -> Piece {
   if @playlist.ending() is some(ending) { @close_showing(ending) }
@@ -58,11 +68,15 @@ pub fn Scheduler.next_piece(edit self) -> Piece {
 fn Scheduler.close_showing(edit self, ending: Ending) {
   id = ending.id
   if ending.is_shown { @timetable.set_tally(id, @timetable.standing(id).tally + 1) }
-  standing = @timetable.standing(id)
-  reason = standing.reason_to_leave() else return
+  reason = @timetable.standing(id).reason_to_leave(@timetable.frames_begun) else return
   wording = @playlist.withdraw(id) catch _ { panic("an ending's headline is in the running order") }
+  @report(id, wording, reason)
+}
+
+// Forgets a headline that has left the playlist, and keeps a report in its place.
+fn Scheduler.report(edit self, id: HeadlineId, wording: Wording, reason: Reason) {
+  @reports.push(Report { id, text: wording.text(), tally: @timetable.standing(id).tally, reason })
   @timetable.remove(id)
-  @reports.push(Report { id, text: wording.text(), tally: standing.tally, reason })
 }
 
 // The claims above are written in terms of these definitions, which are never compiled.

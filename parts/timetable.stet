@@ -1,11 +1,15 @@
-// Counts the frames, and keeps each headline's standing.
+// Counts the frames, keeps each headline's standing, and knows what's due when.
 
+import ./agenda { Agenda }
 import ./playlist { HeadlineId }
 import ./schedule { Standing }
 
 pub type Timetable {
   pub readonly frames_begun: Int = 0,
   pub readonly standings: Map<HeadlineId, Standing> = Map(),
+
+  // The expiries that haven't begun.
+  expiries: Agenda = Agenda(),
 }
 
 pub fn Timetable.new() -> Timetable { Timetable {} }
@@ -15,13 +19,24 @@ pub fn Timetable.standing(self, id: HeadlineId) -> Standing {
 }
 
 // Adds a headline's standing, or replaces it.
-pub fn Timetable.put(edit self, id: HeadlineId, standing: Standing) { @standings[id] = standing }
+pub fn Timetable.put(edit self, id: HeadlineId, standing: Standing) {
+  @remove(id)
+  @standings[id] = standing
+  if standing.schedule.expiry is some(frame) and frame > @frames_begun { @expiries.add(frame, id) }
+}
 
-pub fn Timetable.remove(edit self, id: HeadlineId) { @standings.swap_remove(id) }
+pub fn Timetable.remove(edit self, id: HeadlineId) {
+  standing = @standings.swap_remove(id) else return
+  if standing.schedule.expiry is some(frame) { @expiries.remove(frame, id) }
+}
 
 pub fn Timetable.set_tally(edit self, id: HeadlineId, tally: Int) {
   edit standing = @standings.get(id) else panic("every headline has a standing")
   standing.tally = tally
 }
 
-pub fn Timetable.begin_frame(edit self) { @frames_begun += 1 }
+// Returns the headlines that expire in the new frame, in order of id.
+pub fn Timetable.begin_frame(edit self) -> List<HeadlineId> {
+  @frames_begun += 1
+  @expiries.take_due(@frames_begun)
+}

@@ -40,6 +40,7 @@ fn Desk.replace(edit self, changed: Story) {
 }
 
 fn Desk.refusal(self, schedule: Schedule) -> BadSchedule? {
+  if schedule.expiry is some(expiry) and expiry <= @frame { return :expiry_has_begun }
   if schedule.run is some(run) and run <= 0 { return :run_not_above_tally }
   none
 }
@@ -79,16 +80,28 @@ fn Desk.go_off_air(edit self) {
 
   @urgent =
     @urgent.filter(story => @on_air != story.id) + @urgent.filter(story => @on_air == story.id)
-  for story in @stories() {
-    if @on_air == story.id and story.schedule.run == story.tally { @leave(story) }
-  }
-
   @on_air = none
+  @drop_spent_stories()
 }
 
-fn Desk.leave(edit self, story: Story) {
-  @withdraw(story.id)
-  @reports.push(Report { id: story.id, text: story.text, tally: story.tally, reason: :finished })
+fn Desk.begin_frame(edit self) {
+  @frame += 1
+  @drop_spent_stories()
+}
+
+fn Desk.drop_spent_stories(edit self) {
+  for story in @stories().sorted_by(story => Int(story.id)) {
+    is_finished = story.schedule.run == story.tally
+    has_expired = story.schedule.expiry is some(expiry) and expiry <= @frame
+    if @on_air == story.id or not (is_finished or has_expired) { continue }
+    @withdraw(story.id)
+    @reports.push(Report {
+      id: story.id,
+      text: story.text,
+      tally: story.tally,
+      reason: if is_finished { :finished } else { :expired },
+    })
+  }
 }
 
 // Returns the glyphs of the next word and its space, or of a mark.
@@ -143,7 +156,7 @@ fn Sign.new(panels: Int, panel_width: Int, frames_per_step: Int) -> Sign {
 }
 
 fn Sign.pulse(edit self) {
-  if @pulses % (@width * rows) == 0 { @desk.frame += 1 }
+  if @pulses % (@width * rows) == 0 { @desk.begin_frame() }
   if @pulses % (@width * rows * @frames_per_step) == 0 {
     if @waiting.is_empty() {
       @waiting =
@@ -188,9 +201,22 @@ type Count = Int where 1 <= it <= 24
 
 type Run = Int where 0 <= it <= 3
 
-data Plan { run: Run? }
+type Delay = Int where -1 <= it <= 200
 
-fn Plan.schedule(self) -> Schedule { Schedule { run: @run } }
+// A schedule whose times count from the current frame.
+data Plan { expiry: Delay? = none, run: Run? = none }
+
+fn Plan.schedule(self, frame: Int) -> Schedule {
+  Schedule { expiry: @expiry.map(delay => frame + delay), run: @run }
+}
+
+fn random_delay(edit rng: random.Rng) -> Delay? {
+  match rng.below(4) {
+    0 => rng.below(8) - 1
+    1 => rng.below(200)
+    else => none
+  }
+}
 
 type Step =
   | submit(Phrase, Priority)
@@ -254,7 +280,7 @@ fn compare(panels: Int, panel_width: Int, frames_per_step: Int, steps: [Step]) {
         model.desk.submit(story, priority)
       }
       :submit_scheduled(phrase, priority, plan) => {
-        schedule = plan.schedule()
+        schedule = plan.schedule(model.desk.frame)
         if model.desk.refusal(schedule) is some(refusal) {
           expect real.submit_scheduled(phrase.words, schedule, priority) fails BadSchedule(given)
             and given == refusal
@@ -347,7 +373,11 @@ test "it matches a plain sign through a day of schedules" {
   var rng = random.new(each(0..8)), steps = List<Step>()
   for _ in 0..1000 {
     phrase = Phrase.all[rng.below(Phrase.all.size)]
-    plan = Plan { run: if rng.below(2) == 0 { rng.below(4) } else { none } }
+    plan = Plan {
+      expiry: random_delay(edit rng),
+      run: if rng.below(2) == 0 { rng.below(4) } else { none },
+    }
+
     steps.push(match rng.below(24) {
       0 | 1 => :submit_scheduled(phrase, :routine, plan)
       2 => :submit_scheduled(phrase, :urgent, plan)
@@ -361,6 +391,24 @@ test "it matches a plain sign through a day of schedules" {
   }
 
   compare(2, 1, each(1, 2), steps)
+}
+
+// So many expire together that they're removed in one sweep.
+test "it matches a plain sign when a crowd of headlines expires at once" {
+  var rng = random.new(each(0..24)), steps = List<Step>()
+  urgent_share = rng.below(3)
+  for _ in 0..80 {
+    priority: Priority = if rng.below(16) < urgent_share { :urgent } else { :routine }
+    plan = Plan { expiry: if rng.below(3) == 0 { none } else { 60 } }
+    steps.push(:submit_scheduled(:pair, priority, plan))
+  }
+
+  for _ in 0..30 {
+    steps.extend([:frames(1 + rng.below(8)), :correct(0, Phrase.all[rng.below(Phrase.all.size)])])
+    if rng.below(12) == 0 { steps.push(:submit(:single, :urgent)) }
+  }
+
+  compare(1, 1, 1, steps)
 }
 
 test "it matches a plain sign with wide panels, for more than a lap of the ring" {

@@ -1,7 +1,7 @@
 // Checks schedules by what the sign reads. ◆ is an end mark, and / is a break mark.
 
 import ribbon { Priority, Report, Ribbon, Schedule, UnknownHeadline }
-import ./street { expect_next }
+import ./street { columns_of, expect_next }
 
 test "a tally counts the showings of the latest wording that went out whole" {
   var sign = Ribbon(1, 8)
@@ -47,4 +47,60 @@ test "a headline that's corrected in the last word of its run stays for another"
   expect_next(edit sign, "◆")
   expect sign.take_reports() == [Report { id, text: "2", tally: 1, reason: :finished }]
   expect sign.take_reports() == [] and sign.headlines() == []
+}
+
+test "an expired headline leaves at once, unless it's on air" {
+  var sign = Ribbon(1, 8)
+  a = sign.submit_scheduled("A B C", Schedule { expiry: 3 })
+  x = sign.submit_scheduled("X", Schedule { expiry: 20 })
+  sign.submit("Y")
+  expect_next(edit sign, "A B C◆Y◆Y◆")
+  expect sign.take_reports() == [
+    Report { id: x, text: "X", tally: 0, reason: :expired },
+    Report { id: a, text: "A B C", tally: 1, reason: :expired },
+  ]
+
+  expect sign.take_reports() == []
+  for id in [a, x] { expect sign.correct(id, "Z") fails UnknownHeadline { .. } }
+}
+
+// Does what `expect_next` does, for a text whose first few columns have already come in.
+fn expect_rest(edit sign: Ribbon, text: Str) {
+  columns = text.char_list().flat_map(character => columns_of(character))
+  for column in columns[sign.frames_begun()..] {
+    expect sign.next_frame().column(sign.width() - 1) == column
+  }
+}
+
+fn run_frames(edit sign: Ribbon, count: Int) {
+  for _ in 0..count { _ = sign.next_frame() }
+}
+
+test "an expired headline that's broken off doesn't restart" {
+  var sign = Ribbon(1, 8)
+  id = sign.submit_scheduled("A B C", Schedule { expiry: 3 })
+  sign.submit("Y")
+  run_frames(edit sign, 4)
+  sign.submit("X", :urgent)
+  expect_rest(edit sign, "A /X◆Y◆X◆Y◆")
+  expect sign.take_reports() == [Report { id, text: "A B C", tally: 0, reason: :expired }]
+}
+
+test "an expired headline on air can still be corrected or withdrawn" {
+  var sign = Ribbon(1, 8)
+  id = sign.submit_scheduled("A 1", Schedule { expiry: 3 }, each(Priority.all))
+  sign.submit("Y")
+  run_frames(edit sign, 4)
+  is_withdrawn = each(false, true)
+  if is_withdrawn { sign.withdraw(id) } else { sign.correct(id, "A 2") }
+  expect_rest(edit sign, "A /Y◆Y◆")
+  report = Report { id, text: "A 2", tally: 0, reason: :expired }
+  expect sign.take_reports() == if is_withdrawn { [] } else { [report] }
+}
+
+test "a headline that has both expired and completed its run is finished" {
+  var sign = Ribbon(1, 8)
+  id = sign.submit_scheduled("A", Schedule { expiry: 2, run: 1 })
+  expect_next(edit sign, "A◆")
+  expect sign.take_reports() == [Report { id, text: "A", tally: 1, reason: :finished }]
 }
