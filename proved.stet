@@ -33,7 +33,7 @@ pub fn follow_showing(edit list: Playlist, steps: [Step]) -> (List<Char>, Piece?
     invariant list.is_showing(whole, read_so_far.size) and read_so_far == whole[..read_so_far.size]
 
     match step {
-      :submit(words, priority) => _ = list.submit(words, priority)
+      :submit(words, priority) => list.join(list.new_id(), words, priority)
       :correct(id, words) => list.correct(id, words) catch _ {}
       :withdraw(id) => list.withdraw(id) catch _ {}
       :play => {

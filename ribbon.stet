@@ -134,6 +134,9 @@ pub fn Ribbon.withdraw(edit self, id: HeadlineId) fails UnknownHeadline {
 // Returns the headlines in their running order.
 pub fn Ribbon.headlines(self) -> List<Headline> { @scheduler.playlist.headlines() }
 
+// Returns the headlines that are waiting for their embargoes, in the order of their release.
+pub fn Ribbon.held(self) -> List<Headline> { @scheduler.held_headlines() }
+
 // Returns a headline's schedule and tally.
 pub fn Ribbon.standing(self, id: HeadlineId) -> Standing fails UnknownHeadline {
   @scheduler.standing(id)

@@ -12,6 +12,8 @@ pub fn Agenda.add(edit self, frame: Int, id: HeadlineId) { _ = @items.put((frame
 
 pub fn Agenda.remove(edit self, frame: Int, id: HeadlineId) { _ = @items.remove((frame, Int(id))) }
 
+pub fn Agenda.ids(self) -> List<HeadlineId> { @items.keys().map(key => HeadlineId(key.1)) }
+
 // Removes the headlines that are due by this frame, and returns them in order.
 pub fn Agenda.take_due(edit self, frame: Int) -> List<HeadlineId> {
   var due = List<HeadlineId>()

@@ -77,18 +77,25 @@ pub type Playlist {
 
 pub fn Playlist.new() -> Playlist { Playlist {} }
 
-pub fn Playlist.submit(edit self, take wording: Wording, priority: Priority) -> HeadlineId {
+pub fn Playlist.new_id(edit self) -> HeadlineId {
+  claim Int(result) > old @submitted
+
+  @submitted += 1
+  HeadlineId(@submitted)
+}
+
+// Adds a headline, under an id from `new_id` that hasn't joined before.
+pub fn Playlist.join(edit self, id: HeadlineId, take wording: Wording, priority: Priority) {
+  proved require Int(id) <= @submitted and not @has(id) and @on_air() != id
+
   // An urgent headline goes ahead of every routine one, and behind the other urgent ones.
   spec place = if priority is :urgent { old @urgent_count } else { old @order.size }
 
   claim @order.size == old @order.size + 1 and identical(@entries().without(place), old @entries())
-  claim @order[place].id == result and @order[place].wording.characters == (old wording).characters
+  claim @order[place].id == id and @order[place].wording.characters == (old wording).characters
   claim @urgent_count == old @urgent_count + Int(priority is :urgent)
-  claim Int(result) > old @submitted
   claim identical(@showing, old @showing) and @has_restarted == old @has_restarted
 
-  @submitted += 1
-  id = HeadlineId(@submitted)
   entry = Entry { id, wording: Frozen.of(wording) }
   match priority {
     :routine => @order.push_back(entry)
@@ -105,8 +112,6 @@ pub fn Playlist.submit(edit self, take wording: Wording, priority: Priority) -> 
       @urgent_count += 1
     }
   }
-
-  id
 }
 
 // Returns whether the wording has changed.

@@ -14,7 +14,9 @@ fn Playlist.play(edit self, count: Int) -> Text {
 }
 
 fn Playlist.add(edit self, text: Str, priority: Priority = :routine) -> ignorable HeadlineId {
-  @submit(Wording(text), priority)
+  id = @new_id()
+  @join(id, Wording(text), priority)
+  id
 }
 
 test "an empty playlist idles until a headline comes" {

@@ -4,6 +4,9 @@ import ./playlist { HeadlineId }
 
 // Times are frame numbers.
 pub data Schedule {
+  // The headline is held until this frame begins.
+  embargo: Int? = none,
+
   // It leaves as this frame begins, or if it's on air, when that showing ends.
   expiry: Int? = none,
 
@@ -14,12 +17,13 @@ pub data Schedule {
 // A tally is how many times a headline has counted as shown in its latest wording.
 pub data Standing { schedule: Schedule, tally: Int = 0 }
 
-pub type BadSchedule = expiry_has_begun | run_not_above_tally
+pub type BadSchedule = expiry_has_begun | expiry_not_after_embargo | run_not_above_tally
 
 BadSchedule is Shown {
   fn text(self) -> Text {
     match self {
       :expiry_has_begun => "the expiry frame has already begun"
+      :expiry_not_after_embargo => "the expiry isn't later than the embargo"
       :run_not_above_tally => "the run isn't more than the tally"
     }
   }
@@ -33,11 +37,19 @@ pub data Report { id: HeadlineId, text: Text, tally: Int, reason: Reason }
 // Fails if a headline couldn't be shown again with this standing.
 internal fn Standing.check(self, frames_begun: Int) fails BadSchedule {
   if @has_expired(frames_begun) { fail :expiry_has_begun }
+  if @schedule.expiry is some(expiry) and @schedule.embargo is some(embargo) and expiry <= embargo {
+    fail :expiry_not_after_embargo
+  }
+
   if @is_finished() { fail :run_not_above_tally }
 }
 
 internal fn Standing.reason_to_leave(self, frames_begun: Int) -> Reason? {
   if @is_finished() { :finished } else if @has_expired(frames_begun) { :expired } else { none }
+}
+
+internal fn Standing.is_held(self, frames_begun: Int) -> Bool {
+  @schedule.embargo is some(embargo) and embargo > frames_begun
 }
 
 fn Standing.has_expired(self, frames_begun: Int) -> Bool {

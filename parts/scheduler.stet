@@ -1,13 +1,17 @@
 // Runs the playlist by the timetable.
 
-import ./playlist { Ending, HeadlineId, Piece, Playlist, Priority, UnknownHeadline }
+import ./playlist { Ending, Headline, HeadlineId, Piece, Playlist, Priority, UnknownHeadline }
 import ./schedule { BadSchedule, Reason, Report, Schedule, Standing }
 import ./timetable { Timetable }
 import ./wording { Wording }
 
+// A headline that's waiting for its embargo, and that the playlist knows nothing of.
+type Held { wording: Wording, priority: Priority }
+
 pub type Scheduler {
   pub readonly playlist: Playlist = Playlist(),
   pub readonly timetable: Timetable = Timetable(),
+  held: Map<HeadlineId, Held> = Map(),
 
   // Those that haven't been handed over yet, in the order their headlines left.
   pub readonly reports: List<Report> = [],
@@ -26,18 +30,29 @@ pub fn Scheduler.submit(
   priority: Priority,
   schedule: Schedule,
 ) -> HeadlineId {
-  id = @playlist.submit(wording, priority)
-  @timetable.put(id, Standing { schedule })
+  id = @playlist.new_id()
+  standing = Standing { schedule }
+  @timetable.put(id, standing)
+  if standing.is_held(@timetable.frames_begun) {
+    @held[id] = Held { wording, priority }
+  } else {
+    @playlist.join(id, wording, priority)
+  }
+
   id
 }
 
 pub fn Scheduler.correct(edit self, id: HeadlineId, take wording: Wording) fails UnknownHeadline {
-  is_changed = @playlist.correct(id, wording)
-  if is_changed { @timetable.set_tally(id, 0) }
+  if edit @held.get(id) is some(held) {
+    held.wording = wording
+  } else {
+    is_changed = @playlist.correct(id, wording)
+    if is_changed { @timetable.set_tally(id, 0) }
+  }
 }
 
 pub fn Scheduler.withdraw(edit self, id: HeadlineId) fails UnknownHeadline {
-  @playlist.withdraw(id)
+  if @held.swap_remove(id) is none { @playlist.withdraw(id) }
   @timetable.remove(id)
 }
 
@@ -45,14 +60,29 @@ pub fn Scheduler.standing(self, id: HeadlineId) -> Standing fails UnknownHeadlin
   @timetable.standings.get(id) else fail UnknownHeadline { id }
 }
 
+pub fn Scheduler.held_headlines(self) -> List<Headline> {
+  @timetable.embargoes.ids().map(id => {
+    held = @held.get(id) else panic("a headline is held until its embargo")
+    Headline { id, text: held.wording.text(), priority: held.priority }
+  })
+}
+
 pub fn Scheduler.take_reports(edit self) -> List<Report> { replace(edit @reports, []) }
 
 pub fn Scheduler.begin_frame(edit self) {
-  var expired = @timetable.begin_frame()
+  due = @timetable.begin_frame()
+  for id in due.released { @release(id) }
+  if not due.expired.is_empty() { @expire(due.expired) }
+}
 
+fn Scheduler.release(edit self, id: HeadlineId) {
+  Held { wording, priority } = @held.swap_remove(id) else panic("it's released only once")
+  @playlist.join(id, wording, priority)
+}
+
+fn Scheduler.expire(edit self, ids: [HeadlineId]) {
   // One that's on air leaves when its showing ends.
-  expired.retain(id => @playlist.on_air() != id)
-  if expired.is_empty() { return }
+  expired = ids.filter(id => @playlist.on_air() != id)
   wordings = @playlist.withdraw_all(expired)
   for id in expired {
     @report(id, wordings.get(id) else panic("it was withdrawn"), :expired)

@@ -8,9 +8,13 @@ pub type Timetable {
   pub readonly frames_begun: Int = 0,
   pub readonly standings: Map<HeadlineId, Standing> = Map(),
 
-  // The expiries that haven't begun.
+  // The embargoes and expiries that haven't begun.
+  pub readonly embargoes: Agenda = Agenda(),
   expiries: Agenda = Agenda(),
 }
+
+// The headlines whose embargo or expiry is the frame that has just begun, in order of id.
+pub data Due { released: List<HeadlineId>, expired: List<HeadlineId> }
 
 pub fn Timetable.new() -> Timetable { Timetable {} }
 
@@ -22,11 +26,16 @@ pub fn Timetable.standing(self, id: HeadlineId) -> Standing {
 pub fn Timetable.put(edit self, id: HeadlineId, standing: Standing) {
   @remove(id)
   @standings[id] = standing
+  if standing.schedule.embargo is some(frame) and frame > @frames_begun {
+    @embargoes.add(frame, id)
+  }
+
   if standing.schedule.expiry is some(frame) and frame > @frames_begun { @expiries.add(frame, id) }
 }
 
 pub fn Timetable.remove(edit self, id: HeadlineId) {
   standing = @standings.swap_remove(id) else return
+  if standing.schedule.embargo is some(frame) { @embargoes.remove(frame, id) }
   if standing.schedule.expiry is some(frame) { @expiries.remove(frame, id) }
 }
 
@@ -35,8 +44,7 @@ pub fn Timetable.set_tally(edit self, id: HeadlineId, tally: Int) {
   standing.tally = tally
 }
 
-// Returns the headlines that expire in the new frame, in order of id.
-pub fn Timetable.begin_frame(edit self) -> List<HeadlineId> {
+pub fn Timetable.begin_frame(edit self) -> Due {
   @frames_begun += 1
-  @expiries.take_due(@frames_begun)
+  Due { released: @embargoes.take_due(@frames_begun), expired: @expiries.take_due(@frames_begun) }
 }

@@ -15,10 +15,12 @@ data Story {
   corrected_showings: Int = 0,
   schedule: Schedule = Schedule {},
   tally: Int = 0,
+  submitted_as: Priority = :routine,
 }
 
 data Desk {
   frame: Int = 0,
+  held: List<Story> = [],
   urgent: List<Story> = [],
   routine: List<Story> = [],
   on_air: HeadlineId? = none,
@@ -28,25 +30,45 @@ data Desk {
   reports: List<Report> = [],
 }
 
-fn Desk.stories(self) -> List<Story> { @urgent + @routine }
+fn Desk.stories(self) -> List<Story> { @urgent + @routine + @held }
 
 fn Desk.story(self, id: HeadlineId) -> Story {
   @stories().first_where(story => story.id == id) else panic("the desk has it")
 }
 
 fn Desk.replace(edit self, changed: Story) {
+  @held = @held.map(story => if story.id == changed.id { changed } else { story })
   @urgent = @urgent.map(story => if story.id == changed.id { changed } else { story })
   @routine = @routine.map(story => if story.id == changed.id { changed } else { story })
 }
 
 fn Desk.refusal(self, schedule: Schedule) -> BadSchedule? {
   if schedule.expiry is some(expiry) and expiry <= @frame { return :expiry_has_begun }
+  if schedule.expiry is some(expiry) and schedule.embargo is some(embargo) and embargo >= expiry {
+    return :expiry_not_after_embargo
+  }
+
   if schedule.run is some(run) and run <= 0 { return :run_not_above_tally }
   none
 }
 
 fn Desk.submit(edit self, story: Story, priority: Priority) {
-  if priority is :urgent { @urgent.push(story) } else { @routine.push(story) }
+  @held.push(Story { ..story, submitted_as: priority })
+  @release_stories()
+}
+
+fn Desk.release_stories(edit self) {
+  for story in @held.sorted_by(story => Int(story.id)) {
+    if story.schedule.embargo is some(embargo) and embargo > @frame { continue }
+    @held.retain(other => other.id != story.id)
+    if story.submitted_as is :urgent { @urgent.push(story) } else { @routine.push(story) }
+  }
+}
+
+fn Desk.held_headlines(self) -> List<Headline> {
+  @held
+    .sorted_by(story => (story.schedule.embargo else 0, Int(story.id)))
+    .map(story => Headline { id: story.id, text: story.text, priority: story.submitted_as })
 }
 
 fn Desk.correct(edit self, id: HeadlineId, text: Str) {
@@ -57,6 +79,7 @@ fn Desk.correct(edit self, id: HeadlineId, text: Str) {
 }
 
 fn Desk.withdraw(edit self, id: HeadlineId) {
+  @held.retain(story => story.id != id)
   @urgent.retain(story => story.id != id)
   @routine.retain(story => story.id != id)
   if @on_air == id { @is_outdated = true }
@@ -87,6 +110,7 @@ fn Desk.go_off_air(edit self) {
 fn Desk.begin_frame(edit self) {
   @frame += 1
   @drop_spent_stories()
+  @release_stories()
 }
 
 fn Desk.drop_spent_stories(edit self) {
@@ -204,10 +228,14 @@ type Run = Int where 0 <= it <= 3
 type Delay = Int where -1 <= it <= 200
 
 // A schedule whose times count from the current frame.
-data Plan { expiry: Delay? = none, run: Run? = none }
+data Plan { embargo: Delay? = none, expiry: Delay? = none, run: Run? = none }
 
 fn Plan.schedule(self, frame: Int) -> Schedule {
-  Schedule { expiry: @expiry.map(delay => frame + delay), run: @run }
+  Schedule {
+    embargo: @embargo.map(delay => frame + delay),
+    expiry: @expiry.map(delay => frame + delay),
+    run: @run,
+  }
 }
 
 fn random_delay(edit rng: random.Rng) -> Delay? {
@@ -232,6 +260,7 @@ type Step =
 fn expect_same_state(real: Ribbon, model: Sign) {
   expect real.headlines() == model.desk.headlines() and real.on_air() == model.desk.on_air
   expect real.frames_begun() == model.desk.frame and real.lit_row() == model.lit_row
+  expect real.held() == model.desk.held_headlines()
   for story in model.desk.stories() {
     expect real.standing(story.id) == Standing { schedule: story.schedule, tally: story.tally }
   }
@@ -273,7 +302,7 @@ fn compare(panels: Int, panel_width: Int, frames_per_step: Int, steps: [Step]) {
   var real = Ribbon(panels, panel_width, frames_per_step)
   var model = Sign(panels, panel_width, frames_per_step)
   for step in steps {
-    listed = model.desk.headlines()
+    listed = model.desk.headlines() + model.desk.held_headlines()
     match step {
       :submit(phrase, priority) => {
         story = Story { id: real.submit(phrase.words, priority), text: phrase.words }
@@ -374,6 +403,7 @@ test "it matches a plain sign through a day of schedules" {
   for _ in 0..1000 {
     phrase = Phrase.all[rng.below(Phrase.all.size)]
     plan = Plan {
+      embargo: random_delay(edit rng),
       expiry: random_delay(edit rng),
       run: if rng.below(2) == 0 { rng.below(4) } else { none },
     }

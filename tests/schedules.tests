@@ -1,6 +1,6 @@
 // Checks schedules by what the sign reads. ◆ is an end mark, and / is a break mark.
 
-import ribbon { Priority, Report, Ribbon, Schedule, UnknownHeadline }
+import ribbon { Headline, Priority, Report, Ribbon, Schedule, UnknownHeadline }
 import ./street { columns_of, expect_next }
 
 test "a tally counts the showings of the latest wording that went out whole" {
@@ -103,4 +103,67 @@ test "a headline that has both expired and completed its run is finished" {
   id = sign.submit_scheduled("A", Schedule { expiry: 2, run: 1 })
   expect_next(edit sign, "A◆")
   expect sign.take_reports() == [Report { id, text: "A", tally: 1, reason: :finished }]
+}
+
+fn texts(headlines: [Headline]) -> List<Text> { headlines.map(headline => headline.text) }
+
+fn expect_dark(edit sign: Ribbon, frames: Int) {
+  for _ in 0..frames { expect sign.next_frame().column(sign.width() - 1) == 0 }
+}
+
+test "a headline is released by the first pulse of its embargo frame" {
+  var sign = Ribbon(2, 3), empty = Ribbon(2, 3)
+  sign.submit_scheduled("H", Schedule { embargo: 3 })
+  for _ in 0..2 { expect sign.next_frame() == empty.next_frame() }
+  expect sign.frames_begun() == 2 and texts(sign.held()) == ["H"] and sign.headlines() == []
+  sign.pulse()
+  expect sign.frames_begun() == 3 and sign.held() == [] and texts(sign.headlines()) == ["H"]
+  frame = sign.next_frame()
+  expect List.filled_by(6, x => frame.column(x)) == [0, 0, 0, 0, 0, 127]
+}
+
+test "a headline is released even if the picture doesn't move in that frame" {
+  var sign = Ribbon(2, 3, 2)
+  sign.submit_scheduled("H", Schedule { embargo: 4 })
+  expect_dark(edit sign, 3)
+  expect sign.headlines() == []
+  expect_dark(edit sign, 1)
+  expect texts(sign.headlines()) == ["H"] and sign.next_frame().column(5) == 127
+}
+
+test "urgent news that's released as a word is due cuts in before it" {
+  (embargo, reading) = each((11, "A /X◆A B C◆X◆"), (12, "A B /X◆A B C◆X◆"))
+  var sign = Ribbon(1, 8)
+  sign.submit("A B C")
+  sign.submit_scheduled("X", Schedule { embargo }, :urgent)
+  expect_next(edit sign, reading)
+}
+
+test "held headlines can be edited, and are released by embargo and then by id" {
+  var sign = Ribbon(1, 8)
+  sign.submit_scheduled("A", Schedule { embargo: 9 })
+  b = sign.submit_scheduled("B", Schedule { embargo: 5 })
+  sign.submit_scheduled("C", Schedule { embargo: 5 })
+  sign.submit_scheduled("X", Schedule { embargo: 5 }, :urgent)
+  y = sign.submit_scheduled("Y", Schedule { embargo: 2 })
+  sign.correct(b, "B 2")
+  sign.withdraw(y)
+  expect texts(sign.held()) == ["B 2", "C", "X", "A"]
+  expect_dark(edit sign, 4)
+  expect_next(edit sign, "X◆B 2◆C◆A◆X◆")
+  expect sign.take_reports() == []
+}
+
+test "a schedule's numbers may be as far off as an Int goes" {
+  var sign = Ribbon(1, 8)
+  last = Int.max_value()
+  sign.submit_scheduled("A", Schedule { embargo: last })
+  sign.submit_scheduled("B", Schedule {
+    embargo: each(Int.min_value(), 0),
+    expiry: last,
+    run: last,
+  })
+
+  expect texts(sign.held()) == ["A"] and texts(sign.headlines()) == ["B"]
+  expect_next(edit sign, "B◆B◆")
 }
