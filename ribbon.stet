@@ -131,6 +131,13 @@ pub fn Ribbon.withdraw(edit self, id: HeadlineId) fails UnknownHeadline {
   @scheduler.withdraw(id)
 }
 
+// Replaces a headline's whole schedule. Its tally, its priority, its place and any showing under
+// way are kept. A held one is released at once if its new embargo is absent or has begun.
+pub fn Ribbon.reschedule(edit self, id: HeadlineId, schedule: Schedule)
+    fails UnknownHeadline | BadSchedule {
+  @scheduler.reschedule(id, schedule)
+}
+
 // Returns the headlines in their running order.
 pub fn Ribbon.headlines(self) -> List<Headline> { @scheduler.playlist.headlines() }
 

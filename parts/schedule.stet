@@ -17,7 +17,11 @@ pub data Schedule {
 // A tally is how many times a headline has counted as shown in its latest wording.
 pub data Standing { schedule: Schedule, tally: Int = 0 }
 
-pub type BadSchedule = expiry_has_begun | expiry_not_after_embargo | run_not_above_tally
+pub type BadSchedule =
+  | expiry_has_begun
+  | expiry_not_after_embargo
+  | run_not_above_tally
+  | already_in_running_order
 
 BadSchedule is Shown {
   fn text(self) -> Text {
@@ -25,6 +29,7 @@ BadSchedule is Shown {
       :expiry_has_begun => "the expiry frame has already begun"
       :expiry_not_after_embargo => "the expiry isn't later than the embargo"
       :run_not_above_tally => "the run isn't more than the tally"
+      :already_in_running_order => "a headline that's in the running order can't be held"
     }
   }
 }

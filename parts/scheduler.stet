@@ -56,6 +56,17 @@ pub fn Scheduler.withdraw(edit self, id: HeadlineId) fails UnknownHeadline {
   @timetable.remove(id)
 }
 
+pub fn Scheduler.reschedule(edit self, id: HeadlineId, schedule: Schedule)
+    fails UnknownHeadline | BadSchedule {
+  standing = Standing { schedule, tally: @standing(id).tally }
+  standing.check(@timetable.frames_begun)
+  was_held = @held.has(id)
+  is_held = standing.is_held(@timetable.frames_begun)
+  if is_held and not was_held { fail BadSchedule.already_in_running_order }
+  @timetable.put(id, standing)
+  if was_held and not is_held { @release(id) }
+}
+
 pub fn Scheduler.standing(self, id: HeadlineId) -> Standing fails UnknownHeadline {
   @timetable.standings.get(id) else fail UnknownHeadline { id }
 }

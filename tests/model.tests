@@ -42,13 +42,17 @@ fn Desk.replace(edit self, changed: Story) {
   @routine = @routine.map(story => if story.id == changed.id { changed } else { story })
 }
 
-fn Desk.refusal(self, schedule: Schedule) -> BadSchedule? {
+fn Desk.refusal(self, schedule: Schedule, tally: Int = 0, is_listed: Bool = false) -> BadSchedule? {
   if schedule.expiry is some(expiry) and expiry <= @frame { return :expiry_has_begun }
   if schedule.expiry is some(expiry) and schedule.embargo is some(embargo) and embargo >= expiry {
     return :expiry_not_after_embargo
   }
 
-  if schedule.run is some(run) and run <= 0 { return :run_not_above_tally }
+  if schedule.run is some(run) and run <= tally { return :run_not_above_tally }
+  if is_listed and schedule.embargo is some(embargo) and embargo > @frame {
+    return :already_in_running_order
+  }
+
   none
 }
 
@@ -249,6 +253,7 @@ fn random_delay(edit rng: random.Rng) -> Delay? {
 type Step =
   | submit(Phrase, Priority)
   | submit_scheduled(Phrase, Priority, Plan)
+  | reschedule(Pick, Plan)
   | take_reports
   | correct(Pick, Phrase)
   | withdraw(Pick)
@@ -316,6 +321,18 @@ fn compare(panels: Int, panel_width: Int, frames_per_step: Int, steps: [Step]) {
         } else {
           id = real.submit_scheduled(phrase.words, schedule, priority)
           model.desk.submit(Story { id, text: phrase.words, schedule }, priority)
+        }
+      }
+      :reschedule(pick, plan) => if listed.get(pick) is some(headline) {
+        story = model.desk.story(headline.id)
+        schedule = plan.schedule(model.desk.frame)
+        is_listed = model.desk.headlines().has(headline)
+        if model.desk.refusal(schedule, story.tally, is_listed) is some(refusal) {
+          expect real.reschedule(story.id, schedule) fails BadSchedule(given) and given == refusal
+        } else {
+          real.reschedule(story.id, schedule)
+          model.desk.replace(Story { ..story, schedule })
+          model.desk.release_stories()
         }
       }
       :take_reports => expect real.take_reports() == replace(edit model.desk.reports, [])
@@ -416,6 +433,7 @@ test "it matches a plain sign through a day of schedules" {
       6 => :take_reports
       7 => :pulses(1 + rng.below(24))
       8 => :scan_rows(1 + rng.below(24))
+      9..=12 => :reschedule(rng.below(4), plan)
       else => :frames(1 + rng.below(12))
     })
   }

@@ -1,6 +1,8 @@
 // Checks schedules by what the sign reads. ◆ is an end mark, and / is a break mark.
 
-import ribbon { Headline, Priority, Report, Ribbon, Schedule, UnknownHeadline }
+import ribbon {
+  BadSchedule, Headline, HeadlineId, Priority, Report, Ribbon, Schedule, Standing, UnknownHeadline,
+}
 import ./street { columns_of, expect_next }
 
 test "a tally counts the showings of the latest wording that went out whole" {
@@ -166,4 +168,56 @@ test "a schedule's numbers may be as far off as an Int goes" {
 
   expect texts(sign.held()) == ["A"] and texts(sign.headlines()) == ["B"]
   expect_next(edit sign, "B◆B◆")
+}
+
+test "rescheduling rescues an expired headline on air, and releases a held one" {
+  var sign = Ribbon(1, 8)
+  a = sign.submit_scheduled("A B", Schedule { expiry: 3 })
+  x = sign.submit_scheduled("X", Schedule { embargo: 1000 }, :urgent)
+  run_frames(edit sign, 4)
+  sign.reschedule(a, Schedule { run: 2 })
+  expect_rest(edit sign, "A B◆")
+  sign.reschedule(x, Schedule { run: 1 })
+  expect_next(edit sign, "X◆A B◆")
+  expect_dark(edit sign, 1100)
+  expect sign.take_reports() == [
+    Report { id: x, text: "X", tally: 1, reason: :finished },
+    Report { id: a, text: "A B", tally: 2, reason: :finished },
+  ]
+}
+
+test "a schedule that's refused changes nothing" {
+  var sign = Ribbon(1, 8)
+  id = sign.submit("A")
+  run_frames(edit sign, 20)
+  expect sign.on_air() == id
+  expect sign.submit_scheduled("B", Schedule { expiry: 20 }) fails :expiry_has_begun
+  expect sign.submit_scheduled("B", Schedule {
+    embargo: 30,
+    expiry: 30,
+  }) fails :expiry_not_after_embargo
+
+  expect sign.submit_scheduled("B", Schedule { run: 0 }) fails :run_not_above_tally
+  expect sign.submit_scheduled(" ", Schedule { run: 0 }) fails :blank
+  expect sign.reschedule(id, Schedule { embargo: 21 }) fails :already_in_running_order
+  expect sign.reschedule(id, Schedule { run: 1 }) fails :run_not_above_tally
+  expect sign.reschedule(HeadlineId(2), Schedule { run: 0 }) fails UnknownHeadline { .. }
+  expect sign.standing(id) == Standing { schedule: Schedule {}, tally: 1 }
+
+  schedule = Schedule { embargo: 20, expiry: 21, run: 2 }
+  sign.reschedule(id, schedule)
+  expect sign.standing(id) == Standing { schedule, tally: 1 }
+  expect_rest(edit sign, "A◆A◆")
+  expect_dark(edit sign, 40)
+  expect sign.take_reports() == [Report { id, text: "A", tally: 2, reason: :finished }]
+  expect sign.submit("C") == HeadlineId(2)
+}
+
+test "a refused schedule says why" {
+  expect BadSchedule.all.map(refusal => "{refusal}") == [
+    "the expiry frame has already begun",
+    "the expiry isn't later than the embargo",
+    "the run isn't more than the tally",
+    "a headline that's in the running order can't be held",
+  ]
 }
