@@ -205,7 +205,8 @@ pub fn Ribbon.next_frame_into(edit self, edit frame: Frame) {
 }
 
 // What's due in a frame happens before its first pulse moves the picture.
-fn Ribbon.begin_frame_if_due(edit self) {
+// Without `inline`, every pulse would pay for a call.
+inline fn Ribbon.begin_frame_if_due(edit self) {
   if @scanner.is_between_frames() { @scheduler.begin_frame() }
 }
 

@@ -167,7 +167,7 @@ pub fn Playlist.withdraw(edit self, id: HeadlineId) -> ignorable Frozen<Wording>
 }
 
 // One sweep of the running order takes about as long as this many withdrawals.
-const withdrawals_per_sweep = 32
+const withdrawals_per_sweep = 20
 
 // Withdraws several headlines, which are all in the running order, and returns their wordings.
 pub fn Playlist.withdraw_all(edit self, ids: [HeadlineId]) -> Map<HeadlineId, Frozen<Wording>> {

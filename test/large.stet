@@ -1,6 +1,6 @@
 // Runs sizes far beyond a real sign's through the built package.
 
-import ribbon { Ribbon }
+import ribbon { Ribbon, Schedule }
 
 fn confirm(holds: Bool, what: Str) {
   if not holds { panic("expected that {what}") }
@@ -56,9 +56,31 @@ fn busy_newsroom() {
   confirm(sign.headlines().last()?.text == "last", "the newest routine headline is last")
 }
 
+// Half of the headlines expire together. The rest are released together, and shown once each.
+fn busy_timetable() {
+  var sign = Ribbon(1, 8), frame = sign.next_frame()
+  ids = List.filled_by(
+    100_000,
+    n => sign.submit_scheduled(
+      "{n}",
+      if n % 2 == 0 { Schedule { expiry: 50_000 } } else { Schedule { embargo: 50_000, run: 1 } },
+    ),
+  )
+  while sign.frames_begun() < 49_999 { sign.next_frame_into(edit frame) }
+  confirm(sign.held().size == 50_000 and sign.take_reports() == [], "nothing happens early")
+
+  last_out = sign.on_air()
+  while sign.frames_begun() < 3_000_000 { sign.next_frame_into(edit frame) }
+  expired = ids.filter(id => Int(id) % 2 == 1 and id != last_out)
+  expected = expired + ids.filter(id => id == last_out) + ids.filter(id => Int(id) % 2 == 0)
+  confirm(sign.take_reports().map(report => report.id) == expected, "each is reported in its turn")
+  confirm(sign.headlines() == [] and sign.held() == [], "none is left")
+}
+
 fn main() {
   long_headline()
   long_joined_word()
   wide_sign()
   busy_newsroom()
+  busy_timetable()
 }
