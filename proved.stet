@@ -5,8 +5,9 @@ import ./parts/font { Column, rows }
 import ./parts/frame as frames { Frame }
 import ./parts/pen { shape_of }
 import ./parts/playlist { HeadlineId, Piece, Playlist, Priority }
+import ./parts/schedule { allows_showing, is_embargoed, is_expired }
 import ./parts/wording { Wording }
-import ./ribbon { FramesPerStep, PanelCount, PanelWidth, Ribbon }
+import ./ribbon { FramesPerStep, PanelCount, PanelWidth, Ribbon, Schedule }
 
 pub type Step =
   | submit(Wording, Priority)
@@ -50,6 +51,9 @@ pub fn follow_showing(edit list: Playlist, steps: [Step]) -> (List<Char>, Piece?
 // Everything that a caller can do to a ribbon.
 pub type Call =
   | submit(Text, Priority)
+  | submit_scheduled(Text, Schedule, Priority)
+  | reschedule(HeadlineId, Schedule)
+  | take_reports
   | correct(HeadlineId, Text)
   | withdraw(HeadlineId)
   | pulse
@@ -58,11 +62,24 @@ pub type Call =
 
 spec fn Call.runs_clock(self) -> Bool { self is :pulse | :scan_row | :next_frame }
 
+// Whether it corrects or withdraws this headline.
+spec fn Call.edits(self, id: HeadlineId) -> Bool {
+  self == :withdraw(id) or (self is :correct(named, _) and named == id)
+}
+
 // Makes one call. Its claims follow the playlist's rules out to the columns that come onto the
 // sign.
 pub fn make(edit sign: Ribbon, call: Call) {
   spec before = old sign
   spec starts_glyph = call.runs_clock() and is_glyph_due(before)
+
+  // The clock first settles what's due. That only brings headlines into the running order or takes
+  // them out, and if nothing is due, it changes nothing.
+  claim if call.runs_clock() {
+    sign.settled_list().has_kept_turns_of(before.list())
+      and (before.plan().has_any_due(sign.frames_begun())
+        or sign.settled_list().headlines() == before.headlines())
+  }
 
   // Until a glyph is whole, nothing else comes in, and the showing stays where it is.
   claim if not starts_glyph {
@@ -76,59 +93,90 @@ pub fn make(edit sign: Ribbon, call: Call) {
     is_next_glyph(incoming(call, before, sign) + sign.unsent(), before, sign)
   }
 
-  // A word comes only from the first of `headlines()`, as it's worded now. So none starts from a
-  // wording that's been corrected or withdrawn, or while an urgent headline is waiting ahead of it.
+  // A word comes only from the first in the settled order, as it's worded now. So none starts from
+  // a wording that's been corrected or withdrawn, or while an urgent headline is waiting ahead of
+  // it.
   claim if starts_glyph and is_between_words(before) and sign.on_air() is some(id) {
-    before.headlines().first() is some(first)
+    sign.settled_list().headlines().first() is some(first)
       and first.id == id
       and first.text.char_list() == sign.wording_on_air()
   }
 
-  // An interrupted headline isn't lost. Short of an end mark, the clock leaves the running order
-  // alone, except that an urgent headline that's broken off goes behind the other urgent ones, and
-  // a routine one that's corrected after its fresh start goes to the back.
-  claim if call.runs_clock() and not (starts_glyph and is_at_end(before)) {
-    listed = before.headlines()
+  perform(edit sign, call)
+}
+
+// Runs the clock by any call.
+pub fn run_clock(edit sign: Ribbon, call: Call) {
+  proved require call.runs_clock()
+  spec before = old sign
+
+  spec is_short_of_end = not (is_glyph_due(before) and is_at_end(before))
+
+  // An interrupted headline isn't lost, unless it has expired. Short of an end mark, the clock
+  // leaves the settled order alone, except that an urgent headline that's broken off goes behind
+  // the other urgent ones, and a routine one that's corrected after its fresh start goes to the
+  // back.
+  claim if is_short_of_end and not has_ended_expired(before, sign) {
+    listed = sign.settled_list().headlines()
     urgent = listed.count(headline => headline.priority is :urgent)
     if urgent > 0 and before.on_air() == listed[0].id and sign.on_air() is none {
       sign.headlines() == listed[1..urgent] + [listed[0]] + listed[urgent..]
     } else if sign.on_air() is none
-        and before.list().has_corrected_routine_on_air()
-        and before.list().restarted() == before.on_air() {
+        and sign.settled_list().has_corrected_routine_on_air()
+        and sign.settled_list().restarted() == before.on_air() {
       sign.headlines() == listed.without(urgent) + [listed[urgent]]
     } else {
       sign.headlines() == listed
     }
   }
 
-  // An urgent headline that's waiting stays urgent, and each showing that starts brings it nearer.
-  claim every place, waiting in before.headlines() {
-    if waiting.priority is :urgent
-        and before.on_air() != waiting.id
-        and call != :withdraw(waiting.id) {
-      turns =
-        turns_before(before, place) - Int(before.on_air() is none and sign.on_air() is not none)
-      is_due_within(sign, waiting.id, place, turns)
-        or is_due_within(sign, waiting.id, place - 1, turns)
+  claim if has_ended_expired(before, sign) and before.on_air() is some(id) {
+    place = sign.settled_list().place(id)
+    place >= 0 and sign.headlines() == sign.settled_list().headlines().without(place)
+  }
+
+  advance(edit sign, call)
+  spec due = sign.settled_plan()
+  prove due.playlist.has_showing_of(before.list())
+  proof if not is_glyph_due(before) {
+    prove identical(sign.list(), due.playlist) and not has_ended_expired(before, sign)
+  } else {
+    prove any piece: Piece { sign.plan().has_played(piece, due) }
+    prove if before.on_air() is some(id) { due.standing_of(id) == before.plan().standing_of(id) }
+    if has_ended_expired(before, sign) and before.on_air() is some(id) {
+      prove due.playlist.is_ending() and due.is_last_showing()
+      playlist.removal_keeps_the_rest(due.playlist, sign.list(), id)
+    } else if is_short_of_end {
+      prove not due.playlist.is_shown()
+      playlist.breaking_off_keeps_order(due.playlist, sign.list())
     }
   }
+}
+
+// Whether the showing of an expired headline has just ended.
+spec fn has_ended_expired(before: Ribbon, after: Ribbon) -> Bool {
+  before.on_air() is some(id)
+    and after.on_air() is none
+    and before.plan().standing_of(id) is some(standing)
+    and is_expired(standing, after.frames_begun())
+}
+
+// Tells the prover just once what the three calls have in common.
+fn advance(edit sign: Ribbon, call: Call) {
+  proved require call.runs_clock()
+  claim sign.has_run_from(old sign)
 
   perform(edit sign, call)
-
-  // The clock moves a waiting urgent headline up only when the head goes off air.
-  prove if call.runs_clock() {
-    every place, waiting in before.headlines() {
-      if waiting.priority is :urgent and before.on_air() != waiting.id {
-        now = place - Int(before.on_air() == before.headlines()[0].id and sign.on_air() is none)
-        sign.headlines()[now].id == waiting.id and sign.headlines()[now].priority is :urgent
-      }
-    }
-  }
 }
 
 fn perform(edit sign: Ribbon, call: Call) {
   match call {
     :submit(text, priority) => _ = sign.submit(text, priority) catch _ {}
+    :submit_scheduled(text, schedule, priority) => _ = sign.submit_scheduled(
+      text, schedule, priority,
+    ) catch _ {}
+    :reschedule(id, schedule) => sign.reschedule(id, schedule) catch _ {}
+    :take_reports => _ = sign.take_reports()
     :correct(id, text) => sign.correct(id, text) catch _ {}
     :withdraw(id) => sign.withdraw(id) catch _ {}
     :pulse => sign.pulse()
@@ -137,8 +185,8 @@ fn perform(edit sign: Ribbon, call: Call) {
   }
 }
 
-// Makes any calls until the urgent headline at this place comes on air or is withdrawn, and returns
-// how many other showings started first.
+// Makes any calls until the urgent headline at this place comes on air, expires or is withdrawn,
+// and returns how many other showings started first.
 pub fn wait_for_urgent(edit sign: Ribbon, place: Size, calls: [Call]) -> Int {
   require place < sign.headlines().size and sign.headlines()[place].priority is :urgent
   require sign.on_air() != sign.headlines()[place].id
@@ -149,19 +197,46 @@ pub fn wait_for_urgent(edit sign: Ribbon, place: Size, calls: [Call]) -> Int {
 
   id = sign.headlines()[place].id
   spec turns = turns_before(sign, place)
-  var showings = 0, at: Int = place
+  var showings = 0
   for call in calls {
-    invariant sign.on_air() != id and is_due_within(sign, id, at, turns - showings)
+    invariant sign.list().is_due_within(id, turns - showings)
 
     if call == :withdraw(id) { break }
     was_off_air = sign.on_air() is none
-    make(edit sign, call)
-    if sign.on_air() == id { break }
+    make_while_due(edit sign, call, id, proof_only(turns - showings))
+    if sign.on_air() == id or not is_known(sign, id) { break }
     if was_off_air and sign.on_air() is not none { showings += 1 }
-    if sign.headlines().get(at)?.id != id { at -= 1 }
   }
 
   showings
+}
+
+// One call of that wait. The headline stays urgent, and each showing that starts brings it nearer.
+fn make_while_due(edit sign: Ribbon, call: Call, id: HeadlineId, turns: ProofOnly<Int>) {
+  proved require sign.list().is_due_within(id, turns) and call != :withdraw(id)
+  claim sign.on_air() == id
+    or has_just_expired(id, old sign, sign)
+    or sign.list()
+      .is_due_within(id, turns - Int((old sign).on_air() is none and sign.on_air() is not none))
+
+  spec before = sign
+  perform(edit sign, call)
+  spec was = before.list()
+  spec due = sign.settled_list()
+  spec now = sign.list()
+  proof if call is :correct(_, _) {
+    prove now.has_places_of(was)
+  } else if not call.runs_clock() {
+    prove now.has_kept_turns_of(was) and now.has(id)
+    prove now.is_due_within(id, turns)
+  } else if not has_just_expired(id, before, sign) {
+    prove due.has_kept_turns_of(was) and due.has(id)
+    playlist.kept_turns_keep_due(was, due, id, turns)
+    if is_glyph_due(before) {
+      prove now.has_moved_on_from(due)
+      playlist.playing_keeps_due(due, now, id, turns)
+    }
+  }
 }
 
 // How many headlines are ahead of this place, apart from one that has already started.
@@ -169,17 +244,21 @@ spec fn turns_before(sign: Ribbon, place: Int) -> Int {
   place - Int(sign.headlines().size > 0 and sign.on_air() == sign.headlines()[0].id)
 }
 
-// Whether this headline is urgent, at this place, and has at most this many turns before it.
-spec fn is_due_within(sign: Ribbon, id: HeadlineId, place: Int, turns: Int) -> Bool {
-  0 <= place < sign.headlines().size
-    and sign.headlines()[place].id == id
-    and sign.headlines()[place].priority is :urgent
-    and turns_before(sign, place) <= turns
+fn is_known(sign: Ribbon, id: HeadlineId) -> Bool {
+  claim result == sign.plan().knows(id)
+
+  _ = sign.standing(id) catch _ { return false }
+  true
 }
 
-// Makes any calls until the routine headline `id` comes on air or is withdrawn, and counts the
-// showings that `other` has as a routine headline, including one that's under way. It leaves out
-// those that are broken off only for urgent news.
+// Whether this headline has gone, and its expiry is the current frame.
+spec fn has_just_expired(id: HeadlineId, before: Ribbon, after: Ribbon) -> Bool {
+  before.plan().timetable.has_expiry(id, after.frames_begun()) and not after.plan().knows(id)
+}
+
+// Makes any calls until the routine headline `id` comes on air, expires or is withdrawn, and counts
+// the showings that `other` has as a routine headline, including one that's under way. It leaves
+// out those that are broken off only for urgent news.
 pub fn wait_for_routine(
   edit sign: Ribbon,
   id: HeadlineId,
@@ -200,10 +279,9 @@ pub fn wait_for_routine(
     invariant showings + sign.list().showings_left(other, id) <= allowed
 
     if call == :withdraw(id) { break }
-    spec before = sign
     make_while_waiting(edit sign, call, id, other)
-    if sign.on_air() == id { break }
-    spec showings += sign.list().change_in_showings(other, before.list())
+    if sign.on_air() == id or not is_known(sign, id) { break }
+    spec showings += change_in_showings(other, call, sign)
   }
 
   proof_only(showings)
@@ -212,23 +290,144 @@ pub fn wait_for_routine(
 // One call of that wait.
 fn make_while_waiting(edit sign: Ribbon, call: Call, id: HeadlineId, other: HeadlineId) {
   proved require sign.list().is_waiting(id) and call != :withdraw(id)
-  claim sign.on_air() == id or sign.list().has_kept_in_line(id, other, (old sign).list())
+  claim sign.on_air() == id
+    or has_just_expired(id, old sign, sign)
+    or (sign.list().is_waiting(id)
+      and sign.list().showings_left(other, id) + change_in_showings(other, call, sign)
+        <= (old sign).list().showings_left(other, id))
 
   spec before = sign
   perform(edit sign, call)
   spec was = before.list()
+  spec due = sign.settled_list()
   spec now = sign.list()
-  proof if not call.runs_clock() {
-    prove now.has_showing_of(was) and now.on_air() == was.on_air()
-    prove now.restarted() == was.restarted()
-      or (now.restarted() is none and was.restarted() is some(gone) and now.rank(gone) < 0)
-    prove now.rank(id) >= 0
-    prove if now.is_routine_ahead(other, id) { was.is_routine_ahead(other, id) }
-    prove now.has_kept_in_line(id, other, was)
-  } else if is_glyph_due(before) {
-    prove any piece: Piece { now.has_played(piece, was) }
-    playlist.playing_keeps_in_line(was, now, id, other)
+  proof if call is :correct(_, _) {
+    prove now.has_places_of(was) and now.has_showing_of(was) and now.restarted() == was.restarted()
+    prove now.rank(id) == was.rank(id) and now.rank(other) == was.rank(other)
+  } else if not call.runs_clock() {
+    prove now.has_kept_turns_of(was) and now.has(id)
+    playlist.kept_turns_keep_in_line(was, now, id, other)
+  } else if not has_just_expired(id, before, sign) {
+    prove due.has_kept_turns_of(was) and due.has(id)
+    playlist.kept_turns_keep_in_line(was, due, id, other)
+    if is_glyph_due(before) {
+      prove now.has_moved_on_from(due)
+      playlist.playing_keeps_in_line(due, now, id, other)
+    }
   }
+}
+
+// What the call that's just been made adds to a headline's count. Only the clock starts or ends a
+// showing.
+spec fn change_in_showings(id: HeadlineId, call: Call, sign: Ribbon) -> Int {
+  if call.runs_clock() { sign.list().change_in_showings(id, sign.settled_list()) } else { 0 }
+}
+
+// Makes one call. Its claims are the rules on schedules.
+pub fn keep_to_schedules(edit sign: Ribbon, call: Call) {
+  spec before = old sign
+
+  // Time passes only with a frame's first pulse.
+  claim sign.frames_begun()
+    == before.frames_begun()
+      + Int(call.runs_clock() and before.scan().row == 0 and before.scan().pulses == 0)
+
+  // A headline is never on air before its embargo. By `make`, no other brings a letter in.
+  claim if sign.on_air() is some(id) and sign.plan().standing_of(id) is some(standing) {
+    not is_embargoed(standing, sign.frames_begun())
+  }
+
+  // A showing starts only after the embargo, before the expiry, and while the run is incomplete.
+  claim if sign.on_air() is some(id) and before.on_air() != id {
+    before.plan().standing_of(id) is some(standing)
+      and allows_showing(standing, sign.frames_begun())
+      and sign.list().is_current()
+  }
+
+  // No schedule breaks a showing off. It stays current until it's corrected or withdrawn, and until
+  // then only urgent news can stop it short.
+  claim if before.list().is_current() and before.on_air() is some(id) and not call.edits(id) {
+    if sign.on_air() == id {
+      sign.list().is_current()
+    } else {
+      is_at_end(before) or sign.settled_list().is_only_overtaken()
+    }
+  }
+
+  // The clock removes a headline only if it has expired, or has just completed its run.
+  claim every id: HeadlineId {
+    if call.runs_clock()
+        and before.plan().standing_of(id) is some(standing)
+        and not sign.plan().knows(id) {
+      is_expired(standing, sign.frames_begun())
+        or (before.on_air() == id
+          and is_at_end(before)
+          and standing.schedule.run is some(run)
+          and run == standing.tally + 1)
+    }
+  }
+
+  // Off air, a headline is in the running order just while its schedule allows a showing.
+  claim every id: HeadlineId {
+    if sign.on_air() != id and sign.plan().standing_of(id) is some(standing) {
+      sign.list().has(id) == allows_showing(standing, sign.frames_begun())
+        and (sign.list().has(id) or is_embargoed(standing, sign.frames_begun()))
+    }
+  }
+
+  if call is :pulse | :scan_row | :next_frame {
+    advance(edit sign, call)
+    spec due = sign.settled_plan()
+    prove due.playlist.has_kept_turns_of(before.list())
+    prove if before.on_air() is some(id) { due.standing_of(id) == before.plan().standing_of(id) }
+    proof if before.list().is_current() {
+      playlist.kept_turns_keep_current(before.list(), due.playlist)
+    }
+  } else {
+    perform(edit sign, call)
+    proof if call is not :correct(_, _)
+        and before.list().is_current()
+        and before.on_air() is some(id)
+        and not call.edits(id) {
+      playlist.kept_turns_keep_current(before.list(), sign.list())
+    }
+  }
+}
+
+// Makes any calls that don't withdraw this headline, and counts the reports on it that are handed
+// over, during them or afterward.
+pub fn count_reports(edit sign: Ribbon, id: HeadlineId, calls: [Call]) -> Int {
+  proved require sign.plan().knows(id) and not calls.has(:withdraw(id))
+
+  // If it has left, it's reported exactly once. Otherwise it isn't reported.
+  claim result == Int(not sign.plan().knows(id))
+
+  var count = 0
+  for call in calls {
+    invariant Int(id) <= sign.list().submitted
+    invariant count + sign.plan().timetable.reports_on(id) == Int(not sign.plan().knows(id))
+
+    if call is :take_reports {
+      count += sign.take_reports().count(report => report.id == id)
+    } else {
+      make_reporting(edit sign, call, id)
+    }
+  }
+
+  count + sign.take_reports().count(report => report.id == id)
+}
+
+// One of those calls. A headline that has gone never comes back, and only the clock reports one.
+pub fn make_reporting(edit sign: Ribbon, call: Call, id: HeadlineId) {
+  proved require Int(id) <= sign.list().submitted and call is not :take_reports
+  spec before = (old sign).plan()
+
+  claim Int(id) <= sign.list().submitted and (before.knows(id) or not sign.plan().knows(id))
+  claim sign.plan().timetable.reports_on(id)
+    == before.timetable.reports_on(id)
+      + Int(before.knows(id) and not sign.plan().knows(id) and call != :withdraw(id))
+
+  perform(edit sign, call)
 }
 
 // Looks at the lamps at any instant before a frame's bottom row is lit, makes any calls, and reads
@@ -343,41 +542,50 @@ spec fn Tape.is_behind(self, sign: Ribbon) -> Bool {
     and @frames_started + sign.scan().frames_to_hold == steps * sign.scan().frames_per_step
 }
 
-// The columns of a showing that have come onto the sign, and how many characters they've begun.
-pub spec data Sighting { columns: [Column], count: Int }
+// The running order that a showing started from, its columns that have come onto the sign, and how
+// many characters they've begun.
+pub spec data Sighting { list: Playlist, columns: [Column], count: Int }
 
 // Follows the first headline onto the sign, through any calls, until it goes off air or they run
 // out.
 pub fn watch_showing(edit sign: Ribbon, calls: [Call]) -> ProofOnly<Sighting> {
   proved require sign.on_air() is none and sign.unsent() == [] and sign.scan().is_step_due()
-  proved require sign.headlines().size > 0
-  spec whole = (old sign).headlines()[0].text.char_list()
+  spec whole = result.list.head_wording()
+
+  claim (old sign).plan().has_any_due((old sign).frames_begun() + 1)
+    or identical(result.list, (old sign).list())
 
   // With the rest of the glyph that's coming in, the columns spell the start of that wording, with
   // nothing spliced in or missing. An end mark follows only all of it, and a break mark only a
   // whole word.
-  claim 1 <= result.count <= whole.size
-    and if sign.on_air() is not none {
-      result.columns + sign.unsent() == drawn(whole[..result.count])
-    } else if result.count == whole.size {
-      result.columns + sign.unsent() == drawn(whole) + shape_of(:end_mark)
-    } else {
-      whole[result.count - 1] == ' '
-        and result.columns + sign.unsent() == drawn(whole[..result.count]) + shape_of(:break_mark)
-    }
+  claim whole.size == 0
+    or (1 <= result.count <= whole.size
+      and if sign.on_air() is not none {
+        result.columns + sign.unsent() == drawn(whole[..result.count])
+      } else if result.count == whole.size {
+        result.columns + sign.unsent() == drawn(whole) + shape_of(:end_mark)
+      } else {
+        whole[result.count - 1] == ' '
+          and result.columns + sign.unsent() == drawn(whole[..result.count]) + shape_of(:break_mark)
+      })
 
   spec start = sign
   make(edit sign, :pulse)
-  spec var seen = Sighting { columns: incoming(:pulse, start, sign), count: 1 }
+  spec list = sign.settled_list()
+  spec wording = sign.wording_on_air()
+  spec var seen = Sighting { list, columns: incoming(:pulse, start, sign), count: 1 }
+  if sign.on_air() is none { return proof_only(seen) }
   for call in calls {
-    invariant sign.on_air() is not none
-      and sign.wording_on_air() == whole
+    invariant identical(seen.list, list)
+      and sign.on_air() is not none
+      and sign.wording_on_air() == wording
       and sign.sent() == seen.count
-    invariant seen.columns + sign.unsent() == drawn(whole[..seen.count])
+    invariant seen.columns + sign.unsent() == drawn(wording[..seen.count])
 
     spec before = sign
     make(edit sign, call)
     spec seen = Sighting {
+      list,
       columns: seen.columns + incoming(call, before, sign),
       count: max(seen.count, sign.sent()),
     }
@@ -413,7 +621,7 @@ spec fn is_next_glyph(columns: [Column], before: Ribbon, after: Ribbon) -> Bool 
         or (after.on_air() == before.on_air()
           and after.wording_on_air() == before.wording_on_air()))
   } else if before.on_air() is none {
-    before.headlines() == [] and columns == [0]
+    after.settled_list().headlines() == [] and columns == [0]
   } else if is_at_end(before) {
     columns == shape_of(:end_mark)
   } else {

@@ -13,7 +13,7 @@ import ./parts/frame as frames
 import ./parts/pen { Pen, has_sent }
 import ./parts/playlist { Playlist }
 import ./parts/scanner { Scanner }
-import ./parts/schedule as schedules
+import ./parts/schedule as schedules { has_future, is_embargoed }
 import ./parts/scheduler { Scheduler }
 import ./parts/wording { Wording }
 
@@ -36,7 +36,15 @@ pub type BadSchedule = schedules.BadSchedule
 pub type BadWording = wording.BadWording
 pub type UnknownHeadline = playlist.UnknownHeadline
 
-pub type Ribbon { scheduler: Scheduler, pen: Pen, scanner: Scanner }
+pub type Ribbon {
+  scheduler: Scheduler,
+  pen: Pen,
+  scanner: Scanner,
+
+  // The scheduler partway through the latest run of the clock: after what was due had happened, and
+  // before the picture moved.
+  settled: ProofOnly<Scheduler>,
+}
 
 // Makes a dark sign. The picture moves one lamp to the left every `frames_per_step` frames.
 pub fn Ribbon.new(
@@ -48,9 +56,12 @@ pub fn Ribbon.new(
   claim result.scanner.frames_per_step == frames_per_step and result.scanner.is_step_due()
   claim result.lit_row() is none and every column in result.picture() { column == 0 }
   claim result.pen.unsent() == [] and result.on_air() is none and result.headlines() == []
+  claim result.frames_begun() == 0 and every id: HeadlineId { not result.knows(id) }
 
+  empty = Scheduler()
   Ribbon {
-    scheduler: Scheduler(),
+    settled: proof_only(empty),
+    scheduler: empty,
     pen: Pen(),
     scanner: Scanner(panels, panel_width, frames_per_step),
   }
@@ -61,20 +72,11 @@ pub fn Ribbon.new(
 // for this ribbon.
 pub fn Ribbon.submit(edit self, text: Str, priority: Priority = :routine) -> ignorable HeadlineId
     fails BadWording {
-  spec before = (old self).headlines()
-  spec place = if priority is :urgent {
-    before.count(headline => headline.priority is :urgent)
-  } else {
-    before.size
-  }
-
   claim @has_left_sign_alone(old self) and @list().restarted() == old @list().restarted()
   claim if Wording(text) returns words {
     succeeds
-      and not (old self).lists(result)
-      and @headlines().size == before.size + 1
-      and @headlines()[place] == Headline { id: result, text: words.text(), priority }
-      and @headlines().without(place) == before
+      and @has_taken_in(result, Schedule {}, old self)
+      and @has_joined(Headline { id: result, text: words.text(), priority }, old self)
   } else {
     fails and identical(self, old self)
   }
@@ -90,6 +92,21 @@ pub fn Ribbon.submit_scheduled(
   schedule: Schedule,
   priority: Priority = :routine,
 ) -> ignorable HeadlineId fails BadWording | BadSchedule {
+  spec standing = Standing { schedule }
+
+  claim @has_left_sign_alone(old self) and @list().restarted() == old @list().restarted()
+  claim if Wording(text) returns tidied and has_future(standing, old @frames_begun()) {
+    succeeds
+      and @has_taken_in(result, schedule, old self)
+      and if is_embargoed(standing, @frames_begun()) {
+        @headlines() == (old self).headlines()
+      } else {
+        @has_joined(Headline { id: result, text: tidied.text(), priority }, old self)
+      }
+  } else {
+    fails and identical(self, old self)
+  }
+
   words = Wording(text)
   @scheduler.check_new(schedule)
   @scheduler.submit(words, priority, schedule)
@@ -101,7 +118,8 @@ pub fn Ribbon.submit_scheduled(
 // new wording starts with a tally of 0.
 pub fn Ribbon.correct(edit self, id: HeadlineId, text: Str) fails UnknownHeadline | BadWording {
   claim @has_left_sign_alone(old self) and @list().restarted() == old @list().restarted()
-  claim if Wording(text) returns words and (old self).lists(id) {
+  claim @scheduler.has_edited_only(id, old @scheduler) and @list().has_places_of(old @list())
+  claim if Wording(text) returns words and (old self).knows(id) {
     succeeds
       and @headlines() == (old self).headlines().map(headline => if headline.id == id {
         Headline { ..headline, text: words.text() }
@@ -118,14 +136,16 @@ pub fn Ribbon.correct(edit self, id: HeadlineId, text: Str) fails UnknownHeadlin
 // Removes a headline. If it's on air, it stops at the next word boundary.
 pub fn Ribbon.withdraw(edit self, id: HeadlineId) fails UnknownHeadline {
   claim @has_left_sign_alone(old self)
-  claim fails == not (old self).lists(id)
-  claim not @lists(id)
+  claim fails == not (old self).knows(id)
+  claim not @knows(id) and @scheduler.has_edited_only(id, old @scheduler)
+  claim @list().has_kept_turns_of(old @list())
   claim @list().restarted()
     == if old @list().restarted() == id { none } else { old @list().restarted() }
   claim every place, headline in (old self).headlines() {
     if headline.id == id { @headlines() == (old self).headlines().without(place) }
   }
 
+  claim if not (old self).lists(id) { @headlines() == (old self).headlines() }
   claim if fails { identical(self, old self) }
 
   @scheduler.withdraw(id)
@@ -135,7 +155,21 @@ pub fn Ribbon.withdraw(edit self, id: HeadlineId) fails UnknownHeadline {
 // way are kept. A held one is released at once if its new embargo is absent or has begun.
 pub fn Ribbon.reschedule(edit self, id: HeadlineId, schedule: Schedule)
     fails UnknownHeadline | BadSchedule {
+  claim @has_left_sign_alone(old self) and @scheduler.has_edited_only(id, old @scheduler)
+  claim if (old @scheduler).standing_of(id) is some(was)
+      and (old @scheduler).accepts(id, Standing { ..was, schedule }) {
+    succeeds and @scheduler.standing_of(id) == Standing { ..was, schedule }
+  } else {
+    fails and identical(self, old self)
+  }
+
+  // Unless it releases the headline, it leaves the running order alone.
+  claim @list().has_kept_turns_of(old @list())
+  claim if @scheduler.holds(id) == (old @scheduler).holds(id) { identical(@list(), old @list()) }
+
   @scheduler.reschedule(id, schedule)
+  prove @list().has_kept_turns_of(old @list())
+  proof playlist.kept_turns_keep_head(old @list(), @list())
 }
 
 // Returns the headlines in their running order.
@@ -146,12 +180,20 @@ pub fn Ribbon.held(self) -> List<Headline> { @scheduler.held_headlines() }
 
 // Returns a headline's schedule and tally.
 pub fn Ribbon.standing(self, id: HeadlineId) -> Standing fails UnknownHeadline {
+  claim if @scheduler.standing_of(id) is some(kept) { succeeds and result == kept } else { fails }
+
   @scheduler.standing(id)
 }
 
 // Hands over a report on each headline that has left by its schedule since the last such call, in
 // the order they left.
-pub fn Ribbon.take_reports(edit self) -> List<Report> { @scheduler.take_reports() }
+pub fn Ribbon.take_reports(edit self) -> List<Report> {
+  claim result == old @scheduler.timetable.reports and @scheduler.timetable.reports == []
+  claim @has_left_sign_alone(old self) and identical(@list(), old @list())
+  claim identical(@scheduler.timetable.standings, old @scheduler.timetable.standings)
+
+  @scheduler.take_reports()
+}
 
 // Returns the headline whose letters are coming in at the right, if any.
 pub fn Ribbon.on_air(self) -> HeadlineId? { @scheduler.playlist.on_air() }
@@ -208,6 +250,7 @@ pub fn Ribbon.next_frame_into(edit self, edit frame: Frame) {
 // Without `inline`, every pulse would pay for a call.
 inline fn Ribbon.begin_frame_if_due(edit self) {
   if @scanner.is_between_frames() { @scheduler.begin_frame() }
+  @settled = proof_only(@scheduler)
 }
 
 // Returns the frame that has just been finished, from the pulse that lights its bottom row until
@@ -247,30 +290,66 @@ spec fn Ribbon.lists(self, id: HeadlineId) -> Bool {
   any headline in @headlines() { headline.id == id }
 }
 
+// Whether this headline is in the running order or held.
+spec fn Ribbon.knows(self, id: HeadlineId) -> Bool { @lists(id) or @scheduler.holds(id) }
+
+// Whether this is a new id, with this schedule and no tally, and no other standing has changed.
+spec fn Ribbon.has_taken_in(self, id: HeadlineId, schedule: Schedule, before: Ribbon) -> Bool {
+  not before.knows(id)
+    and Int(id) > before.list().submitted
+    and @scheduler.standing_of(id) == Standing { schedule }
+    and @scheduler.has_edited_only(id, before.scheduler)
+    and @list().has_kept_turns_of(before.list())
+}
+
+// Whether this headline has joined the running order, as the last of its priority.
+spec fn Ribbon.has_joined(self, joined: Headline, before: Ribbon) -> Bool {
+  listed = before.headlines()
+  place = if joined.priority is :urgent {
+    listed.count(headline => headline.priority is :urgent)
+  } else {
+    listed.size
+  }
+
+  @headlines().size == listed.size + 1
+    and @headlines()[place] == joined
+    and @headlines().without(place) == listed
+}
+
 // These let proved.stet see the parts.
+internal spec fn Ribbon.plan(self) -> Scheduler { @scheduler }
+internal spec fn Ribbon.settled_plan(self) -> Scheduler { @settled }
+internal spec fn Ribbon.settled_list(self) -> Playlist { @settled.playlist }
 internal spec fn Ribbon.scan(self) -> Scanner { @scanner }
 internal spec fn Ribbon.list(self) -> Playlist { @scheduler.playlist }
 internal spec fn Ribbon.wording_on_air(self) -> [Char] { @list().wording_on_air() }
 internal spec fn Ribbon.sent(self) -> Int { @list().sent() }
 internal spec fn Ribbon.unsent(self) -> [font.Column] { @pen.unsent() }
 
-// Whether an edit has touched only the running order, and not the lamps, the picture, the glyph
-// that's coming in or the wording on air.
+// Whether an edit has touched only the headlines, and not the time, the lamps, the picture, the
+// glyph that's coming in or the wording on air.
 spec fn Ribbon.has_left_sign_alone(self, before: Ribbon) -> Bool {
   identical(@scanner, before.scanner)
+    and @frames_begun() == before.frames_begun()
     and identical(@pen, before.pen)
     and @list().has_showing_of(before.list())
     and @list().has_kept_head_of(before.list())
 }
 
-// Whether the clock has run within one frame. If the picture was due to move, the column that came
-// in is the one that the pen sent. Otherwise the pen and the playlist have waited.
-spec fn Ribbon.has_run_from(self, before: Ribbon) -> Bool {
+// Whether the clock has run within one frame. If it began that frame, what was due happened first.
+// If the picture was due to move, the column that came in is the one that the pen sent. Otherwise
+// the pen and the playlist have waited.
+internal spec fn Ribbon.has_run_from(self, before: Ribbon) -> Bool {
   @scanner.has_kept_in_step_with(before.scanner)
-    and if before.scanner.is_step_due() {
-      has_sent(@picture()[@width() - 1], @pen, @scheduler, before.pen, before.scheduler)
+    and if before.scanner.row == 0 and before.scanner.pulses == 0 {
+      @settled.has_begun_frame_after(before.scheduler)
     } else {
-      identical(@pen, before.pen) and identical(@scheduler.playlist, before.scheduler.playlist)
+      identical(@settled_plan(), before.scheduler)
+    }
+    and if before.scanner.is_step_due() {
+      has_sent(@picture()[@width() - 1], @pen, @scheduler, before.pen, @settled)
+    } else {
+      identical(@pen, before.pen) and identical(@scheduler, @settled_plan())
     }
 }
 

@@ -46,7 +46,7 @@ pub type Playlist {
   // Whether the first routine headline has had its one fresh start in this turn.
   has_restarted: Bool = false,
   showing: Showing? = none,
-  submitted: Int = 0,
+  pub readonly submitted: Int = 0,
 } where 0 <= urgent_count <= order.size
   // An id stands for one headline, and is never used again.
   claim every i in 0..@order.size { Int(@order[i].id) <= @submitted }
@@ -78,7 +78,8 @@ pub type Playlist {
 pub fn Playlist.new() -> Playlist { Playlist {} }
 
 pub fn Playlist.new_id(edit self) -> HeadlineId {
-  claim Int(result) > old @submitted
+  claim Int(result) > old @submitted and Int(result) == @submitted
+  claim @has_stood_still(old self)
 
   @submitted += 1
   HeadlineId(@submitted)
@@ -88,13 +89,11 @@ pub fn Playlist.new_id(edit self) -> HeadlineId {
 pub fn Playlist.join(edit self, id: HeadlineId, take wording: Wording, priority: Priority) {
   proved require Int(id) <= @submitted and not @has(id) and @on_air() != id
 
-  // An urgent headline goes ahead of every routine one, and behind the other urgent ones.
   spec place = if priority is :urgent { old @urgent_count } else { old @order.size }
 
-  claim @order.size == old @order.size + 1 and identical(@entries().without(place), old @entries())
-  claim @order[place].id == id and @order[place].wording.characters == (old wording).characters
-  claim @urgent_count == old @urgent_count + Int(priority is :urgent)
-  claim identical(@showing, old @showing) and @has_restarted == old @has_restarted
+  claim @has_joined(id, (old wording).characters, priority, old self)
+  claim every other: HeadlineId { @has(other) == (other == id or (old self).has(other)) }
+  claim @has_kept_turns_of(old self)
 
   entry = Entry { id, wording: Frozen.of(wording) }
   match priority {
@@ -112,12 +111,27 @@ pub fn Playlist.join(edit self, id: HeadlineId, take wording: Wording, priority:
       @urgent_count += 1
     }
   }
+
+  prove every other: HeadlineId {
+    was = (old self).place(other)
+    if was >= 0 { @order[was + Int(was >= place)].id == other }
+  }
+
+  prove every other: HeadlineId {
+    was = (old self).place(other)
+    @place(other) == if other == id { place } else { was + Int(was >= place) }
+  }
 }
 
 // Returns whether the wording has changed.
 pub fn Playlist.correct(edit self, id: HeadlineId, take wording: Wording) -> ignorable Bool
     fails UnknownHeadline {
   claim fails == not (old self).has(id)
+  claim if succeeds {
+    result == not (old self).has_wording(id, (old wording).characters)
+  }
+
+  claim @has_ids_of(old self) and @has_places_of(old self)
   claim @order.size == old @order.size and @urgent_count == old @urgent_count
   claim @has_restarted == old @has_restarted
   claim every i in 0..@order.size {
@@ -151,19 +165,23 @@ pub fn Playlist.withdraw(edit self, id: HeadlineId) -> ignorable Frozen<Wording>
     fails UnknownHeadline {
   claim fails == not (old self).has(id)
   claim if fails { identical(self, old self) }
-  claim not @has(id)
-  claim every i in 0..old @order.size {
-    if (old @order)[i].id == id {
-      identical(@entries(), (old @entries()).without(i))
-        and @urgent_count == old @urgent_count - Int(i < old @urgent_count)
-        and @has_restarted == (old @has_restarted and i != old @urgent_count)
-    }
-  }
-
+  claim every other: HeadlineId { @has(other) == (other != id and (old self).has(other)) }
+  claim @has_removed(id, old self) and @has_kept_turns_of(old self)
   claim identical(@showing, old @showing)
 
   place = @place_of(id) else fail UnknownHeadline { id }
-  @remove(place).wording
+  entry = @remove(place)
+  prove every other: HeadlineId {
+    was = (old self).place(other)
+    if was >= 0 and other != id { @order[was - Int(was > place)].id == other }
+  }
+
+  prove every other: HeadlineId {
+    was = (old self).place(other)
+    @place(other) == if other == id { -1 } else { was - Int(was > place) }
+  }
+
+  entry.wording
 }
 
 // One sweep of the running order takes about as long as this many withdrawals.
@@ -171,22 +189,52 @@ const withdrawals_per_sweep = 20
 
 // Withdraws several headlines, which are all in the running order, and returns their wordings.
 pub fn Playlist.withdraw_all(edit self, ids: [HeadlineId]) -> Map<HeadlineId, Frozen<Wording>> {
+  claim every id: HeadlineId { @has(id) == ((old self).has(id) and not ids.has(id)) }
+  claim @has_kept_turns_of(old self)
+
   if ids.size > withdrawals_per_sweep { return @sweep(Set.of(ids)) }
   var wordings = Map<HeadlineId, Frozen<Wording>>()
-  for id in ids {
+  for at, id in ids {
+    invariant every other: HeadlineId {
+      @has(other) == ((old self).has(other) and not ids[..at].has(other))
+    }
+
+    invariant @has_kept_turns_of(old self)
+
+    spec before = self
     wordings[id] = @withdraw(id) catch _ { panic("it's in the running order") }
+    proof turns_stay_kept(old self, before, self)
   }
 
   wordings
 }
 
 fn Playlist.sweep(edit self, ids: Set<HeadlineId>) -> Map<HeadlineId, Frozen<Wording>> {
+  claim every id: HeadlineId { @has(id) == ((old self).has(id) and not ids.has(id)) }
+  claim @has_kept_turns_of(old self)
+
   var wordings = Map<HeadlineId, Frozen<Wording>>(), kept = Deque<Entry>(), urgent_count = 0
+  spec var sources: [Int] = []  // Where each entry that's kept came from.
   for place, entry in @order {
+    invariant sources.size == kept.size and 0 <= urgent_count <= kept.size <= place
+    invariant every i in 0..kept.size {
+      i <= sources[i] < place
+        and identical(kept[i], @order[sources[i]])
+        and not ids.has(kept[i].id)
+        and (i < urgent_count) == (sources[i] < @urgent_count)
+    }
+
+    invariant every i in 0..kept.size {
+      every j in 0..i { sources[j] < sources[i] }
+    }
+
+    invariant every i in 0..place { ids.has(@order[i].id) or sources.has(i) }
+
     if ids.has(entry.id) {
       wordings[entry.id] = entry.wording
     } else {
       kept.push_back(entry)
+      spec sources = sources + [place]
       if place < @urgent_count { urgent_count += 1 }
     }
   }
@@ -216,6 +264,9 @@ pub fn Playlist.on_air(self) -> HeadlineId? { @showing?.entry.id }
 
 // Returns the showing that the next piece will end, if any, unless its headline has been withdrawn.
 pub fn Playlist.ending(self) -> Ending? {
+  claim (result is not none) == (@is_ending() and @on_air() is some(id) and @has(id))
+  claim if result is some(ending) { ending.id == @on_air() and ending.is_shown == @is_shown() }
+
   showing = try @showing
   if not @is_over(showing) { return none }
   entry = @order[try @place_of_shown(showing.entry)]
@@ -224,6 +275,7 @@ pub fn Playlist.ending(self) -> Ending? {
 
 pub fn Playlist.next_piece(edit self) -> Piece {
   claim @has_played(result, old self)
+  claim @has_ids_of(old self)
 
   // No word starts from a wording that's been replaced or withdrawn, or that has news ahead of it.
   claim if @showing is some(now)
@@ -264,6 +316,7 @@ fn Playlist.place_of_shown(self, shown: Entry) -> Int? {
 // Decides where a headline waits, now that a showing of it has ended.
 fn Playlist.end_showing(edit self, shown: Entry, is_whole: Bool) {
   proved require @showing is none
+  claim @has_ids_of(old self)
 
   place = @place_of_shown(shown) else return
   if @order[place].is_same_version(shown) {
@@ -282,7 +335,7 @@ fn Playlist.end_showing(edit self, shown: Entry, is_whole: Bool) {
 fn Playlist.give_way(edit self) {
   require @urgent_count > 0
   proved require @showing is none
-  claim @has_given_way(old self) and identical(@showing, old @showing)
+  claim @has_given_way(old self) and identical(@showing, old @showing) and @has_ids_of(old self)
 
   head = @remove(0)
   spec rest = @order
@@ -294,6 +347,12 @@ fn Playlist.give_way(edit self) {
   }
 
   @urgent_count += 1
+  prove every id: HeadlineId {
+    was = (old self).place(id)
+    if was >= 0 {
+      @order[if was == 0 { @urgent_count - 1 } else { was - Int(was < @urgent_count) }].id == id
+    }
+  }
 }
 
 fn Playlist.start_showing(edit self) -> Piece {
@@ -305,9 +364,15 @@ fn Playlist.start_showing(edit self) -> Piece {
 fn Playlist.send_to_back(edit self, place: Int) {
   require 0 <= place < @order.size
   proved require @showing is none
+  claim @has_ids_of(old self)
 
   entry = @remove(place)
+  spec rest = self
   @order.push_back(entry)
+  prove @order[@order.size - 1].id == (old @order)[place].id
+  prove every id: HeadlineId {
+    if rest.place(id) >= 0 { @order[rest.place(id)].id == id }
+  }
 }
 
 fn Playlist.place_of(self, id: HeadlineId) -> Int? {
@@ -328,13 +393,18 @@ fn Playlist.remove(edit self, place: Int) -> Entry {
   require 0 <= place < @order.size
   claim identical(result, (old @order)[place])
     and identical(@entries(), (old @entries()).without(place))
-  claim not @has(result.id)
+  claim every id: HeadlineId { @has(id) == (id != result.id and (old self).has(id)) }
 
   if place == @urgent_count { @has_restarted = false }  // Its turn is over.
   if place < @urgent_count { @urgent_count -= 1 }
   entry = @order.remove(place)
   prove every i in 0..@order.size {
     identical(@order[i], (old @order)[if i < place { i } else { i + 1 }])
+  }
+
+  prove every id: HeadlineId {
+    was = (old self).place(id)
+    if was >= 0 and id != entry.id { @order[was - Int(was > place)].id == id }
   }
 
   entry
@@ -394,13 +464,132 @@ spec fn Playlist.has_continued(self, was: Showing, piece: Piece, before: Playlis
   }
 }
 
+// Whether this piece was the mark that ended a showing, and its headline has left the running
+// order.
+pub spec fn Playlist.has_played_last(self, piece: Piece, before: Playlist) -> Bool {
+  before.showing is some(was)
+    and @has_continued(was, piece, before)
+    and @showing is none
+    and before.has(was.entry.id)
+    and @has_removed(was.entry.id, before)
+}
+
+// Whether the next piece is a mark.
+pub spec fn Playlist.is_ending(self) -> Bool {
+  @showing is some(now)
+    and (now.sent == now.entry.wording.characters.size
+      or (now.is_between_words() and not @is_led_by(now.entry)))
+}
+
+// Whether all of the wording on air has gone out, and it hasn't been corrected or withdrawn.
+pub spec fn Playlist.is_shown(self) -> Bool { @is_current() and @sent() == @wording_on_air().size }
+
+// Whether a headline is on air, and hasn't been corrected or withdrawn since it came on.
+pub spec fn Playlist.is_current(self) -> Bool {
+  @showing is some(now) and any i in 0..@order.size { identical(@order[i], now.entry) }
+}
+
+// An urgent headline joins ahead of every routine one, and behind the other urgent ones.
+pub spec fn Playlist.has_joined(
+  self,
+  id: HeadlineId,
+  characters: [Char],
+  priority: Priority,
+  before: Playlist,
+) -> Bool {
+  place = if priority is :urgent { before.urgent_count } else { before.order.size }
+  @order.size == before.order.size + 1
+    and identical(@entries().without(place), before.entries())
+    and @order[place].id == id
+    and @order[place].wording.characters == characters
+    and @urgent_count == before.urgent_count + Int(priority is :urgent)
+    and identical(@showing, before.showing)
+    and @has_restarted == before.has_restarted
+}
+
+// Whether nothing has changed but the count of ids.
+pub spec fn Playlist.has_stood_still(self, before: Playlist) -> Bool {
+  identical(@order, before.order)
+    and @urgent_count == before.urgent_count
+    and @has_restarted == before.has_restarted
+    and @has_showing_of(before)
+}
+
+// Whether this headline has gone, with its fresh start, and nothing else has changed places.
+pub spec fn Playlist.has_removed(self, id: HeadlineId, before: Playlist) -> Bool {
+  every i in 0..before.order.size {
+    if before.order[i].id == id {
+      identical(@entries(), before.entries().without(i))
+        and @urgent_count == before.urgent_count - Int(i < before.urgent_count)
+        and @has_restarted == (before.has_restarted and i != before.urgent_count)
+    }
+  }
+}
+
+// A headline's place in the running order, or -1 if it isn't listed.
+pub spec fn Playlist.place(self, id: HeadlineId) -> Int {
+  claim result == -1 or (0 <= result < @order.size and @order[result].id == id)
+  claim every i in 0..@order.size {
+    if @order[i].id == id { result == i }
+  }
+
+  @entries().find_where(entry => entry.id == id) else -1
+}
+
+// Whether every headline has the same place and priority in both.
+pub spec fn Playlist.has_places_of(self, other: Playlist) -> Bool {
+  @urgent_count == other.urgent_count and every id: HeadlineId { @place(id) == other.place(id) }
+}
+
+// Whether the showing is as it was, and other headlines have only come or gone.
+pub spec fn Playlist.has_kept_turns_of(self, before: Playlist) -> Bool {
+  identical(@showing, before.showing) and every id: HeadlineId {
+    if @place(id) >= 0 and before.place(id) >= 0 { @has_kept_turn(id, before) }
+  }
+}
+
+// Whether this headline has the same wording, priority and fresh start, and none of that priority
+// has gone ahead of it.
+spec fn Playlist.has_kept_turn(self, id: HeadlineId, before: Playlist) -> Bool {
+  now = @place(id)
+  was = before.place(id)
+  now >= 0
+    and was >= 0
+    and identical(@order[now], before.order[was])
+    and (now < @urgent_count) == (was < before.urgent_count)
+    and (now >= @urgent_count or now <= was)
+    and (@restarted() == id) == (before.restarted() == id)
+    and every other: HeadlineId {
+      if @is_ahead(other, id) { before.is_ahead(other, id) }
+    }
+}
+
+spec fn Playlist.is_ahead(self, other: HeadlineId, id: HeadlineId) -> Bool {
+  0 <= @place(other) < @place(id)
+    and (@place(other) < @urgent_count) == (@place(id) < @urgent_count)
+}
+
+// That holds over two changes, so long as no headline leaves and comes back.
+pub proof fn turns_stay_kept(first: Playlist, second: Playlist, third: Playlist) {
+  require second.has_kept_turns_of(first) and third.has_kept_turns_of(second)
+  require every id: HeadlineId {
+    if first.has(id) and third.has(id) { second.has(id) }
+  }
+
+  claim third.has_kept_turns_of(first)
+}
+
 spec fn Playlist.entries(self) -> [Entry] { @order.items() }
 
-spec fn Playlist.has(self, id: HeadlineId) -> Bool {
+pub spec fn Playlist.has(self, id: HeadlineId) -> Bool {
   any i in 0..@order.size { @order[i].id == id }
 }
 
-spec fn Playlist.has_wording(self, id: HeadlineId, characters: [Char]) -> Bool {
+spec fn Playlist.has_ids_of(self, other: Playlist) -> Bool {
+  every id: HeadlineId { @has(id) == other.has(id) }
+}
+
+pub spec fn Playlist.has_wording(self, id: HeadlineId, characters: [Char]) -> Bool {
   any i in 0..@order.size {
     @order[i].id == id and @order[i].wording.characters == characters
   }
@@ -504,7 +693,84 @@ pub spec fn Playlist.has_kept_head_of(self, other: Playlist) -> Bool {
   }
 }
 
-// The rest is for the claim in proved.stet on how long a routine headline waits.
+pub proof fn kept_turns_keep_head(before: Playlist, after: Playlist) {
+  require after.has_kept_turns_of(before)
+  claim after.has_kept_head_of(before)
+
+  if after.order.size > 0 { prove after.place(after.order[0].id) == 0 }
+}
+
+pub proof fn kept_turns_keep_current(before: Playlist, after: Playlist) {
+  require after.has_kept_turns_of(before) and before.is_current()
+  require before.on_air() is some(id) and after.has(id)
+  claim after.is_current()
+
+  if before.on_air() is some(id) { prove after.has_kept_turn(id, before) }
+}
+
+// These two say what a piece does to the running order, as `headlines` lists it.
+
+pub proof fn removal_keeps_the_rest(before: Playlist, after: Playlist, id: HeadlineId) {
+  require before.has(id) and after.has_removed(id, before)
+  claim after.headlines() == before.headlines().without(before.place(id))
+
+  gone = before.place(id)
+  prove every i in 0..after.order.size {
+    identical(after.order[i], before.order[if i < gone { i } else { i + 1 }])
+  }
+}
+
+pub proof fn breaking_off_keeps_order(before: Playlist, after: Playlist) {
+  require any piece: Piece { piece is not :end_mark and after.has_played(piece, before) }
+
+  spec listed = before.headlines()
+  spec urgent = listed.count(headline => headline.priority is :urgent)
+
+  claim if urgent > 0 and before.on_air() == listed[0].id and after.on_air() is none {
+    after.headlines() == listed[1..urgent] + [listed[0]] + listed[urgent..]
+  } else if after.on_air() is none
+      and before.has_corrected_routine_on_air()
+      and before.restarted() == before.on_air() {
+    after.headlines() == listed.without(urgent) + [listed[urgent]]
+  } else {
+    after.headlines() == listed
+  }
+}
+
+// The rest is for the claims in proved.stet on how long a headline waits.
+
+// Whether this headline is urgent, isn't on air, and has at most this many showings to start first.
+pub spec fn Playlist.is_due_within(self, id: HeadlineId, turns: Int) -> Bool {
+  0 <= @place(id) < @urgent_count
+    and @on_air() != id
+    and @place(id) - Int(@on_air() == @order[0].id) <= turns
+}
+
+// Other headlines that come or go never make an urgent one wait longer.
+pub proof fn kept_turns_keep_due(before: Playlist, after: Playlist, id: HeadlineId, turns: Int) {
+  require before.is_due_within(id, turns) and after.has_kept_turns_of(before) and after.has(id)
+  require if before.on_air() is some(shown) and before.has(shown) { after.has(shown) }
+  claim after.is_due_within(id, turns)
+
+  prove after.has_kept_turn(id, before)
+
+  if before.on_air() == before.order[0].id { prove after.has_kept_turn(before.order[0].id, before) }
+}
+
+// Each showing that starts brings it nearer.
+pub proof fn playing_keeps_due(before: Playlist, after: Playlist, id: HeadlineId, turns: Int) {
+  require before.is_due_within(id, turns) and after.has_moved_on_from(before)
+  claim after.on_air() == id or after.is_due_within(id, turns - Int(before.on_air() is none))
+
+  now = before.place(id) - Int(before.on_air() == before.order[0].id and after.on_air() is none)
+  prove 0 <= now < after.urgent_count and after.order[now].id == id
+}
+
+pub spec fn Playlist.has_moved_on_from(self, before: Playlist) -> Bool {
+  any piece: Piece {
+    @has_played(piece, before) or @has_played_last(piece, before)
+  }
+}
 
 // A headline's place among the routine ones. It's negative if it's urgent or isn't listed.
 pub spec fn Playlist.rank(self, id: HeadlineId) -> Int {
@@ -516,7 +782,7 @@ pub spec fn Playlist.rank(self, id: HeadlineId) -> Int {
     if @order[i].id == id { result == i - @urgent_count }
   }
 
-  (@entries().find_where(entry => entry.id == id) else -1) - @urgent_count
+  @place(id) - @urgent_count
 }
 
 // Whether this is a routine headline, and isn't on air.
@@ -528,7 +794,7 @@ pub spec fn Playlist.is_routine_ahead(self, other: HeadlineId, id: HeadlineId) -
 
 // Whether urgent news is waiting for a routine headline that's on air, and hasn't been corrected or
 // withdrawn.
-spec fn Playlist.is_only_overtaken(self) -> Bool {
+pub spec fn Playlist.is_only_overtaken(self) -> Bool {
   @showing is some(now)
     and @urgent_count > 0
     and any i in @urgent_count..@order.size { identical(@order[i], now.entry) }
@@ -567,18 +833,43 @@ pub spec fn Playlist.has_kept_in_line(
       <= before.showings_left(other, id)
 }
 
+// Other headlines that come or go never make a routine one wait longer.
+pub proof fn kept_turns_keep_in_line(
+  before: Playlist,
+  after: Playlist,
+  id: HeadlineId,
+  other: HeadlineId,
+) {
+  require before.is_waiting(id) and after.has_kept_turns_of(before) and after.has(id)
+  claim after.is_waiting(id) and after.showings_left(other, id) <= before.showings_left(other, id)
+
+  prove after.has_kept_turn(id, before)
+
+  if after.is_routine_ahead(other, id) {
+    prove after.is_ahead(other, id)
+    prove before.is_ahead(other, id)
+    prove after.has_kept_turn(other, before)
+  }
+}
+
 // The cases are those of `has_played`: the order stands, or the headline on air gives way or goes
-// to the back.
+// to the back. Or else it leaves.
 pub proof fn playing_keeps_in_line(
   before: Playlist,
   after: Playlist,
   id: HeadlineId,
   other: HeadlineId,
 ) {
-  require before.is_waiting(id) and any piece: Piece { after.has_played(piece, before) }
+  require before.is_waiting(id) and after.has_moved_on_from(before)
   claim after.on_air() == id or after.has_kept_in_line(id, other, before)
 
-  if after.has_order_of(before) {
+  if before.on_air() is some(shown) and any piece: Piece { after.has_played_last(piece, before) } {
+    gone = before.place(shown)
+    prove after.order[before.place(id) - 1].id == id
+    prove if after.is_routine_ahead(other, id) {
+      before.order[after.place(other) + 1].id == other and gone <= before.urgent_count
+    }
+  } else if after.has_order_of(before) {
     prove after.rank(id) == before.rank(id) and after.rank(other) == before.rank(other)
   } else if before.has_corrected_urgent_on_air() {
     prove after.rank(id) == before.rank(id)

@@ -15,7 +15,7 @@ pub data Schedule {
 }
 
 // A tally is how many times a headline has counted as shown in its latest wording.
-pub data Standing { schedule: Schedule, tally: Int = 0 }
+pub data Standing { schedule: Schedule, tally: Size = 0 }
 
 pub type BadSchedule =
   | expiry_has_begun
@@ -37,10 +37,12 @@ BadSchedule is Shown {
 pub type Reason = finished | expired
 
 // What became of a headline that left by its schedule.
-pub data Report { id: HeadlineId, text: Text, tally: Int, reason: Reason }
+pub data Report { id: HeadlineId, text: Text, tally: Size, reason: Reason }
 
 // Fails if a headline couldn't be shown again with this standing.
 internal fn Standing.check(self, frames_begun: Int) fails BadSchedule {
+  claim succeeds == has_future(self, frames_begun)
+
   if @has_expired(frames_begun) { fail :expiry_has_begun }
   if @schedule.expiry is some(expiry) and @schedule.embargo is some(embargo) and expiry <= embargo {
     fail :expiry_not_after_embargo
@@ -62,3 +64,29 @@ fn Standing.has_expired(self, frames_begun: Int) -> Bool {
 }
 
 fn Standing.is_finished(self) -> Bool { @schedule.run is some(run) and @tally >= run }
+
+// These say what the rules above mean, for claims, and are never compiled.
+
+// Whether a new showing may start in this frame.
+pub spec fn allows_showing(standing: Standing, frame: Int) -> Bool {
+  not is_embargoed(standing, frame)
+    and not is_expired(standing, frame)
+    and not has_had_run(standing)
+}
+
+pub spec fn is_embargoed(standing: Standing, frame: Int) -> Bool {
+  standing.schedule.embargo is some(embargo) and frame < embargo
+}
+
+pub spec fn is_expired(standing: Standing, frame: Int) -> Bool {
+  standing.schedule.expiry is some(expiry) and frame >= expiry
+}
+
+pub spec fn has_had_run(standing: Standing) -> Bool {
+  standing.schedule.run is some(run) and run <= standing.tally
+}
+
+// Whether a showing may start now, or once the embargo begins.
+pub spec fn has_future(standing: Standing, frames_begun: Int) -> Bool {
+  allows_showing(standing, max(frames_begun, standing.schedule.embargo else frames_begun))
+}

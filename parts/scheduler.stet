@@ -1,7 +1,10 @@
 // Runs the playlist by the timetable.
 
+import ./agenda { is_ascending }
 import ./playlist { Ending, Headline, HeadlineId, Piece, Playlist, Priority, UnknownHeadline }
-import ./schedule { BadSchedule, Reason, Report, Schedule, Standing }
+import ./schedule {
+  BadSchedule, Report, Schedule, Standing, has_future, has_had_run, is_embargoed, is_expired,
+}
 import ./timetable { Timetable }
 import ./wording { Wording }
 
@@ -12,10 +15,15 @@ pub type Scheduler {
   pub readonly playlist: Playlist = Playlist(),
   pub readonly timetable: Timetable = Timetable(),
   held: Map<HeadlineId, Held> = Map(),
-
-  // Those that haven't been handed over yet, in the order their headlines left.
-  pub readonly reports: List<Report> = [],
 }
+  // A headline is held just until its embargo. After that it's in the running order, but only while
+  // its schedule allows a new showing, or one is under way.
+  claim every id: HeadlineId { @is_in_place(id) }
+
+  // There's no report on a headline that's still here, or that's yet to come.
+  claim every id: HeadlineId {
+    if @knows(id) or Int(id) > @playlist.submitted { @timetable.reports_on(id) == 0 }
+  }
 
 pub fn Scheduler.new() -> Scheduler { Scheduler {} }
 
@@ -30,6 +38,17 @@ pub fn Scheduler.submit(
   priority: Priority,
   schedule: Schedule,
 ) -> HeadlineId {
+  proved require has_future(Standing { schedule }, @now())
+  claim Int(result) > old @playlist.submitted and not (old self).knows(result)
+  claim @standing_of(result) == Standing { schedule } and @has_edited_only(result, old self)
+  claim if @holds(result) {
+    @playlist.has_stood_still(old @playlist)
+  } else {
+    @playlist.has_joined(result, (old wording).characters, priority, old @playlist)
+  }
+
+  claim @playlist.has_kept_turns_of(old @playlist)
+
   id = @playlist.new_id()
   standing = Standing { schedule }
   @timetable.put(id, standing)
@@ -43,28 +62,56 @@ pub fn Scheduler.submit(
 }
 
 pub fn Scheduler.correct(edit self, id: HeadlineId, take wording: Wording) fails UnknownHeadline {
+  claim fails == not (old self).knows(id)
+  claim if fails { identical(self, old self) }
+  claim @has_edited_only(id, old self) and @playlist.has_places_of(old @playlist)
+  claim @standing_of(id)?.schedule == (old self).standing_of(id)?.schedule
+  claim if (old @playlist).has(id)
+      and not (old @playlist).has_wording(id, (old wording).characters) {
+    @standing_of(id)?.tally == 0
+  } else {
+    @standing_of(id) == (old self).standing_of(id)
+  }
+
   if edit @held.get(id) is some(held) {
     held.wording = wording
   } else {
     is_changed = @playlist.correct(id, wording)
-    if is_changed { @timetable.set_tally(id, 0) }
+    if is_changed {
+      @timetable.put(id, Standing { ..@timetable.standing(id), tally: 0 })
+    }
   }
 }
 
 pub fn Scheduler.withdraw(edit self, id: HeadlineId) fails UnknownHeadline {
+  claim fails == not (old self).knows(id)
+  claim if fails { identical(self, old self) }
+  claim not @knows(id) and @has_edited_only(id, old self)
+  claim @playlist.has_kept_turns_of(old @playlist)
+
   if @held.swap_remove(id) is none { @playlist.withdraw(id) }
   @timetable.remove(id)
 }
 
 pub fn Scheduler.reschedule(edit self, id: HeadlineId, schedule: Schedule)
     fails UnknownHeadline | BadSchedule {
+  claim if (old self).standing_of(id) is some(was)
+      and (old self).accepts(id, Standing { ..was, schedule }) {
+    succeeds and @standing_of(id) == Standing { ..was, schedule }
+  } else {
+    fails and identical(self, old self)
+  }
+
+  claim @has_edited_only(id, old self) and @playlist.has_kept_turns_of(old @playlist)
+  claim if (old self).holds(id) == @holds(id) { identical(@playlist, old @playlist) }
+
   standing = Standing { schedule, tally: @standing(id).tally }
   standing.check(@timetable.frames_begun)
   was_held = @held.has(id)
   is_held = standing.is_held(@timetable.frames_begun)
   if is_held and not was_held { fail BadSchedule.already_in_running_order }
   @timetable.put(id, standing)
-  if was_held and not is_held { @release(id) }
+  if was_held and not is_held { release(edit @held, edit @playlist, [id]) }
 }
 
 pub fn Scheduler.standing(self, id: HeadlineId) -> Standing fails UnknownHeadline {
@@ -78,51 +125,194 @@ pub fn Scheduler.held_headlines(self) -> List<Headline> {
   })
 }
 
-pub fn Scheduler.take_reports(edit self) -> List<Report> { replace(edit @reports, []) }
+pub fn Scheduler.take_reports(edit self) -> List<Report> { @timetable.take_reports() }
 
 pub fn Scheduler.begin_frame(edit self) {
+  claim @has_begun_frame_after(old self)
+
   due = @timetable.begin_frame()
-  for id in due.released { @release(id) }
-  if not due.expired.is_empty() { @expire(due.expired) }
+  release(edit @held, edit @playlist, due.released)
+  spec released = @playlist
+  if not due.expired.is_empty() { expire(edit @playlist, edit @timetable, due.expired) }
+  proof playlist.turns_stay_kept(old @playlist, released, @playlist)
 }
 
-fn Scheduler.release(edit self, id: HeadlineId) {
-  Held { wording, priority } = @held.swap_remove(id) else panic("it's released only once")
-  @playlist.join(id, wording, priority)
+fn release(edit held: Map<HeadlineId, Held>, edit list: Playlist, ids: [HeadlineId]) {
+  proved require is_ascending(ids)
+  proved require every id in ids {
+    Int(id) <= list.submitted and not list.has(id) and list.on_air() != id
+  }
+
+  claim every id: HeadlineId { held.has(id) == ((old held).has(id) and not ids.has(id)) }
+  claim every id: HeadlineId { list.has(id) == ((old list).has(id) or ids.has(id)) }
+  claim list.has_kept_turns_of(old list) and list.submitted >= old list.submitted
+  claim ids.size > 0 or identical(list, old list)
+
+  for at, id in ids {
+    invariant every other: HeadlineId {
+      held.has(other) == ((old held).has(other) and not ids[..at].has(other))
+    }
+
+    invariant every other: HeadlineId {
+      list.has(other) == ((old list).has(other) or ids[..at].has(other))
+    }
+
+    invariant list.has_kept_turns_of(old list) and list.submitted >= old list.submitted
+    invariant at > 0 or identical(list, old list)
+
+    spec before = list
+    Held { wording, priority } = held.swap_remove(id) else panic("it's released only once")
+    list.join(id, wording, priority)
+    proof playlist.turns_stay_kept(old list, before, list)
+  }
 }
 
-fn Scheduler.expire(edit self, ids: [HeadlineId]) {
+fn expire(edit list: Playlist, edit times: Timetable, ids: [HeadlineId]) {
+  claim every id: HeadlineId {
+    leaves = ids.has(id) and list.on_air() != id
+    list.has(id) == ((old list).has(id) and not leaves)
+      and times.standings.get(id) == if leaves { none } else { (old times).standings.get(id) }
+  }
+
+  claim list.has_kept_turns_of(old list) and list.submitted >= old list.submitted
+  claim times.frames_begun == old times.frames_begun and times.has_reported_since(old times)
+
   // One that's on air leaves when its showing ends.
-  expired = ids.filter(id => @playlist.on_air() != id)
-  wordings = @playlist.withdraw_all(expired)
-  for id in expired {
-    @report(id, wordings.get(id) else panic("it was withdrawn"), :expired)
+  leaving = ids.filter(id => list.on_air() != id)
+  wordings = list.withdraw_all(leaving)
+  for at, id in leaving {
+    invariant every other: HeadlineId {
+      times.standings.get(other)
+        == if leaving[..at].has(other) { none } else { (old times).standings.get(other) }
+    }
+
+    invariant times.frames_begun == old times.frames_begun and times.has_reported_since(old times)
+
+    wording = wordings.get(id) else panic("it has just been withdrawn")
+    times.report(id, wording.text(), :expired)
   }
 }
 
 pub fn Scheduler.next_piece(edit self) -> Piece {
+  claim @has_played(result, old self)
+
   if @playlist.ending() is some(ending) { @close_showing(ending) }
   @playlist.next_piece()
 }
 
 // Counts a showing that's about to end, and removes its headline if that was its last.
 fn Scheduler.close_showing(edit self, ending: Ending) {
+  proved require ending.id == @playlist.on_air()
+    and @playlist.has(ending.id)
+    and ending.is_shown == @playlist.is_shown()
+  claim @has_closed_showing(ending.id, old self) and @timetable.has_reported_since(old @timetable)
+  claim @playlist.submitted >= old @playlist.submitted and @playlist.has_showing_of(old @playlist)
+  claim if (old self).is_last_showing() {
+    @playlist.has_removed(ending.id, old @playlist)
+  } else {
+    identical(@playlist, old @playlist)
+  }
+
   id = ending.id
-  if ending.is_shown { @timetable.set_tally(id, @timetable.standing(id).tally + 1) }
+  if ending.is_shown { @timetable.raise_tally(id) }
   reason = @timetable.standing(id).reason_to_leave(@timetable.frames_begun) else return
   wording = @playlist.withdraw(id) catch _ { panic("an ending's headline is in the running order") }
-  @report(id, wording, reason)
-}
-
-// Forgets a headline that has left the playlist, and keeps a report in its place.
-fn Scheduler.report(edit self, id: HeadlineId, wording: Wording, reason: Reason) {
-  @reports.push(Report { id, text: wording.text(), tally: @timetable.standing(id).tally, reason })
-  @timetable.remove(id)
+  @timetable.report(id, wording.text(), reason)
 }
 
 // The claims above are written in terms of these definitions, which are never compiled.
 
-// Whether this piece was the next to go out, and the playlist has moved on by just that piece.
+pub spec fn Scheduler.now(self) -> Int { @timetable.frames_begun }
+
+// Whether this headline is held or in the running order.
+pub spec fn Scheduler.knows(self, id: HeadlineId) -> Bool { @timetable.standings.has(id) }
+
+pub spec fn Scheduler.standing_of(self, id: HeadlineId) -> Standing? {
+  @timetable.standings.get(id)
+}
+
+pub spec fn Scheduler.holds(self, id: HeadlineId) -> Bool { @held.has(id) }
+
+// Whether a headline may be given this standing.
+pub spec fn Scheduler.accepts(self, id: HeadlineId, standing: Standing) -> Bool {
+  has_future(standing, @now()) and not (@playlist.has(id) and is_embargoed(standing, @now()))
+}
+
+// Whether a headline is where its standing says that it should be.
+spec fn Scheduler.is_in_place(self, id: HeadlineId) -> Bool {
+  standing = @standing_of(id) else return not @held.has(id) and not @playlist.has(id)
+  Int(id) <= @playlist.submitted
+    and @held.has(id) == is_embargoed(standing, @now())
+    and @playlist.has(id) == not @held.has(id)
+    and if @playlist.on_air() == id {
+      not @held.has(id) and not has_had_run(standing)
+    } else {
+      has_future(standing, @now())
+    }
+}
+
+// Whether the time, the reports and every other headline's standing are as they were.
+pub spec fn Scheduler.has_edited_only(self, id: HeadlineId, before: Scheduler) -> Bool {
+  @timetable.has_changed_only(id, before.timetable)
+    and @timetable.reports == before.timetable.reports
+    and @playlist.submitted >= before.playlist.submitted
+}
+
+// Whether one more frame has begun, and the only headlines to have left are those that expire in it
+// off air. Which ones are held follows from the time.
+pub spec fn Scheduler.has_begun_frame_after(self, before: Scheduler) -> Bool {
+  @now() == before.now() + 1
+    and @playlist.submitted >= before.playlist.submitted
+    and @playlist.has_kept_turns_of(before.playlist)
+    and (before.has_any_due(@now()) or identical(@playlist, before.playlist))
+    and @timetable.has_reported_since(before.timetable)
+    and every id: HeadlineId {
+      leaves = before.timetable.has_expiry(id, @now()) and before.playlist.on_air() != id
+      @standing_of(id) == if leaves { none } else { before.standing_of(id) }
+    }
+}
+
+pub spec fn Scheduler.has_any_due(self, frame: Int) -> Bool {
+  any id: HeadlineId {
+    @timetable.has_embargo(id, frame) or @timetable.has_expiry(id, frame)
+  }
+}
+
+// Whether this piece was the next to go out, and the playlist has moved on by just that piece. Only
+// the end of a showing changes a standing.
 pub spec fn Scheduler.has_played(self, piece: Piece, before: Scheduler) -> Bool {
-  @playlist.has_played(piece, before.playlist)
+  @playlist.submitted >= before.playlist.submitted
+    and @timetable.has_reported_since(before.timetable)
+    and if before.playlist.on_air() is some(id) and before.playlist.is_ending() {
+      @has_closed_showing(id, before)
+        and if before.is_last_showing() {
+          @playlist.has_played_last(piece, before.playlist)
+        } else {
+          @playlist.has_played(piece, before.playlist)
+        }
+    } else {
+      identical(@timetable, before.timetable) and @playlist.has_played(piece, before.playlist)
+    }
+}
+
+// Whether the headline on air must leave if its showing ends here.
+pub spec fn Scheduler.is_last_showing(self) -> Bool {
+  @playlist.on_air() is some(id)
+    and @standing_of(id) is some(standing)
+    and (is_expired(standing, @now())
+      or (@playlist.is_shown()
+        and standing.schedule.run is some(run)
+        and run == standing.tally + 1))
+}
+
+// Whether this headline has left, if that was its last showing, or else has had it counted.
+spec fn Scheduler.has_closed_showing(self, id: HeadlineId, before: Scheduler) -> Bool {
+  @timetable.has_changed_only(id, before.timetable)
+    and if before.standing_of(id) is some(was) and not before.is_last_showing() {
+      @standing_of(id) is some(standing)
+        and standing.schedule == was.schedule
+        and standing.tally == was.tally + Int(before.playlist.is_shown())
+    } else {
+      not @knows(id)
+    }
 }
