@@ -142,9 +142,7 @@ pub fn run_clock(edit sign: Ribbon, call: Call) {
     prove identical(sign.list(), due.playlist) and not has_ended_expired(before, sign)
   } else {
     prove any piece: Piece { sign.plan().has_played(piece, due) }
-    prove if before.on_air() is some(id) { due.standing_of(id) == before.plan().standing_of(id) }
     if has_ended_expired(before, sign) and before.on_air() is some(id) {
-      prove due.playlist.is_ending() and due.is_last_showing()
       playlist.removal_keeps_the_rest(due.playlist, sign.list(), id)
     } else if is_short_of_end {
       prove not due.playlist.is_shown()
@@ -199,6 +197,7 @@ pub fn wait_for_urgent(edit sign: Ribbon, place: Size, calls: [Call]) -> Int {
   spec turns = turns_before(sign, place)
   var showings = 0
   for call in calls {
+    // It stays urgent, and each showing that starts uses up one of the turns ahead of it.
     invariant sign.list().is_due_within(id, turns - showings)
 
     if call == :withdraw(id) { break }
@@ -404,7 +403,6 @@ pub fn count_reports(edit sign: Ribbon, id: HeadlineId, calls: [Call]) -> Int {
 
   var count = 0
   for call in calls {
-    invariant Int(id) <= sign.list().submitted
     invariant count + sign.plan().timetable.reports_on(id) == Int(not sign.plan().knows(id))
 
     if call is :take_reports {

@@ -168,7 +168,6 @@ pub fn Ribbon.reschedule(edit self, id: HeadlineId, schedule: Schedule)
   claim if @scheduler.holds(id) == (old @scheduler).holds(id) { identical(@list(), old @list()) }
 
   @scheduler.reschedule(id, schedule)
-  prove @list().has_kept_turns_of(old @list())
   proof playlist.kept_turns_keep_head(old @list(), @list())
 }
 

@@ -61,8 +61,6 @@ pub fn Agenda.take_due(edit self, frame: Int) -> List<HeadlineId> {
       }
     }
 
-    invariant every id in due { (old self).has(frame, id) }
-    invariant is_ascending(due)
     invariant every id in due {
       every later: HeadlineId {
         if @has(frame, later) { Int(id) < Int(later) }

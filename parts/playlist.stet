@@ -116,11 +116,6 @@ pub fn Playlist.join(edit self, id: HeadlineId, take wording: Wording, priority:
     was = (old self).place(other)
     if was >= 0 { @order[was + Int(was >= place)].id == other }
   }
-
-  prove every other: HeadlineId {
-    was = (old self).place(other)
-    @place(other) == if other == id { place } else { was + Int(was >= place) }
-  }
 }
 
 // Returns whether the wording has changed.
@@ -194,16 +189,10 @@ pub fn Playlist.withdraw_all(edit self, ids: [HeadlineId]) -> Map<HeadlineId, Fr
 
   if ids.size > withdrawals_per_sweep { return @sweep(Set.of(ids)) }
   var wordings = Map<HeadlineId, Frozen<Wording>>()
-  for at, id in ids {
-    invariant every other: HeadlineId {
-      @has(other) == ((old self).has(other) and not ids[..at].has(other))
-    }
-
+  for id in ids {
     invariant @has_kept_turns_of(old self)
 
-    spec before = self
     wordings[id] = @withdraw(id) catch _ { panic("it's in the running order") }
-    proof turns_stay_kept(old self, before, self)
   }
 
   wordings
@@ -752,8 +741,6 @@ pub proof fn kept_turns_keep_due(before: Playlist, after: Playlist, id: Headline
   require if before.on_air() is some(shown) and before.has(shown) { after.has(shown) }
   claim after.is_due_within(id, turns)
 
-  prove after.has_kept_turn(id, before)
-
   if before.on_air() == before.order[0].id { prove after.has_kept_turn(before.order[0].id, before) }
 }
 
@@ -842,14 +829,6 @@ pub proof fn kept_turns_keep_in_line(
 ) {
   require before.is_waiting(id) and after.has_kept_turns_of(before) and after.has(id)
   claim after.is_waiting(id) and after.showings_left(other, id) <= before.showings_left(other, id)
-
-  prove after.has_kept_turn(id, before)
-
-  if after.is_routine_ahead(other, id) {
-    prove after.is_ahead(other, id)
-    prove before.is_ahead(other, id)
-    prove after.has_kept_turn(other, before)
-  }
 }
 
 // The cases are those of `has_played`: the order stands, or the headline on air gives way or goes

@@ -158,12 +158,9 @@ fn release(edit held: Map<HeadlineId, Held>, edit list: Playlist, ids: [Headline
     }
 
     invariant list.has_kept_turns_of(old list) and list.submitted >= old list.submitted
-    invariant at > 0 or identical(list, old list)
 
-    spec before = list
     Held { wording, priority } = held.swap_remove(id) else panic("it's released only once")
     list.join(id, wording, priority)
-    proof playlist.turns_stay_kept(old list, before, list)
   }
 }
 
@@ -185,8 +182,6 @@ fn expire(edit list: Playlist, edit times: Timetable, ids: [HeadlineId]) {
       times.standings.get(other)
         == if leaving[..at].has(other) { none } else { (old times).standings.get(other) }
     }
-
-    invariant times.frames_begun == old times.frames_begun and times.has_reported_since(old times)
 
     wording = wordings.get(id) else panic("it has just been withdrawn")
     times.report(id, wording.text(), :expired)
