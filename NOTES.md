@@ -55,17 +55,16 @@ None.
 - With no headlines, the sign scrolls dark.
 - If `next_frame` is called partway through a scan, it finishes that frame, and reads the rows that
   were already lit from the ring.
-- Time is counted in frames, from 1. A frame begins with its first pulse, whether or not the picture
-  moves, and what's due in it happens before the picture moves. Frame 0 and earlier have always begun.
-- A held headline affects nothing on the sign. It's released as if it were submitted at that moment,
-  and those released together join in order of id. It keeps its embargo in its schedule.
-- A headline that's on air when its expiry begins leaves when that showing ends, whole or not. Until
-  then it can be corrected, withdrawn or rescued. Any other leaves at once.
+- A frame begins with its first pulse, whether or not the picture moves, and what's due in it happens
+  before the picture moves. Frame 0 and earlier have always begun.
+- Headlines that are released together join in order of id. One whose embargo is absent or has begun
+  joins at once, whether it's submitted or rescheduled. A released one keeps its embargo in its schedule.
+- An expired headline that's still on air can be corrected, withdrawn, or rescued by rescheduling. If
+  it's corrected, it leaves without showing the new wording, which is the one that's reported.
 - A showing ends as the first column of its end mark or break mark comes in. That's when a tally rises.
-- A correction that changes the wording sets the tally to 0. Rescheduling isn't a correction, and
-  replaces the whole schedule, so a part that's left out is dropped.
-- A schedule is refused if its expiry has begun or isn't later than its embargo, if its run isn't more
-  than the tally, or if it would hold a headline that's in the running order. The first of those that
-  applies is the reason given, and a bad wording or an unknown id comes before them all.
+- Rescheduling isn't a correction. It keeps the tally, the priority, the place and any showing under way,
+  and drops any part of the old schedule that the new one leaves out.
+- If a call could be refused for several reasons, a bad wording or an unknown id comes first, and then
+  those in README.md, in that order.
 - Reports come in the order that headlines left, and by id for those that expire off air together. One
   whose run is complete is finished, even if it has also expired. A withdrawn one isn't reported.

@@ -42,6 +42,11 @@ stills, and `tmp/demo --live` moves the sign in your terminal. Both need 76 colu
 | `correct(id, text)` | Replaces a wording. If it's on air, the old one stops at the next word boundary, and the new one starts from its beginning, after any urgent ones that are waiting. A routine headline gets one such fresh start in each turn, and the second time it goes to the back. |
 | `withdraw(id)` | Removes a headline. If it's on air, it stops at the next word boundary. |
 | `headlines()`, `on_air()` | The running order, and the headline that's coming in. |
+| `submit_scheduled(text, schedule, priority = :routine)` | Submits a headline with a schedule (see below). |
+| `reschedule(id, schedule)`, `standing(id)` | Replaces a headline's whole schedule, or reads its schedule and tally. |
+| `held()` | The headlines that are waiting for their embargoes, in the order of their release. |
+| `take_reports()` | Hands over a report on each headline that has left by its schedule since the last such call. |
+| `frames_begun()` | How many frames have begun. |
 | `next_frame()`, `next_frame_into(edit frame)` | Finishes a scan, and returns what the lamps showed. A `Frame` has `is_lit(x, row)` and `column(x)`, and prints as above. |
 | `scan_row()`, `pulse()` | Runs the clock for one row, or one pulse. |
 | `finished_frame()` | Returns the frame that has just been finished, from the pulse that lights its bottom row until the next pulse, however the clock was run. At any other time it's none. It changes nothing. |
@@ -62,9 +67,52 @@ The font, in parts/font.txt, has ASCII, most Western European letters, and newsr
 blank headline, a character that the font lacks, or an unknown id makes a call fail and change nothing.
 An id is only good for the ribbon that gave it, and another ribbon may take it for one of its own.
 
+## Schedules
+Time is counted in frames, from 1, so work out a schedule's times from your frame rate:
+
+```stet
+import news/ribbon { Ribbon, Schedule }
+
+fn main() {
+  var sign = Ribbon(panels: 3, panel_width: 32)
+  frame_rate = 40  // How many times a second you call next_frame.
+  now = sign.frames_begun() + 1  // The frame that's about to begin.
+
+  // Hold it for 90 seconds, and then show it twice. After 10 minutes it's too late to start.
+  sign.submit_scheduled(
+    "Rates cut to 4%",
+    Schedule { embargo: now + 90 * frame_rate, expiry: now + 600 * frame_rate, run: 2 },
+  )
+
+  for _ in 0..120 * frame_rate { _ = sign.next_frame() }
+  for report in sign.take_reports() {
+    Console.print("{report.text}: {report.reason}, shown {report.tally} times")
+  }
+}
+```
+```text
+Rates cut to 4%: finished, shown 2 times
+```
+
+| Optional part | What it does |
+|-|-|
+| `embargo` | The headline is held until this frame begins. It can be corrected or withdrawn, but affects nothing on the sign. Then it joins the running order, as if submitted at that moment. |
+| `expiry` | It leaves as this frame begins. If it's on air, it leaves when that showing ends, whole or not. |
+| `run` | It leaves when its tally of showings reaches this number. A correction that changes the wording sets the tally to 0. |
+
+A schedule is refused with a `BadSchedule` if its expiry has begun or isn't later than its embargo, if
+its run isn't more than the tally, or if it would hold a headline that's already in the running order.
+Once a headline has left, its id is unknown. Its report is kept until you take it.
+
+## Speed
 On one x86-64 core, bench/main.stet scans a frame of 32 panels of 32 lamps in 0.4 µs, and gives them
 a single pulse in 8 ns. `correct` and `withdraw` search the running order, which takes about 30 µs
 with 100,000 headlines. An urgent `submit` also takes longer as the order grows.
+
+A frame in which nothing is released or leaves is as fast with 100,000 schedules waiting as with none.
+An expiry costs about what a `withdraw` does, but many in one frame share a single pass over the running
+order, so 100,000 take some 40 ms. Each release costs what its `submit` would, so releasing 100,000
+urgent headlines ahead of 100,000 routine ones takes seconds.
 
 ## What's proved
 These hold for `Ribbon`'s own calls, on a sign of any size and speed, with edits between any two
@@ -72,15 +120,15 @@ pulses. The claims are on its methods in ribbon.stet, and those about a run of c
 
 About the headlines:
 - `submit` puts an urgent headline ahead of every routine one and behind earlier urgent ones, and a
-  routine one at the back. `correct` and `withdraw` change only the headline that they name. None of
+  routine one at the back. `correct` and `withdraw` change no other headline in the running order. None of
   them touches what's on the sign, and a call that's refused changes nothing. A ribbon never gives out
   the same id twice.
 - Only the headline at the head of that order can start a word, and only in its latest wording.
 - A headline is broken off only between words, and only if it's been overtaken, corrected or withdrawn.
   Every showing starts from the first character.
-- A headline that's broken off, or corrected in its last word, keeps its place, with two exceptions. An
-  urgent one goes behind the other urgent ones. A routine one goes to the back the second time in a turn
-  that a showing ends with its wording corrected.
+- A headline that's broken off, or corrected in its last word, keeps its place, with three exceptions. An
+  expired one leaves. An urgent one goes behind the other urgent ones. A routine one goes to the back the
+  second time in a turn that a showing ends with its wording corrected.
 - An urgent headline waits for no more showings than there are headlines ahead of it, however often
   they're corrected.
 - A routine headline waits for at most two showings of each routine one ahead of it, and for none of one
@@ -88,6 +136,20 @@ About the headlines:
   itself, which has no limit.
 - Each glyph comes onto the sign whole and in order. Whatever edits come during a showing, its columns
   spell the start of one wording, and all of it if it ends with an end mark.
+
+About schedules:
+- The count of frames rises by one with each frame's first pulse, and at no other time.
+- No headline is on air before its embargo begins. No showing starts once its expiry has begun or its
+  run is complete.
+- No expiry or run breaks a showing off, and nor does rescheduling, unless it releases urgent news.
+- Off air, a headline is in the running order just while its schedule allows a showing. The clock
+  removes one only if it has expired or completed its run.
+- Every headline that leaves by its schedule is reported exactly once, and no other is reported.
+- A tally rises by one when the latest wording goes out whole, and a new wording sets it to 0.
+- A schedule is refused in just the cases above, and that changes nothing. Rescheduling keeps the tally,
+  and leaves the running order alone unless it releases the headline.
+- Releases and expiries leave the other headlines' wordings, priorities and order alone. The limits on
+  waiting still hold, until the waiting headline itself expires.
 
 About the lamps:
 - The picture moves only at the start of a frame, by one column, once every `frames_per_step` frames.
@@ -111,11 +173,14 @@ assume the claims of Stet's standard library, and say nothing about time or memo
   can draw every text that's accepted, and that a headline is broken off only after an ordinary space in
   its tidied text, so never at a U+00A0 that `headlines` lists.
 - That each glyph looks like its character. tests/specimen.txt shows them all, and was proofread by eye.
+- That a held headline keeps its latest wording and its priority, and joins the running order with
+  them. Also what `held` lists, and the order among those that are released together.
+- What each report says, apart from its id, and the order of the reports.
 - Which failure a refused call gives, its message, and `==` on frames.
 
 The whole package is also compared with a plain sign that moves every dot on every pulse
 (tests/model.tests), and tests/street.tests reads frames back into words, and looks for splices and
-stale wording.
+stale wording. tests/schedules.tests checks what the sign reads under each kind of schedule.
 
 A panel count, panel width, speed, panel number or lamp position that's out of range is checked at run
 time, and panics.

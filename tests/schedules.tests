@@ -221,3 +221,13 @@ test "a refused schedule says why" {
     "a headline that's in the running order can't be held",
   ]
 }
+
+test "an embargo that's worked out as README.md shows is neither early nor late" {
+  var sign = Ribbon(1, 8)
+  run_frames(edit sign, each(0, 7))
+  frame_rate = 40
+  now = sign.frames_begun() + 1
+  sign.submit_scheduled("A", Schedule { embargo: now + 90 * frame_rate })
+  expect_dark(edit sign, 90 * frame_rate)
+  expect_next(edit sign, "A◆")
+}
