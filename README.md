@@ -145,7 +145,8 @@ About schedules:
 - Off air, a headline is in the running order just while its schedule allows a showing. The clock
   removes one only if it has expired or completed its run.
 - Every headline that leaves by its schedule is reported exactly once, and no other is reported.
-- A tally rises by one when the latest wording goes out whole, and a new wording sets it to 0.
+- A tally rises by one just when a showing goes out whole and uncorrected. In the running order, a new
+  wording sets it to 0.
 - A schedule is refused in just the cases above, and that changes nothing. Rescheduling keeps the tally,
   and leaves the running order alone unless it releases the headline.
 - Releases and expiries leave the other headlines' wordings, priorities and order alone. The limits on

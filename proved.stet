@@ -159,7 +159,39 @@ spec fn has_ended_expired(before: Ribbon, after: Ribbon) -> Bool {
     and is_expired(standing, after.frames_begun())
 }
 
-// Tells the prover just once what the three calls have in common.
+// These two tell the prover just once what the clock's calls have in common, and what the others
+// do.
+
+fn amend(edit sign: Ribbon, call: Call) {
+  proved require not call.runs_clock()
+  claim sign.list().is_edit_of((old sign).list())
+  claim every id: HeadlineId {
+    if (old sign).list().has(id) and call != :withdraw(id) { sign.list().has(id) }
+  }
+
+  claim sign.frames_begun() == (old sign).frames_begun()
+  claim if (old sign).list().is_current()
+      and (old sign).on_air() is some(id)
+      and not call.edits(id) {
+    sign.list().is_current()
+  }
+
+  perform(edit sign, call)
+  prove every id: HeadlineId {
+    if (old sign).list().has(id) and call != :withdraw(id) {
+      sign.plan().standing_of(id) is some(standing)
+        and not is_embargoed(standing, sign.frames_begun())
+    }
+  }
+
+  proof if call is not :correct(_, _)
+      and (old sign).list().is_current()
+      and (old sign).on_air() is some(id)
+      and not call.edits(id) {
+    playlist.kept_turns_keep_current((old sign).list(), sign.list())
+  }
+}
+
 fn advance(edit sign: Ribbon, call: Call) {
   proved require call.runs_clock()
   claim sign.has_run_from(old sign)
@@ -219,22 +251,23 @@ fn make_while_due(edit sign: Ribbon, call: Call, id: HeadlineId, turns: ProofOnl
       .is_due_within(id, turns - Int((old sign).on_air() is none and sign.on_air() is not none))
 
   spec before = sign
-  perform(edit sign, call)
-  spec was = before.list()
-  spec due = sign.settled_list()
-  spec now = sign.list()
-  proof if call is :correct(_, _) {
-    prove now.has_places_of(was)
-  } else if not call.runs_clock() {
-    prove now.has_kept_turns_of(was) and now.has(id)
-    prove now.is_due_within(id, turns)
-  } else if not has_just_expired(id, before, sign) {
-    prove due.has_kept_turns_of(was) and due.has(id)
-    playlist.kept_turns_keep_due(was, due, id, turns)
-    if is_glyph_due(before) {
-      prove now.has_moved_on_from(due)
-      playlist.playing_keeps_due(due, now, id, turns)
+  spec was = sign.list()
+  if call is :pulse | :scan_row | :next_frame {
+    advance(edit sign, call)
+    spec due = sign.settled_list()
+    proof if not has_just_expired(id, before, sign) {
+      prove due.has_kept_turns_of(was) and due.has(id)
+      playlist.kept_turns_keep_due(was, due, id, turns)
+      if is_glyph_due(before) {
+        prove sign.list().has_moved_on_from(due)
+        playlist.playing_keeps_due(due, sign.list(), id, turns)
+      } else {
+        prove identical(sign.list(), due)
+      }
     }
+  } else {
+    amend(edit sign, call)
+    proof playlist.editing_keeps_due(was, sign.list(), id, turns)
   }
 }
 
@@ -382,14 +415,15 @@ pub fn keep_to_schedules(edit sign: Ribbon, call: Call) {
     proof if before.list().is_current() {
       playlist.kept_turns_keep_current(before.list(), due.playlist)
     }
-  } else {
-    perform(edit sign, call)
-    proof if call is not :correct(_, _)
-        and before.list().is_current()
-        and before.on_air() is some(id)
-        and not call.edits(id) {
-      playlist.kept_turns_keep_current(before.list(), sign.list())
+
+    proof if is_glyph_due(before) {
+      prove sign.list().has_moved_on_from(due.playlist)
+      playlist.playing_keeps_current(due.playlist, sign.list())
+    } else {
+      prove identical(sign.plan(), due)
     }
+  } else {
+    amend(edit sign, call)
   }
 }
 

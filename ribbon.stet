@@ -114,8 +114,8 @@ pub fn Ribbon.submit_scheduled(
 
 // Replaces a headline's wording. If it's on air, the old wording stops at the next word boundary,
 // and the new one starts from its beginning, after any urgent headlines that are waiting. A routine
-// headline gets one such fresh start in each turn, and the second time it goes to the back. A
-// new wording starts with a tally of 0.
+// headline gets one such fresh start in each turn, and the second time it goes to the back. A new
+// wording starts with a tally of 0.
 pub fn Ribbon.correct(edit self, id: HeadlineId, text: Str) fails UnknownHeadline | BadWording {
   claim @has_left_sign_alone(old self) and @list().restarted() == old @list().restarted()
   claim @scheduler.has_edited_only(id, old @scheduler) and @list().has_places_of(old @list())
@@ -130,6 +130,16 @@ pub fn Ribbon.correct(edit self, id: HeadlineId, text: Str) fails UnknownHeadlin
     fails and identical(self, old self)
   }
 
+  // It keeps its schedule, and its tally unless the wording has changed.
+  claim @scheduler.standing_of(id)?.schedule == (old @scheduler).standing_of(id)?.schedule
+  claim if Wording(text) returns words
+      and (old @list()).has(id)
+      and not (old @list()).has_wording(id, words.characters) {
+    @scheduler.standing_of(id)?.tally == 0
+  } else {
+    @scheduler.standing_of(id) == (old @scheduler).standing_of(id)
+  }
+
   @scheduler.correct(id, Wording(text))
 }
 
@@ -138,7 +148,7 @@ pub fn Ribbon.withdraw(edit self, id: HeadlineId) fails UnknownHeadline {
   claim @has_left_sign_alone(old self)
   claim fails == not (old self).knows(id)
   claim not @knows(id) and @scheduler.has_edited_only(id, old @scheduler)
-  claim @list().has_kept_turns_of(old @list())
+  claim @list().has_kept_turns_of(old @list()) and @list().has_removed(id, old @list())
   claim @list().restarted()
     == if old @list().restarted() == id { none } else { old @list().restarted() }
   claim every place, headline in (old self).headlines() {
@@ -332,6 +342,7 @@ spec fn Ribbon.has_left_sign_alone(self, before: Ribbon) -> Bool {
     and @frames_begun() == before.frames_begun()
     and identical(@pen, before.pen)
     and @list().has_showing_of(before.list())
+    and @list().is_edit_of(before.list())
     and @list().has_kept_head_of(before.list())
 }
 

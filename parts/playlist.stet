@@ -697,6 +697,26 @@ pub proof fn kept_turns_keep_current(before: Playlist, after: Playlist) {
   if before.on_air() is some(id) { prove after.has_kept_turn(id, before) }
 }
 
+// A showing starts current, and playing keeps it so. Only urgent news can then stop it short.
+pub proof fn playing_keeps_current(before: Playlist, after: Playlist) {
+  require after.has_moved_on_from(before)
+  claim if before.on_air() is none and after.on_air() is some(id) {
+    before.has(id) and after.is_current()
+  }
+
+  claim if before.on_air() is not none and after.on_air() is not none {
+    after.on_air() == before.on_air()
+  }
+
+  claim if before.is_current() {
+    if after.on_air() is not none {
+      after.is_current()
+    } else {
+      before.sent() == before.wording_on_air().size or before.is_only_overtaken()
+    }
+  }
+}
+
 // These two say what a piece does to the running order, as `headlines` lists it.
 
 pub proof fn removal_keeps_the_rest(before: Playlist, after: Playlist, id: HeadlineId) {
@@ -742,6 +762,32 @@ pub proof fn kept_turns_keep_due(before: Playlist, after: Playlist, id: Headline
   claim after.is_due_within(id, turns)
 
   if before.on_air() == before.order[0].id { prove after.has_kept_turn(before.order[0].id, before) }
+}
+
+// Whether an edit has left the showing alone, and has either moved no headline or let others come
+// or go. If the one on air has gone, it went alone.
+pub spec fn Playlist.is_edit_of(self, before: Playlist) -> Bool {
+  @has_showing_of(before)
+    and (@has_places_of(before) or @has_kept_turns_of(before))
+    and if before.on_air() is some(shown) {
+      @has(shown) or @has_removed(shown, before)
+    } else {
+      true
+    }
+}
+
+pub proof fn editing_keeps_due(before: Playlist, after: Playlist, id: HeadlineId, turns: Int) {
+  require before.is_due_within(id, turns) and after.is_edit_of(before) and after.has(id)
+  claim after.is_due_within(id, turns)
+
+  if after.has_places_of(before) {
+    prove after.place(before.order[0].id) == 0
+  } else if before.on_air() is some(shown) and before.has(shown) and not after.has(shown) {
+    now = before.place(id) - Int(before.place(shown) < before.place(id))
+    prove 0 <= now < after.urgent_count and after.order[now].id == id
+  } else {
+    kept_turns_keep_due(before, after, id, turns)
+  }
 }
 
 // Each showing that starts brings it nearer.

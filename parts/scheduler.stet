@@ -87,7 +87,7 @@ pub fn Scheduler.withdraw(edit self, id: HeadlineId) fails UnknownHeadline {
   claim fails == not (old self).knows(id)
   claim if fails { identical(self, old self) }
   claim not @knows(id) and @has_edited_only(id, old self)
-  claim @playlist.has_kept_turns_of(old @playlist)
+  claim @playlist.has_kept_turns_of(old @playlist) and @playlist.has_removed(id, old @playlist)
 
   if @held.swap_remove(id) is none { @playlist.withdraw(id) }
   @timetable.remove(id)
