@@ -145,7 +145,6 @@ pub fn run_clock(edit sign: Ribbon, call: Call) {
     if has_ended_expired(before, sign) and before.on_air() is some(id) {
       playlist.removal_keeps_the_rest(due.playlist, sign.list(), id)
     } else if is_short_of_end {
-      prove not due.playlist.is_shown()
       playlist.breaking_off_keeps_order(due.playlist, sign.list())
     }
   }

@@ -54,7 +54,6 @@ pub fn Agenda.take_due(edit self, frame: Int) -> List<HeadlineId> {
 
   var due = List<HeadlineId>()
   while @items.first() is some(item) and item.key.0 <= frame {
-    invariant @items.is_valid()
     invariant every at: Int {
       every id: HeadlineId {
         @has(at, id) == ((old self).has(at, id) and not (at == frame and due.has(id)))

@@ -157,6 +157,7 @@ fn release(edit held: Map<HeadlineId, Held>, edit list: Playlist, ids: [Headline
       list.has(other) == ((old list).has(other) or ids[..at].has(other))
     }
 
+    // Each one joins behind the others of its priority, so none of them loses its turn.
     invariant list.has_kept_turns_of(old list) and list.submitted >= old list.submitted
 
     Held { wording, priority } = held.swap_remove(id) else panic("it's released only once")
