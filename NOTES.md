@@ -1,7 +1,9 @@
 # Notes
 
 ## Open questions about the spec
-None.
+- Should rushing a held headline lift its embargo? The ticket sends a rushed headline "straight in",
+  "wherever" it was waiting, but it also keeps its schedule, and rule 10 forbids showing it early. So for
+  now it becomes urgent and stays held, and cuts in when it's released. Rescheduling can release it sooner.
 
 ## Rules that must always hold
 1. An urgent headline cuts in at the next word boundary: never inside a word, and never a word late.
@@ -19,20 +21,30 @@ None.
 11. No showing starts once its headline's expiry has begun or its run is complete, and neither of those
     ever breaks a showing off.
 12. Every headline that leaves by its schedule is reported exactly once.
+13. A rushed headline never waits for a routine one to take its turn.
+14. Rushing a headline loses none, and leaves the others' wordings, priorities and order as they were.
 
 ## Other rules that a user would notice
 - Headlines take turns until they're withdrawn, or leave by their schedules. An urgent one is urgent
   until it has gone out whole once, and then takes turns with the others.
-- One urgent headline never cuts into another. They go out in the order they came, but one that's
-  corrected on air starts again behind the other urgent ones, so its correction waits for them.
+- Urgent headlines go out in the order they came or were rushed, but one that's corrected on air starts
+  again behind the other urgent ones, so its correction waits for them. That includes one that's rushed
+  during that showing, before the correction or after it.
+- One urgent headline never cuts into another, unless it was already waiting when the other was rushed
+  on air. The rushed one then restarts in its new place.
+- A showing that's under way when its headline is rushed is its urgent one. If that goes out whole and
+  uncorrected, the headline joins the back as a routine one, even if other urgent news is waiting.
+- Rushing isn't a correction. It keeps the id, the wording, the schedule and the tally, so it doesn't
+  rescue an expired headline on air. Rushing one that's already urgent does nothing.
 - A correction doesn't wait for the old wording to finish, but only for its next word boundary.
 - A correction to a headline that has just gone out waits a whole lap, even if the wrong wording is
-  still crossing the sign. To hurry it, withdraw it and submit an urgent one.
+  still crossing the sign. To hurry it, rush it.
 - A new routine headline joins the back of the running order, as does one that has just gone out whole.
 - An interrupted headline restarts as soon as no urgent one is waiting, unless its turn has ended.
 - A routine headline gets one fresh start in each turn. The first time that a showing of it ends with
   its wording corrected, whether broken off or in its last word, it keeps its place. The second time, it
-  goes to the back in its latest wording. Going to the back, for either reason, clears the count.
+  goes to the back in its latest wording. Going to the back, for either reason, clears the count,
+  and so does being rushed.
 - Several corrections during one showing count once, even if the last puts the old wording back. One
   that comes off air doesn't count, and nor does one to an urgent headline.
 - A showing that's broken off only for urgent news neither counts nor clears the count. If it was also
@@ -59,8 +71,8 @@ None.
   before the picture moves. Frame 0 and earlier have always begun.
 - Headlines that are released together join in order of id. One whose embargo is absent or has begun
   joins at once, whether it's submitted or rescheduled. A released one keeps its embargo in its schedule.
-- An expired headline that's still on air can be corrected, withdrawn, or rescued by rescheduling. If
-  it's corrected, it leaves without showing the new wording, which is the one that's reported.
+- An expired headline that's still on air can be corrected, rushed, withdrawn, or rescued by rescheduling.
+  If it's corrected, it leaves without showing the new wording, which is the one that's reported.
 - A showing ends as the first column of its end mark or break mark comes in. That's when a tally rises.
 - Rescheduling isn't a correction. It keeps the tally, the priority, the place and any showing under way,
   and drops any part of the old schedule that the new one leaves out.
