@@ -1,7 +1,7 @@
 // A simulated lamp ribbon that scrolls headlines through chained shift registers.
 //
 // It has no clock. Time passes when you call `pulse`, `scan_row` or `next_frame`, and headlines may
-// be submitted, corrected and withdrawn between any two pulses.
+// be submitted, corrected, rushed and withdrawn between any two pulses.
 
 pub module
 
@@ -142,6 +142,10 @@ pub fn Ribbon.correct(edit self, id: HeadlineId, text: Str) fails UnknownHeadlin
 
   @scheduler.correct(id, Wording(text))
 }
+
+// Makes a headline urgent, behind any that already are. It keeps its id, wording, schedule and
+// tally, and any showing that's under way. If it's already urgent, this does nothing.
+pub fn Ribbon.rush(edit self, id: HeadlineId) fails UnknownHeadline { @scheduler.rush(id) }
 
 // Removes a headline. If it's on air, it stops at the next word boundary.
 pub fn Ribbon.withdraw(edit self, id: HeadlineId) fails UnknownHeadline {

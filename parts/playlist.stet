@@ -1,10 +1,10 @@
 // Decides what the sign says next, a character at a time.
 //
 // One rule drives it: at each word boundary, a showing carries on only if its wording is still at
-// the head of the running order. So an urgent headline, a correction and a withdrawal only have to
-// edit that order. A headline that's broken off keeps its place, so it comes up again by itself. It
-// goes to the back when its latest wording has gone out whole, or if it's routine, when a second
-// showing in one turn ends with its wording corrected.
+// the head of the running order. So an urgent headline, a rush, a correction and a withdrawal only
+// have to edit that order. A headline that's broken off keeps its place, so it comes up again by
+// itself. It goes to the back when its latest wording has gone out whole, or if it's routine, when
+// a second showing in one turn ends with its wording corrected.
 
 import ./wording { Wording }
 
@@ -46,6 +46,9 @@ pub type Playlist {
   // Whether the first routine headline has had its one fresh start in this turn.
   has_restarted: Bool = false,
   showing: Showing? = none,
+
+  // Whether the latest showing's headline was rushed during it. No other has to be searched for.
+  was_rushed_on_air: Bool = false,
   pub readonly submitted: Int = 0,
 } where 0 <= urgent_count <= order.size
   // An id stands for one headline, and is never used again.
@@ -56,10 +59,12 @@ pub type Playlist {
   claim if @showing is some(showing) { Int(showing.entry.id) <= @submitted }
   claim every pub method { @submitted >= old @submitted }
 
-  // The headline on air is the first of its priority, unless it's been withdrawn.
+  // The headline on air is the first of its priority, unless it's been withdrawn or rushed.
   claim if @showing is some(showing) {
     every i in 0..@order.size {
-      if @order[i].id == showing.entry.id { i == 0 or i == @urgent_count }
+      if @order[i].id == showing.entry.id {
+        i == 0 or i == @urgent_count or (@was_rushed_on_air and i < @urgent_count)
+      }
     }
   }
 
@@ -153,6 +158,14 @@ pub fn Playlist.correct(edit self, id: HeadlineId, take wording: Wording) -> ign
   entry.wording = Frozen.of(wording)
   entry.corrections += 1
   true
+}
+
+// Makes a routine headline the last of the urgent ones.
+pub fn Playlist.rush(edit self, id: HeadlineId) fails UnknownHeadline {
+  place = @place_of(id) else fail UnknownHeadline { id }
+  if place < @urgent_count { return }
+  if @on_air() == id { @was_rushed_on_air = true }
+  @send_behind_urgent(place)
 }
 
 // Returns the headline's latest wording.
@@ -295,9 +308,10 @@ fn Playlist.is_at_head(self, entry: Entry) -> Bool {
   @order.first() is some(head) and head.is_same_version(entry)
 }
 
-// Finds the headline of the latest showing. Urgent news may have gone ahead of it, and if it's in
-// neither place, it's been withdrawn.
+// Finds the headline of the latest showing. Urgent news may have gone ahead of it, or it may have
+// been rushed in behind some. If it isn't found, it's been withdrawn.
 fn Playlist.place_of_shown(self, shown: Entry) -> Int? {
+  if @was_rushed_on_air { return @place_of(shown.id) }
   place = if @order.first()?.id == shown.id { 0 } else { @urgent_count }
   if @order.get(place)?.id == shown.id { place } else { none }
 }
@@ -311,7 +325,9 @@ fn Playlist.end_showing(edit self, shown: Entry, is_whole: Bool) {
   if @order[place].is_same_version(shown) {
     if is_whole { @send_to_back(place) }
   } else if place < @urgent_count {
-    @give_way()
+    // If it started again ahead of the other urgent headlines, a run of corrections could keep them
+    // off the sign for good.
+    @send_behind_urgent(place)
   } else if @has_restarted {
     @send_to_back(place)
   } else {
@@ -319,16 +335,15 @@ fn Playlist.end_showing(edit self, shown: Entry, is_whole: Bool) {
   }
 }
 
-// Sends the head behind the other urgent headlines. If it started again ahead of them, a run of
-// corrections could keep them off the sign for good.
-fn Playlist.give_way(edit self) {
-  require @urgent_count > 0
-  proved require @showing is none
-  claim @has_given_way(old self) and identical(@showing, old @showing) and @has_ids_of(old self)
+// Makes the headline at this place the last of the urgent ones.
+fn Playlist.send_behind_urgent(edit self, place: Int) {
+  require 0 <= place < @order.size
+  claim @has_sent_behind_urgent(place, old self)
+  claim identical(@showing, old @showing) and @has_ids_of(old self)
 
-  head = @remove(0)
+  entry = @remove(place)
   spec rest = @order
-  @order.insert(@urgent_count, head)
+  @order.insert(@urgent_count, entry)
   prove every i in 0..@order.size {
     if i != @urgent_count {
       identical(@order[i], rest[if i < @urgent_count { i } else { i - 1 }])
@@ -339,7 +354,10 @@ fn Playlist.give_way(edit self) {
   prove every id: HeadlineId {
     was = (old self).place(id)
     if was >= 0 {
-      @order[if was == 0 { @urgent_count - 1 } else { was - Int(was < @urgent_count) }].id == id
+      left = was - Int(was > place)
+      @order[
+        if was == place { @urgent_count - 1 } else { left + Int(left >= @urgent_count - 1) }
+      ].id == id
     }
   }
 }
@@ -347,6 +365,7 @@ fn Playlist.give_way(edit self) {
 fn Playlist.start_showing(edit self) -> Piece {
   entry = @order.first() else return :idle
   @showing = Showing { entry, sent: 1 }
+  @was_rushed_on_air = false
   :character(entry.wording.characters[0])
 }
 
@@ -413,7 +432,7 @@ pub spec fn Playlist.has_played(self, piece: Piece, before: Playlist) -> Bool {
   // A routine one also goes there if it's corrected on air after its fresh start.
   is_next
     and if @showing is none and before.has_corrected_urgent_on_air() {
-      @has_given_way(before)
+      @has_sent_behind_urgent(before.place_on_air(), before)
     } else if @showing is none and before.has_corrected_routine_on_air() {
       if before.has_restarted {
         @has_sent_to_back(before.urgent_count, before)
@@ -525,6 +544,11 @@ pub spec fn Playlist.place(self, id: HeadlineId) -> Int {
   @entries().find_where(entry => entry.id == id) else -1
 }
 
+// The place of the headline on air, or -1 if there's none or it's been withdrawn.
+pub spec fn Playlist.place_on_air(self) -> Int {
+  if @on_air() is some(id) { @place(id) } else { -1 }
+}
+
 // Whether every headline has the same place and priority in both.
 pub spec fn Playlist.has_places_of(self, other: Playlist) -> Bool {
   @urgent_count == other.urgent_count and every id: HeadlineId { @place(id) == other.place(id) }
@@ -616,9 +640,8 @@ spec fn Playlist.has_order_of(self, other: Playlist) -> Bool {
 
 spec fn Playlist.has_corrected_urgent_on_air(self) -> Bool {
   @showing is some(now)
-    and @urgent_count > 0
-    and @order[0].id == now.entry.id
-    and not @is_led_by(now.entry)
+    and 0 <= @place_on_air() < @urgent_count
+    and not identical(@order[@place_on_air()], now.entry)
 }
 
 pub spec fn Playlist.has_corrected_routine_on_air(self) -> Bool {
@@ -628,15 +651,17 @@ pub spec fn Playlist.has_corrected_routine_on_air(self) -> Bool {
     and not identical(@order[@urgent_count], now.entry)
 }
 
-// Whether the head has become the last of the urgent headlines, and nothing else has changed
-// places.
-spec fn Playlist.has_given_way(self, before: Playlist) -> Bool {
+// Whether the headline at this place has become the last of the urgent ones, and the others have
+// kept their order. If it was the first routine one, the next starts with a clear count.
+spec fn Playlist.has_sent_behind_urgent(self, place: Int, before: Playlist) -> Bool {
   last = @urgent_count - 1
-  @urgent_count == before.urgent_count
-    and @has_restarted == before.has_restarted
+  0 <= place < before.order.size
+    and @urgent_count == before.urgent_count + Int(place >= before.urgent_count)
+    and @has_restarted == (before.has_restarted and place != before.urgent_count)
     and @order.size == before.order.size
     and every i in 0..@order.size {
-      identical(@order[i], before.order[if i < last { i + 1 } else if i == last { 0 } else { i }])
+      was = if i == last { place } else { i + Int(place <= i < last) - Int(last < i <= place) }
+      identical(@order[i], before.order[was])
     }
 }
 

@@ -186,6 +186,24 @@ test "withdrawing another headline doesn't clear the count" {
   expect playlist.play(10) == " /b 1◆a 3◆"
 }
 
+test "rushing another headline doesn't clear the count" {
+  (ready, first, second) = after_fresh_start()
+  var playlist = ready
+  playlist.add("c")
+  playlist.rush(second)
+  playlist.correct(first, Wording("a 3"))
+  expect playlist.play(12) == " /b 1◆c◆a 3◆"
+}
+
+test "a rushed headline doesn't leave its count to the next" {
+  (ready, first, second) = after_fresh_start()
+  var playlist = ready
+  playlist.rush(first)
+  expect playlist.play(4) == " 2◆b"
+  playlist.correct(second, Wording("b 2"))
+  expect playlist.play(6) == " /b 2◆"
+}
+
 test "a correction that changes nothing doesn't restart the headline" {
   var playlist = Playlist()
   id = playlist.add("a b")

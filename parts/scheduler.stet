@@ -83,6 +83,8 @@ pub fn Scheduler.correct(edit self, id: HeadlineId, take wording: Wording) fails
   }
 }
 
+pub fn Scheduler.rush(edit self, id: HeadlineId) fails UnknownHeadline { @playlist.rush(id) }
+
 pub fn Scheduler.withdraw(edit self, id: HeadlineId) fails UnknownHeadline {
   claim fails == not (old self).knows(id)
   claim if fails { identical(self, old self) }
