@@ -144,7 +144,8 @@ pub fn Ribbon.correct(edit self, id: HeadlineId, text: Str) fails UnknownHeadlin
 }
 
 // Makes a headline urgent, behind any that already are. It keeps its id, wording, schedule and
-// tally, and any showing that's under way. If it's already urgent, this does nothing.
+// tally, and any showing that's under way. If it's already urgent, this does nothing. A held one
+// still waits for its embargo, and is released as an urgent one.
 pub fn Ribbon.rush(edit self, id: HeadlineId) fails UnknownHeadline { @scheduler.rush(id) }
 
 // Removes a headline. If it's on air, it stops at the next word boundary.

@@ -83,7 +83,9 @@ pub fn Scheduler.correct(edit self, id: HeadlineId, take wording: Wording) fails
   }
 }
 
-pub fn Scheduler.rush(edit self, id: HeadlineId) fails UnknownHeadline { @playlist.rush(id) }
+pub fn Scheduler.rush(edit self, id: HeadlineId) fails UnknownHeadline {
+  if edit @held.get(id) is some(held) { held.priority = :urgent } else { @playlist.rush(id) }
+}
 
 pub fn Scheduler.withdraw(edit self, id: HeadlineId) fails UnknownHeadline {
   claim fails == not (old self).knows(id)

@@ -1,7 +1,7 @@
 // Checks rushing by what the sign reads. ◆ is an end mark, and / is a break mark.
 
-import ribbon { Headline, Report, Ribbon, Schedule, Standing, UnknownHeadline }
-import ./street { expect_next }
+import ribbon { Headline, Priority, Report, Ribbon, Schedule, Standing, UnknownHeadline }
+import ./street { columns_of, expect_next }
 
 test "a rushed headline cuts in, and then joins the back as a routine one" {
   var sign = Ribbon(1, 8)
@@ -148,4 +148,25 @@ test "a rush doesn't rescue an expired headline on air" {
   sign.rush(id)
   expect_next(edit sign, " /X◆Y◆X◆Y◆")
   expect sign.take_reports() == [Report { id, text: "A B", tally: 0, reason: :expired }]
+}
+
+test "a held headline that's rushed waits for its embargo, and then cuts in" {
+  var sign = Ribbon(1, 8)
+  sign.submit("A B C")
+  schedule = Schedule { embargo: columns_of('A').size + columns_of(' ').size + 2 }
+  id = sign.submit_scheduled("X", schedule, each(Priority.all))
+  sign.rush(id)
+  expect sign.held() == [Headline { id, text: "X", priority: :urgent }]
+  expect sign.standing(id) == Standing { schedule }
+  expect_next(edit sign, "A B /X◆A B C◆X◆")
+}
+
+test "a held headline that's rushed can be released sooner by rescheduling" {
+  var sign = Ribbon(1, 8)
+  sign.submit("A B")
+  id = sign.submit_scheduled("X", Schedule { embargo: 1000 })
+  sign.rush(id)
+  expect_next(edit sign, "A B◆A")
+  sign.reschedule(id, Schedule {})
+  expect_next(edit sign, " /X◆A B◆X◆")
 }
