@@ -27,6 +27,7 @@ data Desk {
   words_left: List<Text> = [],
   is_outdated: Bool = false,
   is_on_air_urgent: Bool = false,
+  waiting_at_rush: List<HeadlineId> = [],  // The urgent stories, when the one on air was rushed.
   reports: List<Report> = [],
 }
 
@@ -82,6 +83,18 @@ fn Desk.correct(edit self, id: HeadlineId, text: Str) {
   if @on_air == id { @is_outdated = true }
 }
 
+fn Desk.rush(edit self, id: HeadlineId) {
+  if @held.any(story => story.id == id) { @replace(Story { ..@story(id), submitted_as: :urgent }) }
+  at = @routine.find_where(story => story.id == id) else return
+  if @on_air == id {
+    @is_on_air_urgent = true
+    @waiting_at_rush = @urgent.map(story => story.id)
+  }
+
+  story = @routine.remove(at)
+  @urgent.push(Story { ..story, corrected_showings: 0 })
+}
+
 fn Desk.withdraw(edit self, id: HeadlineId) {
   @held.retain(story => story.id != id)
   @urgent.retain(story => story.id != id)
@@ -94,8 +107,8 @@ fn Desk.headlines(self) -> List<Headline> {
     + @routine.map(story => Headline { id: story.id, text: story.text, priority: :routine })
 }
 
-// A story that's still urgent has had its turn, and queues again. So has a routine one, the second
-// time that a showing ends with its wording corrected.
+// An urgent story that's been corrected has had its turn, and queues again. So has a routine one,
+// the second time that a showing ends with its wording corrected.
 fn Desk.go_off_air(edit self) {
   if @is_outdated and @routine.find_where(story => @on_air == story.id) is some(at) {
     @routine[at].corrected_showings += 1
@@ -105,9 +118,13 @@ fn Desk.go_off_air(edit self) {
     }
   }
 
-  @urgent =
-    @urgent.filter(story => @on_air != story.id) + @urgent.filter(story => @on_air == story.id)
+  if @is_outdated {
+    @urgent =
+      @urgent.filter(story => @on_air != story.id) + @urgent.filter(story => @on_air == story.id)
+  }
+
   @on_air = none
+  @waiting_at_rush = []
   @drop_spent_stories()
 }
 
@@ -132,6 +149,10 @@ fn Desk.drop_spent_stories(edit self) {
   }
 }
 
+fn Desk.is_cut_into(self) -> Bool {
+  @urgent.any(story => not @is_on_air_urgent or @waiting_at_rush.has(story.id))
+}
+
 // Returns the glyphs of the next word and its space, or of a mark.
 fn Desk.next_glyphs(edit self) -> List<font.Glyph> {
   if @on_air is none {
@@ -142,13 +163,14 @@ fn Desk.next_glyphs(edit self) -> List<font.Glyph> {
     @is_on_air_urgent = not @urgent.is_empty()
   } else if @words_left.is_empty() {
     if not @is_outdated {
-      story = if @is_on_air_urgent { @urgent.remove(0) } else { @routine.remove(0) }
+      at = @urgent.find_where(story => @on_air == story.id)
+      story = if at is some(place) { @urgent.remove(place) } else { @routine.remove(0) }
       @routine.push(Story { ..story, corrected_showings: 0, tally: story.tally + 1 })
     }
 
     @go_off_air()
     return [font.end_mark]
-  } else if @is_outdated or (not @is_on_air_urgent and not @urgent.is_empty()) {
+  } else if @is_outdated or @is_cut_into() {
     @go_off_air()
     return [font.break_mark]
   }
@@ -256,6 +278,7 @@ type Step =
   | reschedule(Pick, Plan)
   | take_reports
   | correct(Pick, Phrase)
+  | rush(Pick)
   | withdraw(Pick)
   | pulses(Count)
   | scan_rows(Count)
@@ -339,6 +362,10 @@ fn compare(panels: Int, panel_width: Int, frames_per_step: Int, steps: [Step]) {
       :correct(pick, phrase) => if listed.get(pick) is some(headline) {
         real.correct(headline.id, phrase.words)
         model.desk.correct(headline.id, phrase.words)
+      }
+      :rush(pick) => if listed.get(pick) is some(headline) {
+        real.rush(headline.id)
+        model.desk.rush(headline.id)
       }
       :withdraw(pick) => if listed.get(pick) is some(headline) {
         real.withdraw(headline.id)
@@ -439,6 +466,33 @@ test "it matches a plain sign through a day of schedules" {
   }
 
   compare(2, 1, each(1, 2), steps)
+}
+
+// Few headlines are listed at once, so a rush often meets the one on air, or one that's held.
+test "it matches a plain sign through a day of rushes" {
+  var rng = random.new(each(0..16)), steps = List<Step>()
+  for _ in 0..1000 {
+    phrase = Phrase.all[rng.below(Phrase.all.size)]
+    plan = Plan {
+      embargo: random_delay(edit rng),
+      expiry: random_delay(edit rng),
+      run: if rng.below(2) == 0 { rng.below(4) } else { none },
+    }
+
+    steps.push(match rng.below(32) {
+      0 => :submit(phrase, :routine)
+      1 => :submit(phrase, :urgent)
+      2 => :submit_scheduled(phrase, :routine, plan)
+      3 => :reschedule(rng.below(4), plan)
+      4 | 5 => :withdraw(rng.below(4))
+      6..=9 => :correct(rng.below(4), phrase)
+      10..=14 => :rush(rng.below(4))
+      15 => :pulses(1 + rng.below(24))
+      else => :frames(1 + rng.below(12))
+    })
+  }
+
+  compare(2, 1, 1, steps)
 }
 
 // So many expire together that they're removed in one sweep.
