@@ -59,6 +59,17 @@ fn time_newsroom(count: Int) {
   )
 }
 
+// Each rush takes the headline that's at the very back.
+fn time_rushes(count: Int) {
+  var sign = Ribbon(1, 8)
+  ids = List.filled_by(count, _ => sign.submit(headline))
+  start = Clock.monotonic()
+  for id in reverse ids { sign.rush(id) }
+  Console.print(
+    "{count} headlines: {nanoseconds_each(Clock.monotonic() - start, count)} ns to rush one"
+  )
+}
+
 // The headlines are released over `frames` frames, and expire over as many, in a scattered order.
 fn time_schedules(count: Int, frames: Int) {
   var sign = Ribbon(1, 8), frame = sign.next_frame()
@@ -84,5 +95,6 @@ fn main() {
 
   time_sign(32, 32, schedules: 100_000)
   for count in [1000, 100_000] { time_newsroom(count) }
+  for count in [1000, 100_000] { time_rushes(count) }
   for frames in [1, 4000, 100_000] { time_schedules(100_000, frames) }
 }

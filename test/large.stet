@@ -56,6 +56,18 @@ fn busy_newsroom() {
   confirm(sign.headlines().last()?.text == "last", "the newest routine headline is last")
 }
 
+// One headline in ten is rushed. The one on air is the last of them, so it's broken off.
+fn busy_rush() {
+  var sign = Ribbon(1, 8)
+  ids = List.filled_by(100_000, n => sign.submit_scheduled("{n} x", Schedule { run: 1 }))
+  var frame = sign.next_frame()
+  rushed = ids.filter(id => Int(id) % 10 == 1).reversed()
+  for id in rushed { sign.rush(id) }
+  while sign.frames_begun() < 6_000_000 { sign.next_frame_into(edit frame) }
+  expected = rushed + ids.filter(id => Int(id) % 10 != 1)
+  confirm(sign.take_reports().map(report => report.id) == expected, "the rushed ones go out first")
+}
+
 // Half of the headlines expire together. The rest are released together, and shown once each.
 fn busy_timetable() {
   var sign = Ribbon(1, 8), frame = sign.next_frame()
@@ -82,5 +94,6 @@ fn main() {
   long_joined_word()
   wide_sign()
   busy_newsroom()
+  busy_rush()
   busy_timetable()
 }
