@@ -12,6 +12,7 @@ import ./ribbon { FramesPerStep, PanelCount, PanelWidth, Ribbon, Schedule }
 pub type Step =
   | submit(Wording, Priority)
   | correct(HeadlineId, Wording)
+  | rush(HeadlineId)
   | withdraw(HeadlineId)
   | play
 
@@ -36,6 +37,7 @@ pub fn follow_showing(edit list: Playlist, steps: [Step]) -> (List<Char>, Piece?
     match step {
       :submit(words, priority) => list.join(list.new_id(), words, priority)
       :correct(id, words) => list.correct(id, words) catch _ {}
+      :rush(id) => list.rush(id) catch _ {}
       :withdraw(id) => list.withdraw(id) catch _ {}
       :play => {
         piece = list.next_piece()
@@ -55,6 +57,7 @@ pub type Call =
   | reschedule(HeadlineId, Schedule)
   | take_reports
   | correct(HeadlineId, Text)
+  | rush(HeadlineId)
   | withdraw(HeadlineId)
   | pulse
   | scan_row
@@ -113,14 +116,15 @@ pub fn run_clock(edit sign: Ribbon, call: Call) {
   spec is_short_of_end = not (is_glyph_due(before) and is_at_end(before))
 
   // An interrupted headline isn't lost, unless it has expired. Short of an end mark, the clock
-  // leaves the settled order alone, except that an urgent headline that's broken off goes behind
+  // leaves the settled order alone, except that an urgent headline that's corrected goes behind
   // the other urgent ones, and a routine one that's corrected after its fresh start goes to the
   // back.
   claim if is_short_of_end and not has_ended_expired(before, sign) {
     listed = sign.settled_list().headlines()
     urgent = listed.count(headline => headline.priority is :urgent)
-    if urgent > 0 and before.on_air() == listed[0].id and sign.on_air() is none {
-      sign.headlines() == listed[1..urgent] + [listed[0]] + listed[urgent..]
+    if sign.on_air() is none and sign.settled_list().has_corrected_urgent_on_air() {
+      at = sign.settled_list().place_on_air()
+      sign.headlines() == listed[..urgent].without(at) + [listed[at]] + listed[urgent..]
     } else if sign.on_air() is none
         and sign.settled_list().has_corrected_routine_on_air()
         and sign.settled_list().restarted() == before.on_air() {
@@ -163,7 +167,12 @@ spec fn has_ended_expired(before: Ribbon, after: Ribbon) -> Bool {
 
 fn amend(edit sign: Ribbon, call: Call) {
   proved require not call.runs_clock()
-  claim sign.list().is_edit_of((old sign).list())
+  claim if call is :rush(id) {
+    sign.list().has_rushed(id, (old sign).list())
+  } else {
+    sign.list().is_edit_of((old sign).list())
+  }
+
   claim every id: HeadlineId {
     if (old sign).list().has(id) and call != :withdraw(id) { sign.list().has(id) }
   }
@@ -183,7 +192,9 @@ fn amend(edit sign: Ribbon, call: Call) {
     }
   }
 
-  proof if call is not :correct(_, _)
+  proof if call is :rush(rushed) and (old sign).list().is_current() {
+    playlist.rushing_keeps_current((old sign).list(), sign.list(), rushed)
+  } else if call is not :correct(_, _)
       and (old sign).list().is_current()
       and (old sign).on_air() is some(id)
       and not call.edits(id) {
@@ -207,6 +218,7 @@ fn perform(edit sign: Ribbon, call: Call) {
     :reschedule(id, schedule) => sign.reschedule(id, schedule) catch _ {}
     :take_reports => _ = sign.take_reports()
     :correct(id, text) => sign.correct(id, text) catch _ {}
+    :rush(id) => sign.rush(id) catch _ {}
     :withdraw(id) => sign.withdraw(id) catch _ {}
     :pulse => sign.pulse()
     :scan_row => sign.scan_row()
@@ -266,7 +278,11 @@ fn make_while_due(edit sign: Ribbon, call: Call, id: HeadlineId, turns: ProofOnl
     }
   } else {
     amend(edit sign, call)
-    proof playlist.editing_keeps_due(was, sign.list(), id, turns)
+    proof if call is :rush(rushed) {
+      playlist.rushing_keeps_turns(was, sign.list(), rushed, id, id)
+    } else {
+      playlist.editing_keeps_due(was, sign.list(), id, turns)
+    }
   }
 }
 
@@ -287,9 +303,53 @@ spec fn has_just_expired(id: HeadlineId, before: Ribbon, after: Ribbon) -> Bool 
   before.plan().timetable.has_expiry(id, after.frames_begun()) and not after.plan().knows(id)
 }
 
-// Makes any calls until the routine headline `id` comes on air, expires or is withdrawn, and counts
-// the showings that `other` has as a routine headline, including one that's under way. It leaves
-// out those that are broken off only for urgent news.
+// Makes any call but a withdrawal of this urgent headline, which may have been rushed, and may be
+// on air.
+pub fn make_while_urgent(edit sign: Ribbon, call: Call, id: HeadlineId) {
+  proved require sign.list().is_urgent(id) and call != :withdraw(id)
+  spec before = old sign
+
+  // It stays urgent until it has gone out whole and uncorrected, or has left by its schedule.
+  claim sign.list().is_urgent(id)
+    or (call.runs_clock() and not sign.plan().knows(id))
+    or (before.on_air() == id and before.list().is_shown() and sign.on_air() is none)
+
+  // Until then no routine headline starts a word, so none takes a turn.
+  claim if call.runs_clock()
+      and is_glyph_due(before)
+      and is_between_words(before)
+      and sign.plan().knows(id)
+      and sign.on_air() is some(shown) {
+    sign.list().is_urgent(shown)
+  }
+
+  spec was = sign.list()
+  if call is :pulse | :scan_row | :next_frame {
+    advance(edit sign, call)
+    spec due = sign.settled_list()
+    proof if sign.plan().knows(id) {
+      prove due.has_kept_turns_of(was) and due.has(id) and sign.list().has(id)
+      prove due.is_urgent(id)
+      if is_glyph_due(before) {
+        prove sign.list().has_moved_on_from(due)
+        playlist.playing_keeps_urgent(due, sign.list(), id)
+      } else {
+        prove identical(sign.list(), due)
+      }
+    }
+  } else {
+    amend(edit sign, call)
+    proof if call is :rush(rushed) {
+      playlist.rushing_keeps_turns(was, sign.list(), rushed, id, id)
+    } else {
+      playlist.editing_keeps_urgent(was, sign.list(), id)
+    }
+  }
+}
+
+// Makes any calls until the routine headline `id` comes on air, expires, or is withdrawn or rushed,
+// and counts the showings that `other` has as a routine headline, including one that's under way.
+// It leaves out those that are broken off only for urgent news.
 pub fn wait_for_routine(
   edit sign: Ribbon,
   id: HeadlineId,
@@ -309,7 +369,7 @@ pub fn wait_for_routine(
     invariant sign.list().is_waiting(id)
     invariant showings + sign.list().showings_left(other, id) <= allowed
 
-    if call == :withdraw(id) { break }
+    if call == :withdraw(id) or call == :rush(id) { break }
     make_while_waiting(edit sign, call, id, other)
     if sign.on_air() == id or not is_known(sign, id) { break }
     spec showings += change_in_showings(other, call, sign)
@@ -320,7 +380,7 @@ pub fn wait_for_routine(
 
 // One call of that wait.
 fn make_while_waiting(edit sign: Ribbon, call: Call, id: HeadlineId, other: HeadlineId) {
-  proved require sign.list().is_waiting(id) and call != :withdraw(id)
+  proved require sign.list().is_waiting(id) and call != :withdraw(id) and call != :rush(id)
   claim sign.on_air() == id
     or has_just_expired(id, old sign, sign)
     or (sign.list().is_waiting(id)
@@ -335,6 +395,8 @@ fn make_while_waiting(edit sign: Ribbon, call: Call, id: HeadlineId, other: Head
   proof if call is :correct(_, _) {
     prove now.has_places_of(was) and now.has_showing_of(was) and now.restarted() == was.restarted()
     prove now.rank(id) == was.rank(id) and now.rank(other) == was.rank(other)
+  } else if call is :rush(rushed) {
+    playlist.rushing_keeps_turns(was, now, rushed, id, other)
   } else if not call.runs_clock() {
     prove now.has_kept_turns_of(was) and now.has(id)
     playlist.kept_turns_keep_in_line(was, now, id, other)

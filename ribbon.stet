@@ -146,7 +146,33 @@ pub fn Ribbon.correct(edit self, id: HeadlineId, text: Str) fails UnknownHeadlin
 // Makes a headline urgent, behind any that already are. It keeps its id, wording, schedule and
 // tally, and any showing that's under way. If it's already urgent, this does nothing. A held one
 // still waits for its embargo, and is released as an urgent one.
-pub fn Ribbon.rush(edit self, id: HeadlineId) fails UnknownHeadline { @scheduler.rush(id) }
+pub fn Ribbon.rush(edit self, id: HeadlineId) fails UnknownHeadline {
+  spec listed = (old self).headlines()
+  spec urgent = listed.count(headline => headline.priority is :urgent)
+
+  claim identical(self, Ribbon { ..old self, scheduler: @scheduler })
+  claim @scheduler.has_rushed(id, old @scheduler) and @list().has_showing_of(old @list())
+  claim fails == not (old self).knows(id)
+  claim if fails { identical(self, old self) }
+  claim if (old @list()).has(id) { @list().is_urgent(id) }
+
+  // A routine headline becomes the last of the urgent ones. None is lost, and the others keep their
+  // wordings, priorities and order.
+  claim every place, headline in listed {
+    if headline.id == id and headline.priority is :routine {
+      @headlines().size == listed.size
+        and @headlines()[urgent] == Headline { ..headline, priority: :urgent }
+        and @headlines().without(urgent) == listed.without(place)
+    }
+  }
+
+  claim if not listed.any(headline => headline.id == id and headline.priority is :routine) {
+    identical(@list(), old @list())
+  }
+
+  @scheduler.rush(id)
+  proof if (old @list()).rank(id) >= 0 { playlist.rushing_keeps_the_rest(old @list(), @list(), id) }
+}
 
 // Removes a headline. If it's on air, it stops at the next word boundary.
 pub fn Ribbon.withdraw(edit self, id: HeadlineId) fails UnknownHeadline {

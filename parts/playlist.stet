@@ -162,6 +162,9 @@ pub fn Playlist.correct(edit self, id: HeadlineId, take wording: Wording) -> ign
 
 // Makes a routine headline the last of the urgent ones.
 pub fn Playlist.rush(edit self, id: HeadlineId) fails UnknownHeadline {
+  claim fails == not (old self).has(id)
+  claim @has_rushed(id, old self) and @has_ids_of(old self)
+
   place = @place_of(id) else fail UnknownHeadline { id }
   if place < @urgent_count { return }
   if @on_air() == id { @was_rushed_on_air = true }
@@ -338,6 +341,7 @@ fn Playlist.end_showing(edit self, shown: Entry, is_whole: Bool) {
 // Makes the headline at this place the last of the urgent ones.
 fn Playlist.send_behind_urgent(edit self, place: Int) {
   require 0 <= place < @order.size
+  proved require @on_air() != @order[place].id or @was_rushed_on_air
   claim @has_sent_behind_urgent(place, old self)
   claim identical(@showing, old @showing) and @has_ids_of(old self)
 
@@ -351,6 +355,7 @@ fn Playlist.send_behind_urgent(edit self, place: Int) {
   }
 
   @urgent_count += 1
+  prove @has_sent_behind_urgent(place, old self)
   prove every id: HeadlineId {
     was = (old self).place(id)
     if was >= 0 {
@@ -515,6 +520,16 @@ pub spec fn Playlist.has_joined(
     and @has_restarted == before.has_restarted
 }
 
+// Whether this headline has become the last of the urgent ones, if it was a routine one. Otherwise
+// nothing has changed.
+pub spec fn Playlist.has_rushed(self, id: HeadlineId, before: Playlist) -> Bool {
+  if before.rank(id) >= 0 {
+    @has_sent_behind_urgent(before.place(id), before) and @has_showing_of(before)
+  } else {
+    identical(self, before)
+  }
+}
+
 // Whether nothing has changed but the count of ids.
 pub spec fn Playlist.has_stood_still(self, before: Playlist) -> Bool {
   identical(@order, before.order)
@@ -638,7 +653,7 @@ spec fn Playlist.has_order_of(self, other: Playlist) -> Bool {
   identical(@entries(), other.entries()) and @urgent_count == other.urgent_count
 }
 
-spec fn Playlist.has_corrected_urgent_on_air(self) -> Bool {
+pub spec fn Playlist.has_corrected_urgent_on_air(self) -> Bool {
   @showing is some(now)
     and 0 <= @place_on_air() < @urgent_count
     and not identical(@order[@place_on_air()], now.entry)
@@ -742,7 +757,46 @@ pub proof fn playing_keeps_current(before: Playlist, after: Playlist) {
   }
 }
 
-// These two say what a piece does to the running order, as `headlines` lists it.
+// Says where each headline stands once one has been sent behind the urgent ones.
+proof fn places_after_sending(before: Playlist, after: Playlist, place: Int, id: HeadlineId) {
+  require after.has_sent_behind_urgent(place, before)
+
+  spec was = before.place(id)
+  spec last = after.urgent_count - 1
+  spec now = if was == place {
+    last
+  } else {
+    was - Int(place < was <= last) + Int(last <= was < place)
+  }
+
+  claim after.place(id) == now
+
+  prove if was >= 0 { after.order[now].id == id }
+}
+
+pub proof fn rushing_keeps_current(before: Playlist, after: Playlist, id: HeadlineId) {
+  require after.has_rushed(id, before) and before.is_current()
+  claim after.is_current()
+
+  if before.rank(id) >= 0 and before.on_air() is some(shown) {
+    places_after_sending(before, after, before.place(id), shown)
+    prove identical(after.order[after.place(shown)], before.order[before.place(shown)])
+  }
+}
+
+// These three say what a rush or a piece does to the running order, as `headlines` lists it.
+
+pub proof fn rushing_keeps_the_rest(before: Playlist, after: Playlist, id: HeadlineId) {
+  require after.has_rushed(id, before) and before.rank(id) >= 0
+
+  spec listed = before.headlines()
+  spec urgent = listed.count(headline => headline.priority is :urgent)
+  spec place = before.place(id)
+
+  claim after.headlines().size == listed.size
+    and after.headlines()[urgent] == Headline { ..listed[place], priority: :urgent }
+    and after.headlines().without(urgent) == listed.without(place)
+}
 
 pub proof fn removal_keeps_the_rest(before: Playlist, after: Playlist, id: HeadlineId) {
   require before.has(id) and after.has_removed(id, before)
@@ -760,8 +814,9 @@ pub proof fn breaking_off_keeps_order(before: Playlist, after: Playlist) {
   spec listed = before.headlines()
   spec urgent = listed.count(headline => headline.priority is :urgent)
 
-  claim if urgent > 0 and before.on_air() == listed[0].id and after.on_air() is none {
-    after.headlines() == listed[1..urgent] + [listed[0]] + listed[urgent..]
+  claim if after.on_air() is none and before.has_corrected_urgent_on_air() {
+    at = before.place_on_air()
+    after.headlines() == listed[..urgent].without(at) + [listed[at]] + listed[urgent..]
   } else if after.on_air() is none
       and before.has_corrected_routine_on_air()
       and before.restarted() == before.on_air() {
@@ -773,11 +828,11 @@ pub proof fn breaking_off_keeps_order(before: Playlist, after: Playlist) {
 
 // The rest is for the claims in proved.stet on how long a headline waits.
 
+pub spec fn Playlist.is_urgent(self, id: HeadlineId) -> Bool { 0 <= @place(id) < @urgent_count }
+
 // Whether this headline is urgent, isn't on air, and has at most this many showings to start first.
 pub spec fn Playlist.is_due_within(self, id: HeadlineId, turns: Int) -> Bool {
-  0 <= @place(id) < @urgent_count
-    and @on_air() != id
-    and @place(id) - Int(@on_air() == @order[0].id) <= turns
+  @is_urgent(id) and @on_air() != id and @place(id) - Int(@on_air() == @order[0].id) <= turns
 }
 
 // Other headlines that come or go never make an urgent one wait longer.
@@ -815,13 +870,72 @@ pub proof fn editing_keeps_due(before: Playlist, after: Playlist, id: HeadlineId
   }
 }
 
+// A rush moves no urgent headline, and leaves the other routine ones in line.
+pub proof fn rushing_keeps_turns(
+  before: Playlist,
+  after: Playlist,
+  rushed: HeadlineId,
+  id: HeadlineId,
+  other: HeadlineId,
+) {
+  require after.has_rushed(rushed, before)
+  claim if before.is_urgent(id) { after.is_urgent(id) }
+  claim every turns: Int {
+    if before.is_due_within(id, turns) { after.is_due_within(id, turns) }
+  }
+
+  claim if before.is_waiting(id) and id != rushed {
+    after.is_waiting(id) and after.showings_left(other, id) <= before.showings_left(other, id)
+  }
+
+  if before.rank(rushed) >= 0 {
+    places_after_sending(before, after, before.place(rushed), id)
+    places_after_sending(before, after, before.place(rushed), other)
+  }
+}
+
+pub proof fn editing_keeps_urgent(before: Playlist, after: Playlist, id: HeadlineId) {
+  require before.is_urgent(id) and after.is_edit_of(before) and after.has(id)
+  claim after.is_urgent(id)
+}
+
+// Only going out whole and uncorrected ends a headline's urgency, unless it leaves.
+pub proof fn playing_keeps_urgent(before: Playlist, after: Playlist, id: HeadlineId) {
+  require before.is_urgent(id) and after.has_moved_on_from(before) and after.has(id)
+  claim after.is_urgent(id)
+    or (before.on_air() == id and before.is_shown() and after.on_air() is none)
+
+  at = before.place_on_air()
+  was = before.place(id)
+  if after.on_air() is none
+      and before.has_corrected_urgent_on_air()
+      and after.order.size == before.order.size {
+    places_after_sending(before, after, at, id)
+  } else if after.has_order_of(before) {
+    prove after.order[was].id == id
+  } else if at != was {
+    now = was - Int(at < was)
+    prove 0 <= now < after.urgent_count and after.order[now].id == id
+  } else if after.has_removed(id, before) {
+    now = after.place(id)
+    prove before.order[now + Int(now >= was)].id == id
+  }
+}
+
 // Each showing that starts brings it nearer.
 pub proof fn playing_keeps_due(before: Playlist, after: Playlist, id: HeadlineId, turns: Int) {
   require before.is_due_within(id, turns) and after.has_moved_on_from(before)
   claim after.on_air() == id or after.is_due_within(id, turns - Int(before.on_air() is none))
 
-  now = before.place(id) - Int(before.on_air() == before.order[0].id and after.on_air() is none)
-  prove 0 <= now < after.urgent_count and after.order[now].id == id
+  at = before.place_on_air()
+  if after.on_air() is none
+      and before.has_corrected_urgent_on_air()
+      and after.order.size == before.order.size {
+    places_after_sending(before, after, at, id)
+  } else {
+    now = before.place(id) - Int(0 <= at < before.place(id) and not after.has_order_of(before))
+    prove 0 <= now < after.urgent_count and after.order[now].id == id
+  }
 }
 
 pub spec fn Playlist.has_moved_on_from(self, before: Playlist) -> Bool {
@@ -850,20 +964,20 @@ pub spec fn Playlist.is_routine_ahead(self, other: HeadlineId, id: HeadlineId) -
   0 <= @rank(other) < @rank(id)
 }
 
-// Whether urgent news is waiting for a routine headline that's on air, and hasn't been corrected or
+// Whether urgent news is waiting ahead of the headline on air, which hasn't been corrected or
 // withdrawn.
 pub spec fn Playlist.is_only_overtaken(self) -> Bool {
   @showing is some(now)
     and @urgent_count > 0
-    and any i in @urgent_count..@order.size { identical(@order[i], now.entry) }
+    and any i in 1..@order.size { identical(@order[i], now.entry) }
 }
 
-// A routine showing counts from its start, and is taken back if it's broken off only for urgent
-// news.
+// A routine showing counts from its start, and is taken back if it's still routine when it's broken
+// off only for urgent news.
 pub spec fn Playlist.change_in_showings(self, id: HeadlineId, before: Playlist) -> Int {
   if before.on_air() is none and @on_air() == id {
     Int(before.urgent_count == 0)
-  } else if before.on_air() == id and @on_air() is none {
+  } else if before.on_air() == id and @on_air() is none and before.rank(id) >= 0 {
     -Int(before.is_only_overtaken() and before.sent() < before.wording_on_air().size)
   } else {
     0
@@ -922,9 +1036,10 @@ pub proof fn playing_keeps_in_line(
   } else if after.has_order_of(before) {
     prove after.rank(id) == before.rank(id) and after.rank(other) == before.rank(other)
   } else if before.has_corrected_urgent_on_air() {
-    prove after.rank(id) == before.rank(id)
-  } else if before.urgent_count > 0 and before.on_air() == before.order[0].id {
-    prove after.has_sent_to_back(0, before)
+    places_after_sending(before, after, before.place_on_air(), id)
+    places_after_sending(before, after, before.place_on_air(), other)
+  } else if 0 <= before.place_on_air() < before.urgent_count {
+    prove after.has_sent_to_back(before.place_on_air(), before)
     prove if after.is_routine_ahead(other, id) {
       before.order[before.urgent_count + after.rank(other)].id == other
     }

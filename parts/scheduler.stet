@@ -84,6 +84,10 @@ pub fn Scheduler.correct(edit self, id: HeadlineId, take wording: Wording) fails
 }
 
 pub fn Scheduler.rush(edit self, id: HeadlineId) fails UnknownHeadline {
+  claim fails == not (old self).knows(id)
+  claim if fails { identical(self, old self) }
+  claim @has_rushed(id, old self)
+
   if edit @held.get(id) is some(held) { held.priority = :urgent } else { @playlist.rush(id) }
 }
 
@@ -256,6 +260,23 @@ pub spec fn Scheduler.has_edited_only(self, id: HeadlineId, before: Scheduler) -
   @timetable.has_changed_only(id, before.timetable)
     and @timetable.reports == before.timetable.reports
     and @playlist.submitted >= before.playlist.submitted
+}
+
+// Whether this headline has become urgent, in the running order or where it's held. No wording,
+// schedule or tally has changed, and the same headlines are held.
+pub spec fn Scheduler.has_rushed(self, id: HeadlineId, before: Scheduler) -> Bool {
+  @playlist.has_rushed(id, before.playlist)
+    and @playlist.submitted >= before.playlist.submitted
+    and identical(@timetable, before.timetable)
+    and every other: HeadlineId {
+      if other == id and before.held.get(id) is some(was) {
+        @held.get(id) is some(now)
+          and identical(now.wording, was.wording)
+          and now.priority is :urgent
+      } else {
+        identical(@held.get(other), before.held.get(other))
+      }
+    }
 }
 
 // Whether one more frame has begun, and the only headlines to have left are those that expire in it
