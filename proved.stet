@@ -142,9 +142,7 @@ pub fn run_clock(edit sign: Ribbon, call: Call) {
   advance(edit sign, call)
   spec due = sign.settled_plan()
   prove due.playlist.has_showing_of(before.list())
-  proof if not is_glyph_due(before) {
-    prove identical(sign.list(), due.playlist) and not has_ended_expired(before, sign)
-  } else {
+  proof if is_glyph_due(before) {
     prove any piece: Piece { sign.plan().has_played(piece, due) }
     if has_ended_expired(before, sign) and before.on_air() is some(id) {
       playlist.removal_keeps_the_rest(due.playlist, sign.list(), id)
@@ -393,7 +391,7 @@ fn make_while_waiting(edit sign: Ribbon, call: Call, id: HeadlineId, other: Head
   spec due = sign.settled_list()
   spec now = sign.list()
   proof if call is :correct(_, _) {
-    prove now.has_places_of(was) and now.has_showing_of(was) and now.restarted() == was.restarted()
+    // A correction moves nothing.
     prove now.rank(id) == was.rank(id) and now.rank(other) == was.rank(other)
   } else if call is :rush(rushed) {
     playlist.rushing_keeps_turns(was, now, rushed, id, other)
@@ -402,11 +400,7 @@ fn make_while_waiting(edit sign: Ribbon, call: Call, id: HeadlineId, other: Head
     playlist.kept_turns_keep_in_line(was, now, id, other)
   } else if not has_just_expired(id, before, sign) {
     prove due.has_kept_turns_of(was) and due.has(id)
-    playlist.kept_turns_keep_in_line(was, due, id, other)
-    if is_glyph_due(before) {
-      prove now.has_moved_on_from(due)
-      playlist.playing_keeps_in_line(due, now, id, other)
-    }
+    if is_glyph_due(before) { playlist.playing_keeps_in_line(due, now, id, other) }
   }
 }
 

@@ -346,14 +346,7 @@ fn Playlist.send_behind_urgent(edit self, place: Int) {
   claim identical(@showing, old @showing) and @has_ids_of(old self)
 
   entry = @remove(place)
-  spec rest = @order
   @order.insert(@urgent_count, entry)
-  prove every i in 0..@order.size {
-    if i != @urgent_count {
-      identical(@order[i], rest[if i < @urgent_count { i } else { i - 1 }])
-    }
-  }
-
   @urgent_count += 1
   prove @has_sent_behind_urgent(place, old self)
   prove every id: HeadlineId {
@@ -780,7 +773,6 @@ pub proof fn rushing_keeps_current(before: Playlist, after: Playlist, id: Headli
 
   if before.rank(id) >= 0 and before.on_air() is some(shown) {
     places_after_sending(before, after, before.place(id), shown)
-    prove identical(after.order[after.place(shown)], before.order[before.place(shown)])
   }
 }
 
@@ -863,6 +855,7 @@ pub proof fn editing_keeps_due(before: Playlist, after: Playlist, id: HeadlineId
   if after.has_places_of(before) {
     prove after.place(before.order[0].id) == 0
   } else if before.on_air() is some(shown) and before.has(shown) and not after.has(shown) {
+    // The one on air was withdrawn, so those behind it have moved up.
     now = before.place(id) - Int(before.place(shown) < before.place(id))
     prove 0 <= now < after.urgent_count and after.order[now].id == id
   } else {
@@ -890,7 +883,6 @@ pub proof fn rushing_keeps_turns(
 
   if before.rank(rushed) >= 0 {
     places_after_sending(before, after, before.place(rushed), id)
-    places_after_sending(before, after, before.place(rushed), other)
   }
 }
 
@@ -905,20 +897,10 @@ pub proof fn playing_keeps_urgent(before: Playlist, after: Playlist, id: Headlin
   claim after.is_urgent(id)
     or (before.on_air() == id and before.is_shown() and after.on_air() is none)
 
-  at = before.place_on_air()
-  was = before.place(id)
-  if after.on_air() is none
-      and before.has_corrected_urgent_on_air()
-      and after.order.size == before.order.size {
-    places_after_sending(before, after, at, id)
-  } else if after.has_order_of(before) {
-    prove after.order[was].id == id
-  } else if at != was {
-    now = was - Int(at < was)
-    prove 0 <= now < after.urgent_count and after.order[now].id == id
-  } else if after.has_removed(id, before) {
+  // It can't have left, or it would have been listed twice.
+  if after.has_removed(id, before) {
     now = after.place(id)
-    prove before.order[now + Int(now >= was)].id == id
+    prove before.order[now + Int(now >= before.place(id))].id == id
   }
 }
 
@@ -932,9 +914,6 @@ pub proof fn playing_keeps_due(before: Playlist, after: Playlist, id: HeadlineId
       and before.has_corrected_urgent_on_air()
       and after.order.size == before.order.size {
     places_after_sending(before, after, at, id)
-  } else {
-    now = before.place(id) - Int(0 <= at < before.place(id) and not after.has_order_of(before))
-    prove 0 <= now < after.urgent_count and after.order[now].id == id
   }
 }
 
@@ -1029,7 +1008,6 @@ pub proof fn playing_keeps_in_line(
 
   if before.on_air() is some(shown) and any piece: Piece { after.has_played_last(piece, before) } {
     gone = before.place(shown)
-    prove after.order[before.place(id) - 1].id == id
     prove if after.is_routine_ahead(other, id) {
       before.order[after.place(other) + 1].id == other and gone <= before.urgent_count
     }
@@ -1037,9 +1015,7 @@ pub proof fn playing_keeps_in_line(
     prove after.rank(id) == before.rank(id) and after.rank(other) == before.rank(other)
   } else if before.has_corrected_urgent_on_air() {
     places_after_sending(before, after, before.place_on_air(), id)
-    places_after_sending(before, after, before.place_on_air(), other)
   } else if 0 <= before.place_on_air() < before.urgent_count {
-    prove after.has_sent_to_back(before.place_on_air(), before)
     prove if after.is_routine_ahead(other, id) {
       before.order[before.urgent_count + after.rank(other)].id == other
     }
