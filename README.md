@@ -1,6 +1,6 @@
 # ribbon
 
-A simulated lamp ribbon, for previewing the moving sign outside a newsroom. You submit, correct and
+A simulated lamp ribbon, for previewing the moving sign outside a newsroom. You submit, correct, rush and
 withdraw headlines. It feeds them in a proportional font through the panels' chained shift registers,
 lights one row at a time, and gives you each frame.
 
@@ -40,6 +40,7 @@ stills, and `tmp/demo --live` moves the sign in your terminal. Both need 76 colu
 | `Ribbon(panels, panel_width, frames_per_step = 1)` | Makes a dark sign, 8 lamps high. A panel is 1 to 64 lamps wide. |
 | `submit(text, priority = :routine)` | Adds a headline, and returns its id. An `:urgent` one cuts in at the next word boundary, and the one it interrupts restarts afterward. |
 | `correct(id, text)` | Replaces a wording. If it's on air, the old one stops at the next word boundary, and the new one starts from its beginning, after any urgent ones that are waiting. A routine headline gets one such fresh start in each turn, and the second time it goes to the back. |
+| `rush(id)` | Makes a headline urgent, behind any that already are. This is the way to hurry a correction (see below). |
 | `withdraw(id)` | Removes a headline. If it's on air, it stops at the next word boundary. |
 | `headlines()`, `on_air()` | The running order, and the headline that's coming in. |
 | `submit_scheduled(text, schedule, priority = :routine)` | Submits a headline with a schedule (see below). |
@@ -66,6 +67,24 @@ length, and urgent news waits for all of it.
 The font, in parts/font.txt, has ASCII, most Western European letters, and newsroom punctuation. A
 blank headline, a character that the font lacks, or an unknown id makes a call fail and change nothing.
 An id is only good for the ribbon that gave it, and another ribbon may take it for one of its own.
+
+## Hurrying a correction
+A correction to a headline that has just gone out waits a whole lap. To hurry it, rush the headline:
+
+```stet
+sign.correct(story, "Sun by noon")
+sign.rush(story)
+```
+
+It keeps its id, wording, schedule and tally, and is then like any other urgent headline. It cuts in at
+the next word boundary, and once it has gone out whole it joins the back as a routine one. Any headline
+that can be corrected can be rushed, and rushing one that's already urgent does nothing.
+
+- If it's on air, that showing carries on, and later urgent news waits for it. Urgent news that was
+  already waiting still cuts in, and the rushed headline restarts in its new place. If that showing's
+  wording is corrected, before the rush or after it, it starts again behind all the other urgent ones.
+- If it's held, it still waits for its embargo, and is then released as an urgent one. To release it
+  sooner, reschedule it.
 
 ## Schedules
 Time is counted in frames, from 1, so work out a schedule's times from your frame rate:
@@ -96,7 +115,7 @@ Rates cut to 4%: finished, shown 2 times
 
 | Optional part | What it does |
 |-|-|
-| `embargo` | The headline is held until this frame begins. It can be corrected or withdrawn, but affects nothing on the sign. Then it joins the running order, as if submitted at that moment. |
+| `embargo` | The headline is held until this frame begins. It can be corrected, rushed or withdrawn, but affects nothing on the sign. Then it joins the running order, as if submitted at that moment. |
 | `expiry` | It leaves as this frame begins. If it's on air, it leaves when that showing ends, whole or not. |
 | `run` | It leaves when its tally of showings reaches this number. A correction that changes the wording sets the tally to 0. |
 
@@ -107,7 +126,8 @@ Once a headline has left, its id is unknown. Its report is kept until you take i
 ## Speed
 On one x86-64 core, bench/main.stet scans a frame of 32 panels of 32 lamps in 0.4 µs, and gives them
 a single pulse in 8 ns. `correct` and `withdraw` search the running order, which takes about 30 µs
-with 100,000 headlines. An urgent `submit` also takes longer as the order grows.
+with 100,000 headlines. An urgent `submit` also takes longer as the order grows, and so does `rush`,
+which takes about 90 µs at that size.
 
 A frame in which nothing is released or leaves is as fast with 100,000 schedules waiting as with none.
 An expiry costs about what a `withdraw` does, but many in one frame share a single pass over the running
@@ -123,17 +143,23 @@ About the headlines:
   routine one at the back. `correct` and `withdraw` change no other headline in the running order. None of
   them touches what's on the sign, and a call that's refused changes nothing. A ribbon never gives out
   the same id twice.
+- `rush` puts a routine headline ahead of every other routine one, and behind those that are already
+  urgent. It loses none, and leaves the others' wordings, priorities and order as they were. It changes no
+  wording, schedule or tally, and nothing on the sign. A held headline becomes urgent, and stays held.
+  It fails just when the id is unknown, and then changes nothing.
+- An urgent headline in the running order, rushed or not, stays urgent until it has gone out whole and
+  uncorrected, or has left. Until then no routine headline starts a word.
 - Only the headline at the head of that order can start a word, and only in its latest wording.
 - A headline is broken off only between words, and only if it's been overtaken, corrected or withdrawn.
   Every showing starts from the first character.
 - A headline that's broken off, or corrected in its last word, keeps its place, with three exceptions. An
-  expired one leaves. An urgent one goes behind the other urgent ones. A routine one goes to the back the
-  second time in a turn that a showing ends with its wording corrected.
+  expired one leaves. An urgent one that was corrected goes behind the other urgent ones. A routine one
+  goes to the back the second time in a turn that a showing ends with its wording corrected.
 - An urgent headline waits for no more showings than there are headlines ahead of it, however often
   they're corrected.
 - A routine headline waits for at most two showings of each routine one ahead of it, and for none of one
   behind it. That leaves out showings that are broken off only for urgent news, and the urgent news
-  itself, which has no limit.
+  itself, which includes rushed headlines and has no limit.
 - Each glyph comes onto the sign whole and in order. Whatever edits come during a showing, its columns
   spell the start of one wording, and all of it if it ends with an end mark.
 
@@ -175,13 +201,14 @@ assume the claims of Stet's standard library, and say nothing about time or memo
   its tidied text, so never at a U+00A0 that `headlines` lists.
 - That each glyph looks like its character. tests/specimen.txt shows them all, and was proofread by eye.
 - That a held headline keeps its latest wording and its priority, and joins the running order with
-  them. Also what `held` lists, and the order among those that are released together.
+  them, which includes the urgency from a rush. Also what `held` lists, and the order among those that are released together.
 - What each report says, apart from its id, and the order of the reports.
 - Which failure a refused call gives, its message, and `==` on frames.
 
 The whole package is also compared with a plain sign that moves every dot on every pulse
 (tests/model.tests), and tests/street.tests reads frames back into words, and looks for splices and
-stale wording. tests/schedules.tests checks what the sign reads under each kind of schedule.
+stale wording. tests/schedules.tests checks what the sign reads under each kind of schedule, and
+tests/rush.tests after a rush.
 
 A panel count, panel width, speed, panel number or lamp position that's out of range is checked at run
 time, and panics.
