@@ -137,6 +137,7 @@ urgent headlines ahead of 100,000 routine ones takes seconds.
 ## What's proved
 These hold for `Ribbon`'s own calls, on a sign of any size and speed, with edits between any two
 pulses. The claims are on its methods in ribbon.stet, and those about a run of calls are in proved.stet.
+A showing is one trip of a headline onto the sign, whole or broken off.
 
 About the headlines:
 - `submit` puts an urgent headline ahead of every routine one and behind earlier urgent ones, and a
@@ -149,17 +150,17 @@ About the headlines:
   It fails just when the id is unknown, and then changes nothing.
 - An urgent headline in the running order, rushed or not, stays urgent until it has gone out whole and
   uncorrected, or has left. Until then no routine headline starts a word.
-- Only the headline at the head of that order can start a word, and only in its latest wording.
-- A headline is broken off only between words, and only if it's been overtaken, corrected or withdrawn.
-  Every showing starts from the first character.
+- Only the first headline in the running order can start a word, and only in its latest wording.
+- A headline is broken off only between words, and only if it's been corrected or withdrawn, or urgent
+  news is waiting ahead of it. Every showing starts from the first character.
 - A headline that's broken off, or corrected in its last word, keeps its place, with three exceptions. An
   expired one leaves. An urgent one that was corrected goes behind the other urgent ones. A routine one
   goes to the back the second time in a turn that a showing ends with its wording corrected.
-- An urgent headline waits for no more showings than there are headlines ahead of it, however often
-  they're corrected.
-- A routine headline waits for at most two showings of each routine one ahead of it, and for none of one
-  behind it. That leaves out showings that are broken off only for urgent news, and the urgent news
-  itself, which includes rushed headlines and has no limit.
+- Before a waiting urgent headline comes on air, no more showings start than there are headlines ahead
+  of it, however often they're corrected. It also waits for any showing that's under way to stop.
+- Before a waiting routine headline comes on air, each routine one ahead of it gets at most two showings,
+  and those behind it get none. Showings that are broken off only for urgent news aren't counted. There's
+  no limit on its wait for urgent news, which includes rushed headlines.
 - Each glyph comes onto the sign whole and in order. Whatever edits come during a showing, its columns
   spell the start of one wording, and all of it if it ends with an end mark.
 
@@ -173,8 +174,8 @@ About schedules:
 - Every headline that leaves by its schedule is reported exactly once, and no other is reported.
 - A tally rises by one just when a showing goes out whole and uncorrected. In the running order, a new
   wording sets it to 0.
-- A schedule is refused in just the cases above, and that changes nothing. Rescheduling keeps the tally,
-  and leaves the running order alone unless it releases the headline.
+- A schedule is refused in just the cases listed under "Schedules", and that changes nothing. Rescheduling
+  keeps the tally, and leaves the running order alone unless it releases the headline.
 - Releases and expiries leave the other headlines' wordings, priorities and order alone. The limits on
   waiting still hold, until the waiting headline itself expires.
 
@@ -194,14 +195,18 @@ No index, shift or sum in the package's own code can go wrong, apart from a 64-b
 
 ## Where the proofs stop
 They start from a headline's tidied text and from the font's glyphs, and take both as given. They
-assume the claims of Stet's standard library, and say nothing about time or memory. These are only tested:
+assume the claims of Stet's standard library, and say nothing about time or memory. The limits on waiting
+only get a headline on air, and don't promise that it goes out whole. These are only tested:
+- That no call panics because the package has lost track of a headline, as it releases, expires, counts
+  or lists one. That's checked at run time, and the proofs say nothing about a call that panics.
 - Which texts are accepted, and how they're tidied: which runs of white space are word boundaries and
   which join two words, and that no word is changed (parts/wording.tests). It's proved only that the font
   can draw every text that's accepted, and that a headline is broken off only after an ordinary space in
   its tidied text, so never at a U+00A0 that `headlines` lists.
 - That each glyph looks like its character. tests/specimen.txt shows them all, and was proofread by eye.
-- That a held headline keeps its latest wording and its priority, and joins the running order with
-  them, which includes the urgency from a rush. Also what `held` lists, and the order among those that are released together.
+- That a held headline is released in its latest wording, and as an urgent one just if it was submitted
+  as urgent or rushed.
+- What `held` lists, and the order among headlines that are released together.
 - What each report says, apart from its id, and the order of the reports.
 - Which failure a refused call gives, its message, and `==` on frames.
 
