@@ -45,3 +45,44 @@ These were tried too, and are as the owner has already settled them:
   `Mayor found guilty of fraud /`, and urgent news waits for it.
 - "And then …" ends just as a headline that was broken off does.
 - An id from one ribbon corrects another's headline with no warning, and now rushes it too.
+
+## 2027-01-08, at d675c6b (a second look, where the first didn't go)
+No bug was found.
+
+### What was tried
+Apart from the demo, all of it went through a separate project that added the package.
+- 2.4 million random calls against another new model, with up to 3,000 headlines at once, on signs of up
+  to 17 panels. They also read the registers and lamps partway through a row, and copied the ribbon and
+  went back to the copy. No answer or refusal message differed.
+- The same calls in seven builds: development, plain, smallest, without AVX-512, release, JavaScript and
+  Wasm. All gave the same answers.
+- Thirty days at 40 frames a second, with 518,400 scheduled stories, corrections, rushes and withdrawals.
+  It took 11 s, and the peak memory was about that of one day. Never taking the reports cost 25 MB more.
+- Eight tasks that each edited and ran copies of one ribbon. None affected another, or the original.
+- 100,000 expiries at 20, 21 and 100 a frame, which took 2.3 s at most. Correcting, rescheduling, rushing
+  and withdrawing 100,000 held headlines took 25 ms.
+- Every text of up to three characters, for two that light the same lamps. Only runs of quotation marks
+  or of dots do, such as `''` and `"`. Sending a wording again with its accents decomposed isn't a
+  correction, which is right.
+- The demo's `--live` in a real terminal of 76 columns, at the top and the bottom, and stopped by Ctrl-C.
+
+### For the owner to decide
+These are besides the five above. Each follows the written rules, but could hurt a user. The worst is
+first, and the marks and speed are as above.
+
+1. **Frequent urgent news can keep a routine headline off the sign for good.** Submit "Central bank holds
+   rates at 4.25% as inflation cools" and "Rain by noon". Every 200 frames, submit urgent "Goal" with a
+   run of 1, or rush a third headline, "Goal". The sign repeats `Central bank holds rates at 4.25% /Goal◆`.
+   In 12,000 frames the first never goes out whole, and "Rain by noon" never comes on, though urgent news
+   fills only a small part of the sign. With a rush every 400 frames, both go out 30 times. Should a
+   headline that urgent news keeps breaking off go to the back?
+2. **Changing only a held headline's run breaks its embargo.** Submit "Rates cut" with embargo 3600.
+   After 10 frames, reschedule it with `Schedule { run: 2 }`. The call succeeds, the story goes out at
+   once, and it can't be held again. The ticket on schedules asked for this, but it's an easy slip.
+   Should releasing a story early have to be asked for?
+3. **Rushing doesn't hurry a correction to urgent news.** Submit "Fire on floor 3" and "Roads shut across
+   the city", both urgent. After 60 frames, correct the first to "Fire on floor 5", and rush it. Both
+   calls succeed, and the sign reads `Fire on floor /Roads shut across the city◆Fire on floor 5◆`.
+   Should a rush put it back in front?
+
+The font also has "ÿ" but not "Ÿ", so "L’HAŸ-LES-ROSES" is refused. That belongs with the fifth gap above.
