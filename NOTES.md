@@ -1,9 +1,7 @@
 # Notes
 
 ## Open questions about the spec
-- Should rushing a held headline lift its embargo? The ticket sends a rushed headline "straight in",
-  "wherever" it was waiting, but it also keeps its schedule, and rule 10 forbids showing it early. So for
-  now it becomes urgent and stays held, and cuts in when it's released. Rescheduling can release it sooner.
+None.
 
 ## Rules that must always hold
 1. An urgent headline cuts in at the next word boundary: never inside a word, and never a word late.
@@ -21,7 +19,7 @@
 11. No showing starts once its headline's expiry has begun or its run is complete, and neither of those
     ever breaks a showing off.
 12. Every headline that leaves by its schedule is reported exactly once.
-13. A rushed headline never waits for a routine one to take its turn.
+13. A rushed headline in the running order never waits for a routine one to take its turn.
 14. Rushing a headline loses none, and leaves the others' wordings, priorities and order as they were.
 
 ## Other rules that a user would notice
@@ -29,16 +27,17 @@
   until it has gone out whole once, and then takes turns with the others.
 - Urgent headlines go out in the order they came or were rushed, but one that's corrected on air starts
   again behind the other urgent ones, so its correction waits for them. That includes one that's rushed
-  during that showing, before the correction or after it.
+  during that showing, before the correction or after it, and whether or not it was already urgent.
 - One urgent headline never cuts into another, unless it was already waiting when the other was rushed
   on air. The rushed one then restarts in its new place.
 - A showing that's under way when its headline is rushed is its urgent one. If that goes out whole and
   uncorrected, the headline joins the back as a routine one, even if other urgent news is waiting.
 - Rushing isn't a correction. It keeps the id, the wording, the schedule and the tally, so it doesn't
-  rescue an expired headline on air. Rushing one that's already urgent does nothing.
+  lift an embargo, or rescue an expired headline on air. Rushing one that's already urgent does nothing.
 - A correction doesn't wait for the old wording to finish, but only for its next word boundary.
 - A correction to a headline that has just gone out waits a whole lap, even if the wrong wording is
   still crossing the sign. To hurry it, rush it.
+- A headline that has left can't be corrected, even while it's still crossing the sign.
 - A new routine headline joins the back of the running order, as does one that has just gone out whole.
 - An interrupted headline restarts as soon as no urgent one is waiting, unless its turn has ended.
 - A routine headline gets one fresh start in each turn. The first time that a showing of it ends with
