@@ -186,6 +186,26 @@ test "rescheduling rescues an expired headline on air, and releases a held one" 
   ]
 }
 
+test "a held headline can't be rescheduled without an embargo" {
+  var sign = Ribbon(1, 8)
+  id = sign.submit_scheduled("Rates cut", Schedule { embargo: 3600 })
+  expect_dark(edit sign, 10)
+  expect sign.reschedule(id, Schedule { run: 2 }) fails BadSchedule(_)
+  expect sign.reschedule(id, Schedule { run: 0 }) fails :run_not_above_tally
+  expect sign.reschedule(id, Schedule { expiry: 10 }) fails :expiry_has_begun
+  expect texts(sign.held()) == ["Rates cut"]
+  expect sign.standing(id).schedule == Schedule { embargo: 3600 }
+
+  sign.reschedule(id, Schedule { embargo: 3600, run: 2 })
+  expect_dark(edit sign, 10)
+  expect texts(sign.held()) == ["Rates cut"]
+
+  sign.reschedule(id, Schedule { embargo: each(0, 20), run: 2 })
+  expect sign.held() == []
+  expect_next(edit sign, "Rates cut◆Rates cut◆")
+  expect_dark(edit sign, 100)
+}
+
 test "a schedule that's refused changes nothing" {
   var sign = Ribbon(1, 8)
   id = sign.submit("A")
