@@ -482,6 +482,23 @@ pub fn keep_to_schedules(edit sign: Ribbon, call: Call) {
   }
 }
 
+// Makes any call while this headline is held.
+pub fn make_while_held(edit sign: Ribbon, call: Call, id: HeadlineId) {
+  proved require sign.plan().holds(id)
+
+  // It's only released by an embargo that has begun: the one that it had, or one that this call
+  // gives it.
+  claim if sign.list().has(id) {
+    (old sign).plan().timetable.has_embargo(id, sign.frames_begun())
+      or (call is :reschedule(named, given)
+        and named == id
+        and given.embargo is some(frame)
+        and frame <= sign.frames_begun())
+  }
+
+  perform(edit sign, call)
+}
+
 // Makes any calls that don't withdraw this headline, and counts the reports on it that are handed
 // over, during them or afterward.
 pub fn count_reports(edit sign: Ribbon, id: HeadlineId, calls: [Call]) -> Int {
