@@ -21,6 +21,7 @@ None.
 12. Every headline that leaves by its schedule is reported exactly once.
 13. A rushed headline in the running order never waits for a routine one to take its turn.
 14. Rushing a headline loses none, and leaves the others' wordings, priorities and order as they were.
+15. Rescheduling releases a held headline only when it's given an embargo that has begun.
 
 ## Other rules that a user would notice
 - Headlines take turns until they're withdrawn, or leave by their schedules. An urgent one is urgent
@@ -68,8 +69,8 @@ None.
   were already lit from the ring.
 - A frame begins with its first pulse, whether or not the picture moves, and what's due in it happens
   before the picture moves. Frame 0 and earlier have always begun.
-- Headlines that are released together join in order of id. One whose embargo is absent or has begun
-  joins at once, whether it's submitted or rescheduled. A released one keeps its embargo in its schedule.
+- Headlines that are released together join in order of id. One whose embargo has begun joins at once,
+  whether it's submitted or rescheduled. A released one keeps its embargo in its schedule.
 - An expired headline that's still on air can be corrected, rushed, withdrawn, or rescued by rescheduling.
   If it's corrected, it leaves without showing the new wording, which is the one that's reported.
 - A showing ends as the first column of its end mark or break mark comes in. That's when a tally rises.

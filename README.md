@@ -84,7 +84,7 @@ that can be corrected can be rushed, and rushing one that's already urgent does 
   already waiting still cuts in, and the rushed headline restarts in its new place. If that showing's
   wording is corrected, before the rush or after it, it starts again behind all the other urgent ones.
 - If it's held, it still waits for its embargo, and is then released as an urgent one. To release it
-  sooner, reschedule it.
+  sooner, reschedule it with embargo 0.
 
 ## Schedules
 Time is counted in frames, from 1, so work out a schedule's times from your frame rate:
@@ -121,6 +121,9 @@ Rates cut to 4%: finished, shown 2 times
 
 A schedule is refused with a `BadSchedule` if its expiry has begun or isn't later than its embargo, if
 its run isn't more than the tally, or if it would hold a headline that's already in the running order.
+Rescheduling a held headline is also refused if it's given no embargo. To release one early, give it an
+embargo that has begun, such as 0: `sign.reschedule(story, Schedule { embargo: 0, run: 2 })`.
+
 Once a headline has left, its id is unknown. Its report is kept until you take it.
 
 ## Speed

@@ -193,7 +193,7 @@ pub fn Ribbon.withdraw(edit self, id: HeadlineId) fails UnknownHeadline {
 }
 
 // Replaces a headline's whole schedule. Its tally, its priority, its place and any showing under
-// way are kept. A held one is released at once if its new embargo is absent or has begun.
+// way are kept. A held one must be given an embargo, and is released at once if that has begun.
 pub fn Ribbon.reschedule(edit self, id: HeadlineId, schedule: Schedule)
     fails UnknownHeadline | BadSchedule {
   claim @has_left_sign_alone(old self) and @scheduler.has_edited_only(id, old @scheduler)

@@ -22,6 +22,7 @@ pub type BadSchedule =
   | expiry_not_after_embargo
   | run_not_above_tally
   | already_in_running_order
+  | embargo_missing
 
 BadSchedule is Shown {
   fn text(self) -> Text {
@@ -30,6 +31,7 @@ BadSchedule is Shown {
       :expiry_not_after_embargo => "the expiry isn't later than the embargo"
       :run_not_above_tally => "the run isn't more than the tally"
       :already_in_running_order => "a headline that's in the running order can't be held"
+      :embargo_missing => "a held headline needs an embargo; to release it now, give embargo 0"
     }
   }
 }

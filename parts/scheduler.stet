@@ -118,6 +118,7 @@ pub fn Scheduler.reschedule(edit self, id: HeadlineId, schedule: Schedule)
   was_held = @held.has(id)
   is_held = standing.is_held(@timetable.frames_begun)
   if is_held and not was_held { fail BadSchedule.already_in_running_order }
+  if was_held and schedule.embargo is none { fail BadSchedule.embargo_missing }
   @timetable.put(id, standing)
   if was_held and not is_held { release(edit @held, edit @playlist, [id]) }
 }
@@ -239,7 +240,9 @@ pub spec fn Scheduler.holds(self, id: HeadlineId) -> Bool { @held.has(id) }
 
 // Whether a headline may be given this standing.
 pub spec fn Scheduler.accepts(self, id: HeadlineId, standing: Standing) -> Bool {
-  has_future(standing, @now()) and not (@playlist.has(id) and is_embargoed(standing, @now()))
+  has_future(standing, @now())
+    and not (@playlist.has(id) and is_embargoed(standing, @now()))
+    and not (@holds(id) and standing.schedule.embargo is none)
 }
 
 // Whether a headline is where its standing says that it should be.

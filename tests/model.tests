@@ -43,7 +43,13 @@ fn Desk.replace(edit self, changed: Story) {
   @routine = @routine.map(story => if story.id == changed.id { changed } else { story })
 }
 
-fn Desk.refusal(self, schedule: Schedule, tally: Int = 0, is_listed: Bool = false) -> BadSchedule? {
+fn Desk.refusal(
+  self,
+  schedule: Schedule,
+  tally: Int = 0,
+  is_listed: Bool = false,
+  is_held: Bool = false,
+) -> BadSchedule? {
   if schedule.expiry is some(expiry) and expiry <= @frame { return :expiry_has_begun }
   if schedule.expiry is some(expiry) and schedule.embargo is some(embargo) and embargo >= expiry {
     return :expiry_not_after_embargo
@@ -54,6 +60,7 @@ fn Desk.refusal(self, schedule: Schedule, tally: Int = 0, is_listed: Bool = fals
     return :already_in_running_order
   }
 
+  if is_held and schedule.embargo is none { return :embargo_missing }
   none
 }
 
@@ -350,7 +357,7 @@ fn compare(panels: Int, panel_width: Int, frames_per_step: Int, steps: [Step]) {
         story = model.desk.story(headline.id)
         schedule = plan.schedule(model.desk.frame)
         is_listed = model.desk.headlines().has(headline)
-        if model.desk.refusal(schedule, story.tally, is_listed) is some(refusal) {
+        if model.desk.refusal(schedule, story.tally, is_listed, not is_listed) is some(refusal) {
           expect real.reschedule(story.id, schedule) fails BadSchedule(given) and given == refusal
         } else {
           real.reschedule(story.id, schedule)

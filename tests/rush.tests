@@ -167,6 +167,6 @@ test "a held headline that's rushed can be released sooner by rescheduling" {
   id = sign.submit_scheduled("X", Schedule { embargo: 1000 })
   sign.rush(id)
   expect_next(edit sign, "A B◆A")
-  sign.reschedule(id, Schedule {})
+  sign.reschedule(id, Schedule { embargo: 0 })
   expect_next(edit sign, " /X◆A B◆X◆")
 }

@@ -177,7 +177,7 @@ test "rescheduling rescues an expired headline on air, and releases a held one" 
   run_frames(edit sign, 4)
   sign.reschedule(a, Schedule { run: 2 })
   expect_rest(edit sign, "A B◆")
-  sign.reschedule(x, Schedule { run: 1 })
+  sign.reschedule(x, Schedule { embargo: 0, run: 1 })
   expect_next(edit sign, "X◆A B◆")
   expect_dark(edit sign, 1100)
   expect sign.take_reports() == [
@@ -190,7 +190,7 @@ test "a held headline can't be rescheduled without an embargo" {
   var sign = Ribbon(1, 8)
   id = sign.submit_scheduled("Rates cut", Schedule { embargo: 3600 })
   expect_dark(edit sign, 10)
-  expect sign.reschedule(id, Schedule { run: 2 }) fails BadSchedule(_)
+  expect sign.reschedule(id, Schedule { run: 2 }) fails :embargo_missing
   expect sign.reschedule(id, Schedule { run: 0 }) fails :run_not_above_tally
   expect sign.reschedule(id, Schedule { expiry: 10 }) fails :expiry_has_begun
   expect texts(sign.held()) == ["Rates cut"]
@@ -239,6 +239,7 @@ test "a refused schedule says why" {
     "the expiry isn't later than the embargo",
     "the run isn't more than the tally",
     "a headline that's in the running order can't be held",
+    "a held headline needs an embargo; to release it now, give embargo 0",
   ]
 }
 
