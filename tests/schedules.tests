@@ -100,6 +100,18 @@ test "an expired headline on air can still be corrected or withdrawn" {
   expect sign.take_reports() == if is_withdrawn { [] } else { [report] }
 }
 
+test "a report tells a correction that went unseen from a story that never came on" {
+  var sign = Ribbon(1, 8)
+  id = sign.submit_scheduled("Mayor guilty of fraud", Schedule { expiry: 50 })
+  sign.submit("Rain")
+  run_frames(edit sign, 40)
+  sign.correct(id, "Mayor cleared of fraud")
+  sign.rush(id)
+  expect_rest(edit sign, "Mayor guilty /Rain◆Rain◆")
+  never_on = Report { id, text: "Mayor cleared of fraud", tally: 0, reason: :expired }
+  expect sign.take_reports() != [never_on]
+}
+
 test "a headline that has both expired and completed its run is finished" {
   var sign = Ribbon(1, 8)
   id = sign.submit_scheduled("A", Schedule { expiry: 2, run: 1 })
