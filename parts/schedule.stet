@@ -39,7 +39,15 @@ BadSchedule is Shown {
 pub type Reason = finished | expired
 
 // What became of a headline that left by its schedule.
-pub data Report { id: HeadlineId, text: Text, tally: Size, reason: Reason }
+pub data Report {
+  id: HeadlineId,
+  text: Text,
+  tally: Size,
+  reason: Reason,
+
+  // Whether the tally is 0, and the wording was changed after the headline first came on air.
+  has_unseen_correction: Bool = false,
+}
 
 // Fails if a headline couldn't be shown again with this standing.
 internal fn Standing.check(self, frames_begun: Int) fails BadSchedule {

@@ -16,6 +16,7 @@ data Story {
   schedule: Schedule = Schedule {},
   tally: Int = 0,
   submitted_as: Priority = :routine,
+  wordings: List<Text> = [],  // The one that first came on air, and each one since.
 }
 
 data Desk {
@@ -86,7 +87,9 @@ fn Desk.held_headlines(self) -> List<Headline> {
 fn Desk.correct(edit self, id: HeadlineId, text: Str) {
   story = @story(id)
   if story.text == text { return }
-  @replace(Story { ..story, text, tally: 0 })
+  var corrected = Story { ..story, text, tally: 0 }
+  if not story.wordings.is_empty() { corrected.wordings.push(text) }
+  @replace(corrected)
   if @on_air == id { @is_outdated = true }
 }
 
@@ -152,6 +155,7 @@ fn Desk.drop_spent_stories(edit self) {
       text: story.text,
       tally: story.tally,
       reason: if is_finished { :finished } else { :expired },
+      has_unseen_correction: story.tally == 0 and story.wordings.size > 1,
     })
   }
 }
@@ -164,6 +168,7 @@ fn Desk.is_cut_into(self) -> Bool {
 fn Desk.next_glyphs(edit self) -> List<font.Glyph> {
   if @on_air is none {
     story = @urgent.first() else @routine.first() else return [font.dark]
+    if story.wordings.is_empty() { @replace(Story { ..story, wordings: [story.text] }) }
     @on_air = story.id
     @words_left = story.text.split(' ').map(word => Text(word))
     @is_outdated = false
