@@ -80,3 +80,4 @@ None.
   those in README.md, in that order.
 - Reports come in the order that headlines left, and by id for those that expire off air together. One
   whose run is complete is finished, even if it has also expired. A withdrawn one isn't reported.
+- A correction is reported as unseen even if part of it went out, or a later one put the old wording back.

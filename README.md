@@ -124,7 +124,9 @@ its run isn't more than the tally, or if it would hold a headline that's already
 Rescheduling a held headline is also refused if it's given no embargo. To release one early, give it an
 embargo that has begun, such as 0: `sign.reschedule(story, Schedule { embargo: 0, run: 2 })`.
 
-Once a headline has left, its id is unknown. Its report is kept until you take it.
+Once a headline has left, its id is unknown. Its report is kept until you take it. A correction doesn't
+put off an expiry, so check each report's `has_unseen_correction`. It's true just when the tally is 0 and
+the wording was changed at some time after the headline first came on air.
 
 ## Speed
 On one x86-64 core, bench/main.stet scans a frame of 32 panels of 32 lamps in 0.4 µs, and gives them

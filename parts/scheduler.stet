@@ -78,7 +78,7 @@ pub fn Scheduler.correct(edit self, id: HeadlineId, take wording: Wording) fails
   } else {
     is_changed = @playlist.correct(id, wording)
     if is_changed {
-      @timetable.put(id, Standing { ..@timetable.standing(id), tally: 0 })
+      @timetable.note_correction(id, is_on_air: @playlist.on_air() == id)
     }
   }
 }
@@ -219,6 +219,7 @@ fn Scheduler.close_showing(edit self, ending: Ending) {
   }
 
   id = ending.id
+  @timetable.note_showing(id)
   if ending.is_shown { @timetable.raise_tally(id) }
   reason = @timetable.standing(id).reason_to_leave(@timetable.frames_begun) else return
   wording = @playlist.withdraw(id) catch _ { panic("an ending's headline is in the running order") }

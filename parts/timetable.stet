@@ -5,9 +5,15 @@ import ./agenda { Agenda, is_ascending }
 import ./playlist { HeadlineId }
 import ./schedule { Reason, Report, Standing }
 
+type Airing = aired | corrected_since
+
 pub type Timetable {
   pub readonly frames_begun: Int = 0,
   pub readonly standings: Map<HeadlineId, Standing> = Map(),
+
+  // What has become of each headline that has been on air. One that's in its first showing is only
+  // added when that ends or it's corrected.
+  airings: Map<HeadlineId, Airing> = Map(),
 
   // Those that haven't been handed over yet, in the order their headlines left.
   pub readonly reports: List<Report> = [],
@@ -41,7 +47,7 @@ pub fn Timetable.put(edit self, id: HeadlineId, standing: Standing) {
     and @has_changed_only(id, old self)
     and @reports == old @reports
 
-  @remove(id)
+  @remove_standing(id)
   @standings[id] = standing
   if standing.schedule.embargo is some(frame) and frame > @frames_begun {
     @embargoes.add(frame, id)
@@ -53,6 +59,11 @@ pub fn Timetable.put(edit self, id: HeadlineId, standing: Standing) {
 pub fn Timetable.remove(edit self, id: HeadlineId) {
   claim not @standings.has(id) and @has_changed_only(id, old self) and @reports == old @reports
 
+  @remove_standing(id)
+  _ = @airings.swap_remove(id)
+}
+
+fn Timetable.remove_standing(edit self, id: HeadlineId) {
   standing = @standings.swap_remove(id) else return
   if standing.schedule.embargo is some(frame) { @embargoes.remove(frame, id) }
   if standing.schedule.expiry is some(frame) { @expiries.remove(frame, id) }
@@ -69,14 +80,33 @@ pub fn Timetable.raise_tally(edit self, id: HeadlineId) {
   standing.tally += 1
 }
 
+pub fn Timetable.note_showing(edit self, id: HeadlineId) { _ = @airings.get_or_insert(id, :aired) }
+
+// A new wording starts with a tally of 0.
+pub fn Timetable.note_correction(edit self, id: HeadlineId, is_on_air: Bool) {
+  @put(id, Standing { ..@standing(id), tally: 0 })
+  if is_on_air or @airings.has(id) { @airings[id] = :corrected_since }
+}
+
 // Forgets a headline that has left by its schedule, and keeps a report in its place.
 pub fn Timetable.report(edit self, id: HeadlineId, take text: Text, reason: Reason) {
   claim not @standings.has(id) and @has_changed_only(id, old self)
   claim (old @standings).get(id) is some(was)
-    and @reports == old @reports + [Report { id, text: old text, tally: was.tally, reason }]
+    and @reports
+      == old @reports + [
+        Report {
+          id,
+          text: old text,
+          tally: was.tally,
+          reason,
+          has_unseen_correction: was.tally == 0 and (old @airings).get(id) == :corrected_since,
+        },
+      ]
   claim @has_reported_since(old self)
 
-  @reports.push(Report { id, text, tally: @standing(id).tally, reason })
+  tally = @standing(id).tally
+  has_unseen_correction = tally == 0 and @airings.get(id) == :corrected_since
+  @reports.push(Report { id, text, tally, reason, has_unseen_correction })
   @remove(id)
 }
 

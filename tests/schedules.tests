@@ -96,7 +96,7 @@ test "an expired headline on air can still be corrected or withdrawn" {
   is_withdrawn = each(false, true)
   if is_withdrawn { sign.withdraw(id) } else { sign.correct(id, "A 2") }
   expect_rest(edit sign, "A /Y◆Y◆")
-  report = Report { id, text: "A 2", tally: 0, reason: :expired }
+  report = Report { id, text: "A 2", tally: 0, reason: :expired, has_unseen_correction: true }
   expect sign.take_reports() == if is_withdrawn { [] } else { [report] }
 }
 
@@ -109,7 +109,39 @@ test "a report tells a correction that went unseen from a story that never came 
   sign.rush(id)
   expect_rest(edit sign, "Mayor guilty /Rain◆Rain◆")
   never_on = Report { id, text: "Mayor cleared of fraud", tally: 0, reason: :expired }
-  expect sign.take_reports() != [never_on]
+  expect sign.take_reports() == [Report { ..never_on, has_unseen_correction: true }]
+}
+
+test "a correction isn't unseen if it's been shown, or came before the headline was on air" {
+  var sign = Ribbon(1, 8)
+  a = sign.submit_scheduled("A", Schedule { expiry: 30 })
+  b = sign.submit_scheduled("B C", Schedule { run: 1 })
+  x = sign.submit_scheduled("X", Schedule { expiry: 30 })
+  expect_next(edit sign, "A◆B")
+  for (id, text) in [(a, "A 2"), (b, "B 2"), (x, "X 2")] { sign.correct(id, text) }
+  expect_next(edit sign, " /B 2◆")
+  expect sign.take_reports() == [
+    Report { id: a, text: "A 2", tally: 0, reason: :expired, has_unseen_correction: true },
+    Report { id: x, text: "X 2", tally: 0, reason: :expired, has_unseen_correction: false },
+    Report { id: b, text: "B 2", tally: 1, reason: :finished, has_unseen_correction: false },
+  ]
+}
+
+test "a correction is unseen from the first column on, even if it's put back and rescheduled" {
+  var sign = Ribbon(1, 8)
+  id = sign.submit_scheduled("A 1", Schedule { embargo: 2 })
+  corrected_after = each(1, 2)
+  run_frames(edit sign, corrected_after)
+  passing = each("A 1", "A 2")
+  sign.correct(id, passing)
+  sign.correct(id, "A 1")
+  sign.reschedule(id, Schedule { embargo: 2, expiry: each(3, 20) })
+  run_frames(edit sign, 1)
+  sign.submit("X", :urgent)
+  run_frames(edit sign, 20)
+  has_unseen_correction = corrected_after == 2 and passing == "A 2"
+  expect sign.take_reports()
+    == [Report { id, text: "A 1", tally: 0, reason: :expired, has_unseen_correction }]
 }
 
 test "a headline that has both expired and completed its run is finished" {
