@@ -89,6 +89,39 @@ test "a rushed headline starts again when it's corrected, though it's had its fr
   expect_next(edit sign, " /A B C◆Y◆A B C◆")
 }
 
+test "a live score that's rushed once doesn't hold the sign" {
+  var sign = Ribbon(1, 8)
+  score = sign.submit("Votes counted so far 0")
+  rain = sign.submit("Rain by noon")
+  sign.rush(score)
+  for n in 1..=12_000 {
+    _ = sign.next_frame()
+    if n % 40 == 0 { sign.correct(score, "Votes counted so far {n / 40}") }
+  }
+
+  expect sign.standing(rain).tally == 59
+}
+
+test "an urgent headline gets three fresh starts, and only a later rush gives it more" {
+  var sign = Ribbon(1, 8)
+  sign.submit("B")
+  sign.submit("C")
+  id = sign.submit("U 1", :urgent)
+  for n in 2..=5 {
+    expect_next(edit sign, "U")
+    sign.correct(id, "U {n}")
+    sign.rush(id)
+    expect_next(edit sign, " /")
+  }
+
+  expect_next(edit sign, "B")
+  expect sign.headlines().last() == Headline { id, text: "U 5", priority: :routine }
+  sign.rush(id)
+  expect_next(edit sign, "◆U")
+  sign.correct(id, "U 6")
+  expect_next(edit sign, " /U 6◆C◆B◆U 6◆")
+}
+
 test "a withdrawn headline can't be rushed, though it's still on air" {
   var sign = Ribbon(1, 8)
   id = sign.submit("A B")
