@@ -345,6 +345,34 @@ pub fn make_while_urgent(edit sign: Ribbon, call: Call, id: HeadlineId) {
   }
 }
 
+// Makes any calls for as long as this headline is urgent, and counts the showings of it that end
+// with its wording corrected, and leave it still urgent.
+pub fn stay_urgent(edit sign: Ribbon, id: HeadlineId, calls: [Call]) -> ProofOnly<Int> {
+  proved require sign.list().is_urgent(id)
+
+  // Whatever the newsroom does, it isn't urgent after a fourth.
+  claim result <= 3
+
+  spec var showings = 0
+  for call in calls {
+    invariant sign.list().is_urgent(id)
+
+    if call == :withdraw(id) { break }
+    spec before = sign
+    make_while_urgent(edit sign, call, id)
+    if not is_listed_as_urgent(sign, id) { break }
+    spec showings += Int(sign.list().has_ended_corrected(id, before.list()))
+  }
+
+  proof_only(showings)
+}
+
+fn is_listed_as_urgent(sign: Ribbon, id: HeadlineId) -> Bool {
+  claim result == sign.list().is_urgent(id)
+
+  sign.headlines().any(headline => headline.id == id and headline.priority is :urgent)
+}
+
 // Makes any calls until the routine headline `id` comes on air, expires, or is withdrawn or rushed,
 // and counts the showings that `other` has as a routine headline, including one that's under way.
 // It leaves out those that are broken off only for urgent news.

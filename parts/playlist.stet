@@ -822,6 +822,11 @@ pub proof fn breaking_off_keeps_order(before: Playlist, after: Playlist) {
 
 pub spec fn Playlist.is_urgent(self, id: HeadlineId) -> Bool { 0 <= @place(id) < @urgent_count }
 
+// Whether a showing of this headline has just ended, and it was corrected during that showing.
+pub spec fn Playlist.has_ended_corrected(self, id: HeadlineId, before: Playlist) -> Bool {
+  before.on_air() == id and before.has(id) and not before.is_current() and @on_air() is none
+}
+
 // Whether this headline is urgent, isn't on air, and has at most this many showings to start first.
 pub spec fn Playlist.is_due_within(self, id: HeadlineId, turns: Int) -> Bool {
   @is_urgent(id) and @on_air() != id and @place(id) - Int(@on_air() == @order[0].id) <= turns
