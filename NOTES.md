@@ -19,13 +19,14 @@ None.
 11. No showing starts once its headline's expiry has begun or its run is complete, and neither of those
     ever breaks a showing off.
 12. Every headline that leaves by its schedule is reported exactly once.
-13. A rushed headline in the running order never waits for a routine one to take its turn.
+13. While it's urgent, a rushed headline in the running order never waits for a routine one's turn.
 14. Rushing a headline loses none, and leaves the others' wordings, priorities and order as they were.
 15. Rescheduling releases a held headline only when it's given an embargo that has begun.
+16. No headline stays urgent after four corrected showings, unless it's then rushed again.
 
 ## Other rules that a user would notice
 - Headlines take turns until they're withdrawn, or leave by their schedules. An urgent one is urgent
-  until it has gone out whole once, and then takes turns with the others.
+  until it has gone out whole once or run out of fresh starts, and then takes turns with the others.
 - Urgent headlines go out in the order they came or were rushed, but one that's corrected on air starts
   again behind the other urgent ones, so its correction waits for them. That includes one that's rushed
   during that showing, before the correction or after it, and whether or not it was already urgent.
@@ -45,15 +46,18 @@ None.
   its wording corrected, whether broken off or in its last word, it keeps its place. The second time, it
   goes to the back in its latest wording. Going to the back, for either reason, clears the count,
   and so does being rushed.
+- An urgent headline gets three fresh starts. A showing counts if it ends corrected and the headline is
+  urgent by then, even if the correction came before the rush. Being broken off only for other urgent
+  news doesn't count. Becoming urgent clears the count, as does going to the back.
 - Several corrections during one showing count once, even if the last puts the old wording back. One
-  that comes off air doesn't count, and nor does one to an urgent headline.
+  that comes off air doesn't count.
 - A showing that's broken off only for urgent news neither counts nor clears the count. If it was also
   corrected, it counts.
 - A headline that's in its last word finishes, even if an urgent one has come. It counts as shown
   unless it was corrected.
 - A word has begun once its first column is on the sign, which counts from the first pulse of the frame
   that shows it. What's already on the sign always scrolls off unchanged.
-- A corrected headline keeps its urgency. If it isn't on air, it keeps its place and waits for its turn.
+- A headline that's corrected off air keeps its urgency and its place, and waits for its turn.
 - A correction to the same wording does nothing.
 - A run of nothing but no-break spaces (U+00A0, U+2007 and U+202F) between two words joins them into one,
   for urgent news, corrections and withdrawals alike. Any other run of white space is one word boundary,

@@ -4,7 +4,7 @@
 import ./parts/font { Column, rows }
 import ./parts/frame as frames { Frame }
 import ./parts/pen { shape_of }
-import ./parts/playlist { HeadlineId, Piece, Playlist, Priority }
+import ./parts/playlist { Headline, HeadlineId, Piece, Playlist, Priority }
 import ./parts/schedule { allows_showing, is_embargoed, is_expired }
 import ./parts/wording { Wording }
 import ./ribbon { FramesPerStep, PanelCount, PanelWidth, Ribbon, Schedule }
@@ -117,14 +117,17 @@ pub fn run_clock(edit sign: Ribbon, call: Call) {
 
   // An interrupted headline isn't lost, unless it has expired. Short of an end mark, the clock
   // leaves the settled order alone, except that an urgent headline that's corrected goes behind
-  // the other urgent ones, and a routine one that's corrected after its fresh start goes to the
-  // back.
+  // the other urgent ones, and any headline that's out of fresh starts goes to the back.
   claim if is_short_of_end and not has_ended_expired(before, sign) {
     listed = sign.settled_list().headlines()
     urgent = listed.count(headline => headline.priority is :urgent)
     if sign.on_air() is none and sign.settled_list().has_corrected_urgent_on_air() {
       at = sign.settled_list().place_on_air()
-      sign.headlines() == listed[..urgent].without(at) + [listed[at]] + listed[urgent..]
+      if sign.settled_list().has_spent_urgent_restarts() {
+        sign.headlines() == listed.without(at) + [Headline { ..listed[at], priority: :routine }]
+      } else {
+        sign.headlines() == listed[..urgent].without(at) + [listed[at]] + listed[urgent..]
+      }
     } else if sign.on_air() is none
         and sign.settled_list().has_corrected_routine_on_air()
         and sign.settled_list().restarted() == before.on_air() {
@@ -307,10 +310,13 @@ pub fn make_while_urgent(edit sign: Ribbon, call: Call, id: HeadlineId) {
   proved require sign.list().is_urgent(id) and call != :withdraw(id)
   spec before = old sign
 
-  // It stays urgent until it has gone out whole and uncorrected, or has left by its schedule.
+  // It stays urgent until it has gone out whole and uncorrected, has left by its schedule, or is
+  // corrected on air after three fresh starts.
   claim sign.list().is_urgent(id)
     or (call.runs_clock() and not sign.plan().knows(id))
     or (before.on_air() == id and before.list().is_shown() and sign.on_air() is none)
+    or (sign.list().has_ended_corrected(id, before.list())
+      and before.list().urgent_restarts_of(id) >= 3)
 
   // Until then no routine headline starts a word, so none takes a turn.
   claim if call.runs_clock()

@@ -3,8 +3,8 @@
 // One rule drives it: at each word boundary, a showing carries on only if its wording is still at
 // the head of the running order. So an urgent headline, a rush, a correction and a withdrawal only
 // have to edit that order. A headline that's broken off keeps its place, so it comes up again by
-// itself. It goes to the back when its latest wording has gone out whole, or if it's routine, when
-// a second showing in one turn ends with its wording corrected.
+// itself. It goes to the back when its latest wording has gone out whole, or when it needs a fresh
+// start and has none left. A routine headline gets one in each turn, and an urgent one gets three.
 
 import ./wording { Wording }
 
@@ -38,6 +38,8 @@ pub data Ending { id: HeadlineId, is_shown: Bool }
 
 pub type Piece = character(Char) | end_mark | break_mark | idle
 
+const max_urgent_restarts = 3
+
 pub type Playlist {
   // The running order. Its first `urgent_count` entries are the urgent ones.
   order: Deque<Entry> = Deque(),
@@ -45,6 +47,10 @@ pub type Playlist {
 
   // Whether the first routine headline has had its one fresh start in this turn.
   has_restarted: Bool = false,
+
+  // How many fresh starts each urgent headline has had, if any. A wider Entry would slow the edits
+  // of a long running order.
+  urgent_restarts: Map<HeadlineId, Size> = Map(),
   showing: Showing? = none,
 
   // Whether the latest showing's headline was rushed during it. No other has to be searched for.
@@ -70,6 +76,12 @@ pub type Playlist {
 
   // No fresh start is charged to a headline that's yet to come.
   claim if @has_restarted { @urgent_count < @order.size }
+
+  // Only urgent headlines have a count, so one that becomes urgent starts from 0.
+  claim every id: HeadlineId {
+    if @urgent_restarts.has(id) { @has(id) }
+  }
+  claim every i in @urgent_count..@order.size { not @urgent_restarts.has(@order[i].id) }
 
   // The count of corrections can be trusted to tell whether the wording on air is still current.
   claim if @showing is some(showing) {
@@ -245,6 +257,7 @@ fn Playlist.sweep(edit self, ids: Set<HeadlineId>) -> Map<HeadlineId, Frozen<Wor
   }
 
   if @order.get(@urgent_count) is some(first) and ids.has(first.id) { @has_restarted = false }
+  @urgent_restarts.retain((id, _) => not ids.has(id))
   (@order, @urgent_count) = (kept, urgent_count)
   wordings
 }
@@ -328,9 +341,14 @@ fn Playlist.end_showing(edit self, shown: Entry, is_whole: Bool) {
   if @order[place].is_same_version(shown) {
     if is_whole { @send_to_back(place) }
   } else if place < @urgent_count {
-    // If it started again ahead of the other urgent headlines, a run of corrections could keep them
-    // off the sign for good.
-    @send_behind_urgent(place)
+    restarts = @urgent_restarts.get(shown.id) else 0
+    if restarts < max_urgent_restarts {
+      // It starts again behind the other urgent headlines, so they wait for only one showing of it.
+      @send_behind_urgent(place)
+      @urgent_restarts[shown.id] = restarts + 1
+    } else {
+      @send_to_back(place)
+    }
   } else if @has_restarted {
     @send_to_back(place)
   } else {
@@ -402,7 +420,11 @@ fn Playlist.remove(edit self, place: Int) -> Entry {
   claim every id: HeadlineId { @has(id) == (id != result.id and (old self).has(id)) }
 
   if place == @urgent_count { @has_restarted = false }  // Its turn is over.
-  if place < @urgent_count { @urgent_count -= 1 }
+  if place < @urgent_count {
+    @urgent_count -= 1
+    _ = @urgent_restarts.swap_remove(@order[place].id)
+  }
+
   entry = @order.remove(place)
   prove every i in 0..@order.size {
     identical(@order[i], (old @order)[if i < place { i } else { i + 1 }])
@@ -427,10 +449,14 @@ pub spec fn Playlist.has_played(self, piece: Piece, before: Playlist) -> Bool {
   }
 
   // A headline goes to the back, and loses its urgency, when its latest wording has gone out whole.
-  // A routine one also goes there if it's corrected on air after its fresh start.
+  // It also goes there if it needs a fresh start, and has none left.
   is_next
     and if @showing is none and before.has_corrected_urgent_on_air() {
-      @has_sent_behind_urgent(before.place_on_air(), before)
+      if before.has_spent_urgent_restarts() {
+        @has_sent_to_back(before.place_on_air(), before)
+      } else {
+        @has_sent_behind_urgent(before.place_on_air(), before)
+      }
     } else if @showing is none and before.has_corrected_routine_on_air() {
       if before.has_restarted {
         @has_sent_to_back(before.urgent_count, before)
@@ -678,6 +704,16 @@ pub spec fn Playlist.restarted(self) -> HeadlineId? {
   if @has_restarted and @urgent_count < @order.size { @order[@urgent_count].id } else { none }
 }
 
+// How many fresh starts this headline has had since it became urgent.
+pub spec fn Playlist.urgent_restarts_of(self, id: HeadlineId) -> Int {
+  @urgent_restarts.get(id) else 0
+}
+
+// Whether the headline on air has had all three.
+pub spec fn Playlist.has_spent_urgent_restarts(self) -> Bool {
+  @on_air() is some(id) and @urgent_restarts_of(id) >= 3
+}
+
 // The wording at the head of the running order.
 pub spec fn Playlist.head_wording(self) -> [Char] {
   if @order.size > 0 { @order[0].wording.characters } else { [] }
@@ -808,7 +844,11 @@ pub proof fn breaking_off_keeps_order(before: Playlist, after: Playlist) {
 
   claim if after.on_air() is none and before.has_corrected_urgent_on_air() {
     at = before.place_on_air()
-    after.headlines() == listed[..urgent].without(at) + [listed[at]] + listed[urgent..]
+    if before.has_spent_urgent_restarts() {
+      after.headlines() == listed.without(at) + [Headline { ..listed[at], priority: :routine }]
+    } else {
+      after.headlines() == listed[..urgent].without(at) + [listed[at]] + listed[urgent..]
+    }
   } else if after.on_air() is none
       and before.has_corrected_routine_on_air()
       and before.restarted() == before.on_air() {
@@ -896,11 +936,13 @@ pub proof fn editing_keeps_urgent(before: Playlist, after: Playlist, id: Headlin
   claim after.is_urgent(id)
 }
 
-// Only going out whole and uncorrected ends a headline's urgency, unless it leaves.
+// Only going out whole and uncorrected, or a fourth corrected showing, ends a headline's urgency,
+// unless it leaves.
 pub proof fn playing_keeps_urgent(before: Playlist, after: Playlist, id: HeadlineId) {
   require before.is_urgent(id) and after.has_moved_on_from(before) and after.has(id)
   claim after.is_urgent(id)
     or (before.on_air() == id and before.is_shown() and after.on_air() is none)
+    or (after.has_ended_corrected(id, before) and before.urgent_restarts_of(id) >= 3)
 
   // It can't have left, or it would have been listed twice.
   if after.has_removed(id, before) {

@@ -118,7 +118,8 @@ fn Desk.headlines(self) -> List<Headline> {
 }
 
 // An urgent story that's been corrected has had its turn, and queues again. So has a routine one,
-// the second time that a showing ends with its wording corrected.
+// the second time that a showing ends with its wording corrected. The fourth time, an urgent one
+// queues as a routine one.
 fn Desk.go_off_air(edit self) {
   if @is_outdated and @routine.find_where(story => @on_air == story.id) is some(at) {
     @routine[at].corrected_showings += 1
@@ -128,9 +129,14 @@ fn Desk.go_off_air(edit self) {
     }
   }
 
-  if @is_outdated {
-    @urgent =
-      @urgent.filter(story => @on_air != story.id) + @urgent.filter(story => @on_air == story.id)
+  if @is_outdated and @urgent.find_where(story => @on_air == story.id) is some(at) {
+    var story = @urgent.remove(at)
+    story.corrected_showings += 1
+    if story.corrected_showings == 4 {
+      @routine.push(Story { ..story, corrected_showings: 0 })
+    } else {
+      @urgent.push(story)
+    }
   }
 
   @on_air = none
@@ -502,6 +508,23 @@ test "it matches a plain sign through a day of rushes" {
       15 => :pulses(1 + rng.below(24))
       else => :frames(1 + rng.below(12))
     })
+  }
+
+  compare(2, 1, 1, steps)
+}
+
+// A few urgent headlines are corrected so often that they take turns to use up their fresh starts.
+test "it matches a plain sign through an afternoon of live scores" {
+  var rng = random.new(each(0..8)), steps = List<Step>()
+  for _ in 0..3 { steps.push(:submit(:pair, :urgent)) }
+  for _ in 0..1000 {
+    phrase = Phrase.all[rng.below(Phrase.all.size)]
+    match rng.below(64) {
+      0 => steps.extend([:withdraw(rng.below(3)), :submit(phrase, :urgent)])
+      1 | 2 => steps.push(:rush(rng.below(3)))
+      3..=39 => steps.push(:correct(rng.below(3) / 2, phrase))
+      else => steps.push(:frames(1 + rng.below(12)))
+    }
   }
 
   compare(2, 1, 1, steps)

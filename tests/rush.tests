@@ -122,6 +122,40 @@ test "an urgent headline gets three fresh starts, and only a later rush gives it
   expect_next(edit sign, " /U 6◆C◆B◆U 6◆")
 }
 
+test "a showing that's rushed and overtaken uses a fresh start only if it's corrected" {
+  var sign = Ribbon(1, 8)
+  id = sign.submit("U 0")
+  sign.submit("B")
+  expect_next(edit sign, "U")
+  is_corrected = each(false, true)
+  if is_corrected { sign.correct(id, "U 1") }
+  sign.submit_scheduled("X", Schedule { run: 1 }, :urgent)
+  sign.rush(id)
+  expect_next(edit sign, " /X◆")
+  for n in 2..=4 {
+    expect_next(edit sign, "U")
+    sign.correct(id, "U {n}")
+    expect_next(edit sign, " /")
+  }
+
+  expect_next(edit sign, if is_corrected { "B◆U 4◆" } else { "U 4◆B◆" })
+}
+
+test "an urgent headline's count outlasts a crowd of expiries, and rises once in each showing" {
+  var sign = Ribbon(1, 8)
+  sign.submit("B")
+  for _ in 0..30 { sign.submit_scheduled("X", Schedule { expiry: 30 }) }
+  id = sign.submit("1", :urgent)
+  for n in 1..=4 {
+    expect_next(edit sign, "{n}")
+    sign.correct(id, "0")
+    sign.correct(id, "{n + 1}")
+    expect_next(edit sign, "◆")
+  }
+
+  expect_next(edit sign, "B◆5◆B◆")
+}
+
 test "a withdrawn headline can't be rushed, though it's still on air" {
   var sign = Ribbon(1, 8)
   id = sign.submit("A B")

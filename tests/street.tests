@@ -154,7 +154,7 @@ test "a showing that's broken off only for urgent news neither counts nor clears
   expect_next(edit sign, " /B◆X◆Y◆A 3◆B◆")
 }
 
-test "an urgent headline starts again however often it's corrected" {
+test "an urgent headline starts again after each of three corrected showings" {
   var sign = Ribbon(1, 8)
   sign.submit("B")
   id = sign.submit("U 1", :urgent)
