@@ -2,7 +2,7 @@
 // the running order.
 
 import random
-import ribbon { Ribbon }
+import ribbon { Ribbon, Schedule }
 import ../parts/font
 
 // These tests write ◆ for an end mark, and / for a break mark.
@@ -139,7 +139,30 @@ test "corrections in the last word count too, and several in one showing count o
   expect_next(edit sign, "◆B◆4◆B◆")
 }
 
-test "a showing that's broken off only for urgent news neither counts nor clears the count" {
+test "frequent urgent news doesn't stop the running order" {
+  var sign = Ribbon(1, 8)
+  bank = sign.submit("Central bank holds rates at 4.25% as inflation cools")
+  rain = sign.submit("Rain by noon")
+  for n in 1..=12_000 {
+    _ = sign.next_frame()
+    if n % 200 == 0 { sign.submit_scheduled("Goal", Schedule { run: 1 }, :urgent) }
+  }
+
+  expect sign.standing(rain).tally == 29 and sign.standing(bank).tally == 0
+}
+
+test "a routine headline that's interrupted twice in a turn goes to the back" {
+  var sign = Ribbon(1, 8)
+  sign.submit("A B")
+  sign.submit("C")
+  expect_next(edit sign, "A")
+  sign.submit("X", :urgent)
+  expect_next(edit sign, " /X◆A")
+  sign.submit("Y", :urgent)
+  expect_next(edit sign, " /Y◆C◆X◆A B◆Y◆C◆")
+}
+
+test "a showing that's broken off for urgent news counts just as a corrected one does" {
   var sign = Ribbon(1, 8)
   id = sign.submit("A 1")
   sign.submit("B")
@@ -147,7 +170,7 @@ test "a showing that's broken off only for urgent news neither counts nor clears
   sign.submit("X", :urgent)
   expect_next(edit sign, " /X◆A")
   sign.correct(id, "A 2")
-  expect_next(edit sign, " /A")
+  expect_next(edit sign, " /B◆X◆A")
   sign.submit("Y", :urgent)
   expect_next(edit sign, " /Y◆A")
   sign.correct(id, "A 3")
