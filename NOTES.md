@@ -12,8 +12,8 @@ None.
 5. Letters never tear. All the rows of a frame show the same picture.
 6. Each column crosses each panel seam exactly once. None is dropped or doubled.
 7. A frame that's read back, by any call, is what the lamps showed.
-8. However often headlines are corrected, a waiting routine headline waits for at most two showings of
-   each routine one ahead of it, not counting those broken off only for urgent news.
+8. A waiting routine headline waits for at most two routine showings of each one ahead of it, whatever
+   ends them.
 9. No headline is ever broken off at a no-break space that joins two words.
 10. No column of a headline comes onto the sign before its embargo frame begins.
 11. No showing starts once its headline's expiry has begun or its run is complete, and neither of those

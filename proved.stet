@@ -381,7 +381,6 @@ fn is_listed_as_urgent(sign: Ribbon, id: HeadlineId) -> Bool {
 
 // Makes any calls until the routine headline `id` comes on air, expires, or is withdrawn or rushed,
 // and counts the showings that `other` has as a routine headline, including one that's under way.
-// It leaves out those that are broken off only for urgent news.
 pub fn wait_for_routine(
   edit sign: Ribbon,
   id: HeadlineId,
@@ -438,8 +437,7 @@ fn make_while_waiting(edit sign: Ribbon, call: Call, id: HeadlineId, other: Head
   }
 }
 
-// What the call that's just been made adds to a headline's count. Only the clock starts or ends a
-// showing.
+// What the call that's just been made adds to a headline's count. Only the clock starts a showing.
 spec fn change_in_showings(id: HeadlineId, call: Call, sign: Ribbon) -> Int {
   if call.runs_clock() { sign.list().change_in_showings(id, sign.settled_list()) } else { 0 }
 }

@@ -998,16 +998,9 @@ pub spec fn Playlist.is_only_overtaken(self) -> Bool {
     and any i in 1..@order.size { identical(@order[i], now.entry) }
 }
 
-// A routine showing counts from its start, and is taken back if it's still routine when it's broken
-// off only for urgent news.
+// A routine showing counts from its start, whatever ends it.
 pub spec fn Playlist.change_in_showings(self, id: HeadlineId, before: Playlist) -> Int {
-  if before.on_air() is none and @on_air() == id {
-    Int(before.urgent_count == 0)
-  } else if before.on_air() == id and @on_air() is none and before.rank(id) >= 0 {
-    -Int(before.is_only_overtaken() and before.sent() < before.wording_on_air().size)
-  } else {
-    0
-  }
+  Int(before.on_air() is none and @on_air() == id and before.urgent_count == 0)
 }
 
 // How many more showings of `other` may start while `id` waits.
