@@ -42,17 +42,15 @@ None.
 - A headline that has left can't be corrected, even while it's still crossing the sign.
 - A new routine headline joins the back of the running order, as does one that has just gone out whole.
 - An interrupted headline restarts as soon as no urgent one is waiting, unless its turn has ended.
-- A routine headline gets one fresh start in each turn. The first time that a showing of it ends with
-  its wording corrected, whether broken off or in its last word, it keeps its place. The second time, it
-  goes to the back in its latest wording. Going to the back, for either reason, clears the count,
-  and so does being rushed.
+- A routine headline gets one fresh start in each turn. The first time that a showing of it is broken off
+  for urgent news, or ends with its wording corrected (even in its last word), or both, it keeps its place.
+  The second time, it goes to the back in its latest wording. Going to the back, for any reason, clears
+  the count, and so does being rushed.
 - An urgent headline gets three fresh starts. A showing counts if it ends corrected and the headline is
   urgent by then, even if the correction came before the rush. Being broken off only for other urgent
   news doesn't count. Becoming urgent clears the count, as does going to the back.
 - Several corrections during one showing count once, even if the last puts the old wording back. One
   that comes off air doesn't count.
-- A showing that's broken off only for urgent news neither counts nor clears the count. If it was also
-  corrected, it counts.
 - A headline that's in its last word finishes, even if an urgent one has come. It counts as shown
   unless it was corrected.
 - A word has begun once its first column is on the sign, which counts from the first pulse of the frame

@@ -38,7 +38,7 @@ stills, and `tmp/demo --live` moves the sign in your terminal. Both need 76 colu
 | Call | What it does |
 |-|-|
 | `Ribbon(panels, panel_width, frames_per_step = 1)` | Makes a dark sign, 8 lamps high. A panel is 1 to 64 lamps wide. |
-| `submit(text, priority = :routine)` | Adds a headline, and returns its id. An `:urgent` one cuts in at the next word boundary, and the one it interrupts restarts afterward. |
+| `submit(text, priority = :routine)` | Adds a headline, and returns its id. An `:urgent` one cuts in at the next word boundary, and the one it interrupts later restarts from its beginning. |
 | `correct(id, text)` | Replaces a wording. If it's on air, the old one stops at the next word boundary, and the new one starts from its beginning, after any urgent ones that are waiting. Such fresh starts are limited (see below). |
 | `rush(id)` | Makes a headline urgent, behind any that already are. This is the way to hurry a correction (see below). |
 | `withdraw(id)` | Removes a headline. If it's on air, it stops at the next word boundary. |
@@ -59,7 +59,11 @@ one byte for each column of lamps, so keep the frames that you want to see again
 A headline that's always corrected before its last word ends never counts as shown, but the others
 still get their turns. An urgent headline, rushed or not, gets three fresh starts. The fourth time that a
 showing of it ends with its wording corrected, it becomes routine and goes to the back. A routine
-headline gets one fresh start in each turn, and the second time it goes to the back.
+headline gets one fresh start in each turn, whether it's corrected on air or broken off for urgent news,
+and the second time it goes to the back.
+
+A routine headline that's longer than the gaps between urgent news never goes out whole. So don't rush a
+live score after every change.
 
 A no-break space (U+00A0, U+2007 or U+202F) joins two words into one, so "$5 billion" that's typed with
 one is never broken off as "$5". A run of them is drawn as one ordinary space, and listed as one U+00A0,

@@ -129,7 +129,7 @@ pub fn run_clock(edit sign: Ribbon, call: Call) {
         sign.headlines() == listed[..urgent].without(at) + [listed[at]] + listed[urgent..]
       }
     } else if sign.on_air() is none
-        and sign.settled_list().has_corrected_routine_on_air()
+        and sign.settled_list().has_unshown_routine_on_air()
         and sign.settled_list().restarted() == before.on_air() {
       sign.headlines() == listed.without(urgent) + [listed[urgent]]
     } else {

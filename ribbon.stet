@@ -114,8 +114,8 @@ pub fn Ribbon.submit_scheduled(
 
 // Replaces a headline's wording. If it's on air, the old wording stops at the next word boundary,
 // and the new one starts from its beginning, after any urgent headlines that are waiting. A routine
-// headline gets one such fresh start in each turn, and an urgent one gets three. The next time, it
-// goes to the back as a routine one. A new wording starts with a tally of 0.
+// headline gets one fresh start in each turn, for this or for urgent news, and an urgent one gets
+// three. The next time, it goes to the back as a routine one. A new wording has a tally of 0.
 pub fn Ribbon.correct(edit self, id: HeadlineId, text: Str) fails UnknownHeadline | BadWording {
   claim @has_left_sign_alone(old self) and @list().restarted() == old @list().restarted()
   claim @scheduler.has_edited_only(id, old @scheduler) and @list().has_places_of(old @list())

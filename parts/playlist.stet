@@ -338,9 +338,12 @@ fn Playlist.end_showing(edit self, shown: Entry, is_whole: Bool) {
   claim @has_ids_of(old self)
 
   place = @place_of_shown(shown) else return
-  if @order[place].is_same_version(shown) {
-    if is_whole { @send_to_back(place) }
-  } else if place < @urgent_count {
+  is_corrected = not @order[place].is_same_version(shown)
+  if is_whole and not is_corrected {
+    @send_to_back(place)
+  } else if place >= @urgent_count {
+    if @has_restarted { @send_to_back(place) } else { @has_restarted = true }
+  } else if is_corrected {
     restarts = @urgent_restarts.get(shown.id) else 0
     if restarts < max_urgent_restarts {
       // It starts again behind the other urgent headlines, so they wait for only one showing of it.
@@ -349,10 +352,6 @@ fn Playlist.end_showing(edit self, shown: Entry, is_whole: Bool) {
     } else {
       @send_to_back(place)
     }
-  } else if @has_restarted {
-    @send_to_back(place)
-  } else {
-    @has_restarted = true
   }
 }
 
@@ -457,7 +456,7 @@ pub spec fn Playlist.has_played(self, piece: Piece, before: Playlist) -> Bool {
       } else {
         @has_sent_behind_urgent(before.place_on_air(), before)
       }
-    } else if @showing is none and before.has_corrected_routine_on_air() {
+    } else if @showing is none and before.has_unshown_routine_on_air() {
       if before.has_restarted {
         @has_sent_to_back(before.urgent_count, before)
       } else {
@@ -678,11 +677,13 @@ pub spec fn Playlist.has_corrected_urgent_on_air(self) -> Bool {
     and not identical(@order[@place_on_air()], now.entry)
 }
 
-pub spec fn Playlist.has_corrected_routine_on_air(self) -> Bool {
+// Whether a routine headline is on air, and wouldn't count as shown if its showing ended here.
+pub spec fn Playlist.has_unshown_routine_on_air(self) -> Bool {
   @showing is some(now)
     and @urgent_count < @order.size
     and @order[@urgent_count].id == now.entry.id
-    and not identical(@order[@urgent_count], now.entry)
+    and (now.sent < now.entry.wording.characters.size
+      or not identical(@order[@urgent_count], now.entry))
 }
 
 // Whether the headline at this place has become the last of the urgent ones, and the others have
@@ -850,7 +851,7 @@ pub proof fn breaking_off_keeps_order(before: Playlist, after: Playlist) {
       after.headlines() == listed[..urgent].without(at) + [listed[at]] + listed[urgent..]
     }
   } else if after.on_air() is none
-      and before.has_corrected_routine_on_air()
+      and before.has_unshown_routine_on_air()
       and before.restarted() == before.on_air() {
     after.headlines() == listed.without(urgent) + [listed[urgent]]
   } else {

@@ -131,7 +131,7 @@ fn after_fresh_start() -> (Playlist, HeadlineId, HeadlineId) {
   (playlist, first, second)
 }
 
-test "a showing that's both corrected and overtaken counts" {
+test "a showing that's both corrected and overtaken counts once" {
   var playlist = Playlist()
   id = playlist.add("a 1")
   playlist.add("b")
@@ -155,7 +155,14 @@ test "a correction while a headline is off air doesn't count" {
   playlist.correct(id, Wording("a 3"))
   expect playlist.play(2) == " /"
   playlist.correct(id, Wording("a 4"))
-  expect playlist.play(6) == "a 4◆b◆"
+  expect playlist.play(10) == "b◆X◆a 4◆b◆"
+
+  // Nor does it use up the fresh start of its next turn.
+  expect playlist.play(2) == "X◆"
+  playlist.correct(id, Wording("a 5"))
+  expect playlist.play(1) == "a"
+  playlist.correct(id, Wording("a 6"))
+  expect playlist.play(8) == " /a 6◆b◆"
 }
 
 test "the next headline has its own fresh start, however the last one's turn ended" {

@@ -117,11 +117,11 @@ fn Desk.headlines(self) -> List<Headline> {
     + @routine.map(story => Headline { id: story.id, text: story.text, priority: :routine })
 }
 
-// An urgent story that's been corrected has had its turn, and queues again. So has a routine one,
-// the second time that a showing ends with its wording corrected. The fourth time, an urgent one
-// queues as a routine one.
+// A routine story queues again the second time that a showing of it is broken off or corrected. An
+// urgent one queues again whenever it's been corrected, and the fourth time, as a routine one.
 fn Desk.go_off_air(edit self) {
-  if @is_outdated and @routine.find_where(story => @on_air == story.id) is some(at) {
+  is_spoiled = @is_outdated or not @words_left.is_empty()
+  if is_spoiled and @routine.find_where(story => @on_air == story.id) is some(at) {
     @routine[at].corrected_showings += 1
     if @routine[at].corrected_showings == 2 {
       story = @routine.remove(at)
