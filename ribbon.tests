@@ -82,6 +82,33 @@ test "no-break spaces that join two words are listed as one, and any others are 
   expect sign.headlines().map(headline => headline.text) == ["2\u{a0}000\u{a0}000 euros"]
 }
 
+test "ordinary wire copy is accepted, and listed as typed" {
+  var sign = Ribbon(1, 8)
+  text = each("\u{2212}3°C", "Covid\u{2011}19", "«Oui»", "Erdoğan", "Škoda", "L’HAŸ-LES-ROSES")
+  id = sign.submit(text)
+  expect sign.headlines() == [Headline { id, text, priority: :routine }]
+  expect sign.submit("Łódź") fails :no_glyph('\u{141}')
+}
+
+test "other hyphens and the minus sign light the same lamps as -, but are compared as typed" {
+  var sign = Ribbon(4, 8), plain = Ribbon(4, 8)
+  id = sign.submit(each("\u{2010}3°C", "\u{2011}3°C", "\u{2212}3°C"))
+  plain.submit("-3°C")
+  expect sign.after(30) == plain.after(30) and sign.standing(id).tally == 1
+  sign.correct(id, "-3°C")
+  expect sign.standing(id).tally == 0
+}
+
+test "soft hyphens and byte order marks are removed" {
+  var sign = Ribbon(1, 8)
+  id = sign.submit("\u{feff}in\u{ad}flation")
+  expect sign.headlines() == [Headline { id, text: "inflation", priority: :routine }]
+  _ = sign.after(50)
+  sign.correct(id, "inflation")
+  expect sign.standing(id).tally == 1
+  expect sign.submit("\u{feff} \u{ad}") fails :blank
+}
+
 fn Ribbon.finished_columns(self) -> List<u8>? {
   @finished_frame().map(frame => List.filled_by(frame.width(), x => frame.column(x)))
 }
