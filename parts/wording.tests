@@ -53,6 +53,42 @@ test "each kind of white space is a word boundary, unless the whole run is no-br
   }
 }
 
+test "just the listed characters are accepted, and any other is refused by name" {
+  beyond_ascii = "£€¥°‘’“”«»–—…¡¿\u{2010}\u{2011}\u{2212}\u{ad}\u{feff}"
+    + "ÀÁÂÃÄÅÆÇÈÉÊËĞÌÍÎÏİÑÒÓÔÕÖØŒŞŠÙÚÛÜÝŸŽ"
+    + "àáâãäåæçèéêëğìíîïıñòóôõöøœşšùúûüýÿžß"
+  listed = Set.of((beyond_ascii + white_space).char_list())
+  for code in 0..=0x10ffff {
+    character = Char.of(u32(code)) else continue
+    text = "1{character}2"
+    composed = unicode.nfc(text).char_list()
+    if composed.first_where(one => one is not ' '..='~' and not listed.has(one)) is some(lacking) {
+      expect Wording(text) fails :no_glyph(named) and named == lacking
+    } else {
+      _ = Wording(text)
+    }
+  }
+}
+
+// These meet in every way that tidying cares about: accents, runs of spaces, ends and refusals.
+table Scrap   | typed: Str {
+  letter      | "e"
+  accent      | "\u{301}"
+  space       | " "
+  no_break    | "\u{a0}"
+  soft_hyphen | "\u{ad}"
+  order_mark  | "\u{feff}"
+}
+
+fn outcome(scraps: [Scrap]) -> Text {
+  wording = Wording(scraps.map(scrap => scrap.typed).join("")) catch refusal { return "{refusal}" }
+  wording.text()
+}
+
+test "a soft hyphen or a byte order mark makes no difference anywhere" (scraps: List<Scrap>) {
+  expect outcome(scraps) == outcome(scraps.filter(scrap => scrap is not :soft_hyphen | :order_mark))
+}
+
 type Printable = u8 where 33 <= it <= 126
 type Word = List<Printable> where it.size > 0
 
