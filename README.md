@@ -70,8 +70,11 @@ one is never broken off as "$5". A run of them is drawn as one ordinary space, a
 but any other white space in the run makes it a word boundary. There's no limit on a joined word's
 length, and urgent news waits for all of it.
 
-The font, in parts/font.txt, has ASCII, most Western European letters, and newsroom punctuation. A
-blank headline, a character that the font lacks, or an unknown id makes a call fail and change nothing.
+The font, in parts/font.txt, has ASCII, most Western European and Turkish letters, and newsroom
+punctuation. U+2010, U+2011 and U+2212 are drawn as "-", but listed and compared as typed. Soft hyphens
+(U+00AD) and byte order marks (U+FEFF) are removed wherever they are, before any other tidying.
+
+A blank headline, a character that the font lacks, or an unknown id makes a call fail and change nothing.
 An id is only good for the ribbon that gave it, and another ribbon may take it for one of its own.
 
 ## Hurrying a correction

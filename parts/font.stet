@@ -45,6 +45,9 @@ pub const dark = Glyph { columns: [0; max_width], width: 1 }
 // It's drawn as an ordinary space.
 pub const no_break_space = '\u{a0}'
 
+// The hyphen, the no-break hyphen and the minus sign are all drawn as "-".
+const other_hyphens = ['\u{2010}', '\u{2011}', '\u{2212}']
+
 pub fn glyph(character: Char) -> read Glyph? { letters.get(character) }
 
 fn read_sheet(text: Str) -> Map<Text, Glyph> {
@@ -87,6 +90,10 @@ fn by_character(named: Map<Text, Glyph>) -> Map<Char, Glyph> {
     if name == "space" {
       found[' '] = drawing
       found[no_break_space] = drawing
+    }
+
+    if name == "-" {
+      for hyphen in other_hyphens { found[hyphen] = drawing }
     }
 
     if name.char_list() is [character] { found[character] = drawing }

@@ -108,6 +108,16 @@ n    o    p    q    r   s    t   u    v     w     x     y    z
 #..# .##. .##. .##. .##. .##. .### .### .### .### ...# ...# .##.### .##.### ####. ..#. #.#.
 .... .... .... .... .... .... .... .... .... .... ###. ###. ....... ....... ..... .##. ....
 
+Ÿ     Š     Ž     Ğ     Ş     İ   š    ž    ğ    ş    ı «      »
+.#.#. .#.#. .#.#. .#..# .#### .#. .#.# .#.# #..# .... . ...... ......
+..... ..#.. ..#.. ..##. #.... ... ..#. ..#. .##. .... . ...... ......
+#...# .#### ##### .#### .###. ### .### #### .... .### # ..#..# #..#..
+.#.#. #.... ...#. #.... ....# .#. #... ...# .### ##.. # .#..#. .#..#.
+..#.. .###. ..#.. #..## #...# .#. .##. .##. #..# ..## # #..#.. ..#..#
+..#.. ....# .#... #...# .###. .#. ...# #... .### ###. # .#..#. .#..#.
+..#.. ####. ##### .###. ..#.. ### ###. #### ...# ..#. # ..#..# #..#..
+..... ..... ..... ..... .##.. ... .... .... ###. .##. . ...... ......
+
 space end         break
 ...   ........... .................
 ...   .....#..... ...........#.....

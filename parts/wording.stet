@@ -21,7 +21,7 @@ BadWording is Shown {
 
 // A character that the font lacks is refused, since leaving it out could change what the news says.
 pub fn Wording.new(text: Str) -> Wording fails BadWording {
-  characters = tidy_spaces(unicode.nfc(text))
+  characters = tidy_spaces(unicode.nfc(without_invisibles(text)))
   if characters.is_empty() { fail :blank }
   for character in characters {
     if font.glyph(character) is none { fail :no_glyph(character) }
@@ -29,6 +29,9 @@ pub fn Wording.new(text: Str) -> Wording fails BadWording {
 
   Wording { characters }
 }
+
+// Removes soft hyphens and byte order marks.
+fn without_invisibles(text: Str) -> Text { text.replace("\u{ad}", "").replace("\u{feff}", "") }
 
 // Trims the ends, and turns each other run of white space into one space. That's a no-break space
 // if the run has nothing else.

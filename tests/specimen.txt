@@ -128,6 +128,26 @@ nopqrstuvwxyz
 #...#.#..#.......#.....#......#..####..##.###......######..##.###.....#.#..
 ................##....##...................................................
 
+«Ÿ Šš Žž Ğğ Şş İı»
+........#.#.......#.#...#.#......#.#...#.#......#..#.#..#......####...........#...........
+...................#.....#........#.....#........##...##......#...........................
+..#..#.#...#......####..###.....#####.####......####...........###...###.....###.#.#..#...
+.#..#...#.#......#.....#...........#.....#.....#......###.........#.##........#..#..#..#..
+#..#.....#........###...##........#....##......#..##.#..#.....#...#...##......#..#...#..#.
+.#..#....#...........#....#......#....#........#...#..###......###..###.......#..#..#..#..
+..#..#...#.......####..###......#####.####......###.....#.......#.....#......###.#.#..#...
+.....................................................###.......##....##...................
+
+‐ ‑ −
+....................
+....................
+....................
+###.....###.....###.
+....................
+....................
+....................
+....................
+
 L L
 #........#....
 #........#....
