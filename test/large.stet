@@ -89,6 +89,37 @@ fn busy_timetable() {
   confirm(sign.headlines() == [] and sign.held() == [], "none is left")
 }
 
+// Every showing is corrected, until all the headlines have become routine. They expire halfway
+// through the next lap. A showing takes 24 columns if it's broken off, and 23 if it's whole.
+fn busy_scoreboard() {
+  var sign = Ribbon(1, 8), frame = sign.next_frame()
+  expiry = 2 + 400_000 * 24 + 50_000 * 23
+  ids = List.filled_by(100_000, _ => sign.submit_scheduled("i 0", Schedule { expiry }, :urgent))
+  for lap in 1..=4 {
+    confirm(sign.headlines().all(headline => headline.priority is :urgent), "all are still urgent")
+    for id in ids {
+      while sign.on_air() is none { sign.next_frame_into(edit frame) }
+      confirm(sign.on_air() == id, "they take turns")
+      sign.correct(id, "i {lap}")
+      while sign.on_air() == id { sign.next_frame_into(edit frame) }
+    }
+  }
+
+  confirm(sign.headlines().all(headline => headline.priority is :routine), "none is still urgent")
+  while sign.frames_begun() < expiry + 100 { sign.next_frame_into(edit frame) }
+  unseen = sign.take_reports().filter(report => report.has_unseen_correction)
+  confirm(unseen.map(report => report.id) == ids[50_000..], "the later half went unseen")
+}
+
+fn long_wire_copy() {
+  var sign = Ribbon(1, 8)
+  sign.submit("\u{feff}«Erdo\u{ad}ğan»\u{2011}".repeat(500_000))
+  confirm(
+    sign.headlines()[0].text == "«Erdoğan»\u{2011}".repeat(500_000),
+    "10 MB of copy is tidied",
+  )
+}
+
 fn main() {
   long_headline()
   long_joined_word()
@@ -96,4 +127,6 @@ fn main() {
   busy_newsroom()
   busy_rush()
   busy_timetable()
+  busy_scoreboard()
+  long_wire_copy()
 }
