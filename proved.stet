@@ -312,11 +312,14 @@ pub fn make_while_urgent(edit sign: Ribbon, call: Call, id: HeadlineId) {
 
   // It stays urgent until it has gone out whole and uncorrected, has left by its schedule, or is
   // corrected on air after three fresh starts.
-  claim sign.list().is_urgent(id)
-    or (call.runs_clock() and not sign.plan().knows(id))
-    or (before.on_air() == id and before.list().is_shown() and sign.on_air() is none)
-    or (sign.list().has_ended_corrected(id, before.list())
-      and before.list().urgent_restarts_of(id) >= 3)
+  claim if sign.list().is_urgent(id) {
+    sign.list().has_stayed_urgent(id, before.list())
+  } else {
+    (call.runs_clock() and not sign.plan().knows(id))
+      or (before.on_air() == id and before.list().is_shown() and sign.on_air() is none)
+      or (sign.list().has_ended_corrected(id, before.list())
+        and before.list().urgent_restarts_of(id) >= 3)
+  }
 
   // Until then no routine headline starts a word, so none takes a turn.
   claim if call.runs_clock()
@@ -332,6 +335,11 @@ pub fn make_while_urgent(edit sign: Ribbon, call: Call, id: HeadlineId) {
     advance(edit sign, call)
     spec due = sign.settled_list()
     proof if sign.plan().knows(id) {
+      // It wasn't held, so it isn't now.
+      prove before.plan().standing_of(id) is some(standing)
+        and not is_embargoed(standing, before.frames_begun())
+        and sign.settled_plan().standing_of(id) == standing
+        and sign.plan().standing_of(id)?.schedule == standing.schedule
       prove due.has_kept_turns_of(was) and due.has(id) and sign.list().has(id)
       prove due.is_urgent(id)
       if is_glyph_due(before) {
@@ -361,7 +369,7 @@ pub fn stay_urgent(edit sign: Ribbon, id: HeadlineId, calls: [Call]) -> ProofOnl
 
   spec var showings = 0
   for call in calls {
-    invariant sign.list().is_urgent(id)
+    invariant sign.list().is_urgent(id) and showings <= min(sign.list().urgent_restarts_of(id), 3)
 
     if call == :withdraw(id) { break }
     spec before = sign
@@ -528,7 +536,26 @@ pub fn make_while_held(edit sign: Ribbon, call: Call, id: HeadlineId) {
         and frame <= sign.frames_begun())
   }
 
-  perform(edit sign, call)
+  spec was = sign.plan().standing_of(id)
+  prove was is some(standing) and is_embargoed(standing, sign.frames_begun())
+  if call is :pulse | :scan_row | :next_frame {
+    advance(edit sign, call)
+  } else {
+    perform(edit sign, call)
+    prove sign.frames_begun() == (old sign).frames_begun()
+    prove if sign.plan().standing_of(id) is some(standing) {
+      was == standing
+        or (call is :reschedule(named, given)
+          and named == id
+          and standing.schedule == given
+          and given.embargo is not none)
+    }
+  }
+
+  prove if sign.list().has(id) {
+    sign.plan().standing_of(id) is some(standing)
+      and not is_embargoed(standing, sign.frames_begun())
+  }
 }
 
 // Makes any calls that don't withdraw this headline, and counts the reports on it that are handed

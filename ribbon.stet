@@ -130,6 +130,9 @@ pub fn Ribbon.correct(edit self, id: HeadlineId, text: Str) fails UnknownHeadlin
     fails and identical(self, old self)
   }
 
+  // It never breaks off another headline's showing.
+  claim if (old @list()).is_current() and @on_air() != id { @list().is_current() }
+
   // It keeps its schedule, and its tally unless the wording has changed.
   claim @scheduler.standing_of(id)?.schedule == (old @scheduler).standing_of(id)?.schedule
   claim if Wording(text) returns words

@@ -450,6 +450,7 @@ pub spec fn Playlist.has_played(self, piece: Piece, before: Playlist) -> Bool {
   // A headline goes to the back, and loses its urgency, when its latest wording has gone out whole.
   // It also goes there if it needs a fresh start, and has none left.
   is_next
+    and @has_counted_urgent_restarts(before)
     and if @showing is none and before.has_corrected_urgent_on_air() {
       if before.has_spent_urgent_restarts() {
         @has_sent_to_back(before.place_on_air(), before)
@@ -467,6 +468,24 @@ pub spec fn Playlist.has_played(self, piece: Piece, before: Playlist) -> Bool {
     } else {
       @has_order_of(before) and @has_restarted == before.has_restarted
     }
+}
+
+// An urgent headline's count rises just when a showing of it ends with its wording corrected.
+spec fn Playlist.has_counted_urgent_restarts(self, before: Playlist) -> Bool {
+  if before.on_air() is some(id) and @showing is none {
+    @has_other_urgent_restarts_of(id, before)
+      and (not @is_urgent(id)
+        or @urgent_restarts_of(id)
+          == before.urgent_restarts_of(id) + Int(before.has_corrected_urgent_on_air()))
+  } else {
+    identical(@urgent_restarts, before.urgent_restarts)
+  }
+}
+
+spec fn Playlist.has_other_urgent_restarts_of(self, id: HeadlineId, before: Playlist) -> Bool {
+  every other: HeadlineId {
+    other == id or @urgent_restarts_of(other) == before.urgent_restarts_of(other)
+  }
 }
 
 // A showing starts with the first character of the headline at the head.
@@ -536,13 +555,16 @@ pub spec fn Playlist.has_joined(
     and @urgent_count == before.urgent_count + Int(priority is :urgent)
     and identical(@showing, before.showing)
     and @has_restarted == before.has_restarted
+    and @urgent_restarts_of(id) == 0
 }
 
 // Whether this headline has become the last of the urgent ones, if it was a routine one. Otherwise
 // nothing has changed.
 pub spec fn Playlist.has_rushed(self, id: HeadlineId, before: Playlist) -> Bool {
   if before.rank(id) >= 0 {
-    @has_sent_behind_urgent(before.place(id), before) and @has_showing_of(before)
+    @has_sent_behind_urgent(before.place(id), before)
+      and @has_showing_of(before)
+      and identical(@urgent_restarts, before.urgent_restarts)
   } else {
     identical(self, before)
   }
@@ -553,6 +575,7 @@ pub spec fn Playlist.has_stood_still(self, before: Playlist) -> Bool {
   identical(@order, before.order)
     and @urgent_count == before.urgent_count
     and @has_restarted == before.has_restarted
+    and identical(@urgent_restarts, before.urgent_restarts)
     and @has_showing_of(before)
 }
 
@@ -563,6 +586,7 @@ pub spec fn Playlist.has_removed(self, id: HeadlineId, before: Playlist) -> Bool
       identical(@entries(), before.entries().without(i))
         and @urgent_count == before.urgent_count - Int(i < before.urgent_count)
         and @has_restarted == (before.has_restarted and i != before.urgent_count)
+        and @has_other_urgent_restarts_of(id, before)
     }
   }
 }
@@ -582,9 +606,11 @@ pub spec fn Playlist.place_on_air(self) -> Int {
   if @on_air() is some(id) { @place(id) } else { -1 }
 }
 
-// Whether every headline has the same place and priority in both.
+// Whether every headline has the same place, priority and count of urgent fresh starts in both.
 pub spec fn Playlist.has_places_of(self, other: Playlist) -> Bool {
-  @urgent_count == other.urgent_count and every id: HeadlineId { @place(id) == other.place(id) }
+  @urgent_count == other.urgent_count
+    and identical(@urgent_restarts, other.urgent_restarts)
+    and every id: HeadlineId { @place(id) == other.place(id) }
 }
 
 // Whether the showing is as it was, and other headlines have only come or gone.
@@ -605,6 +631,7 @@ spec fn Playlist.has_kept_turn(self, id: HeadlineId, before: Playlist) -> Bool {
     and (now < @urgent_count) == (was < before.urgent_count)
     and (now >= @urgent_count or now <= was)
     and (@restarted() == id) == (before.restarted() == id)
+    and @urgent_restarts_of(id) == before.urgent_restarts_of(id)
     and every other: HeadlineId {
       if @is_ahead(other, id) { before.is_ahead(other, id) }
     }
@@ -707,6 +734,8 @@ pub spec fn Playlist.restarted(self) -> HeadlineId? {
 
 // How many fresh starts this headline has had since it became urgent.
 pub spec fn Playlist.urgent_restarts_of(self, id: HeadlineId) -> Int {
+  claim result >= 0 and (result == 0 or @is_urgent(id))
+
   @urgent_restarts.get(id) else 0
 }
 
@@ -868,6 +897,17 @@ pub spec fn Playlist.has_ended_corrected(self, id: HeadlineId, before: Playlist)
   before.on_air() == id and before.has(id) and not before.is_current() and @on_air() is none
 }
 
+// Whether this headline is still urgent, and has used one of its three fresh starts just if a
+// corrected showing of it has ended.
+pub spec fn Playlist.has_stayed_urgent(self, id: HeadlineId, before: Playlist) -> Bool {
+  @is_urgent(id)
+    and if @has_ended_corrected(id, before) {
+      @urgent_restarts_of(id) == before.urgent_restarts_of(id) + 1 and @urgent_restarts_of(id) <= 3
+    } else {
+      @urgent_restarts_of(id) == before.urgent_restarts_of(id)
+    }
+}
+
 // Whether this headline is urgent, isn't on air, and has at most this many showings to start first.
 pub spec fn Playlist.is_due_within(self, id: HeadlineId, turns: Int) -> Bool {
   @is_urgent(id) and @on_air() != id and @place(id) - Int(@on_air() == @order[0].id) <= turns
@@ -918,7 +958,7 @@ pub proof fn rushing_keeps_turns(
   other: HeadlineId,
 ) {
   require after.has_rushed(rushed, before)
-  claim if before.is_urgent(id) { after.is_urgent(id) }
+  claim if before.is_urgent(id) { after.has_stayed_urgent(id, before) }
   claim every turns: Int {
     if before.is_due_within(id, turns) { after.is_due_within(id, turns) }
   }
@@ -934,21 +974,28 @@ pub proof fn rushing_keeps_turns(
 
 pub proof fn editing_keeps_urgent(before: Playlist, after: Playlist, id: HeadlineId) {
   require before.is_urgent(id) and after.is_edit_of(before) and after.has(id)
-  claim after.is_urgent(id)
+  claim after.has_stayed_urgent(id, before)
 }
 
 // Only going out whole and uncorrected, or a fourth corrected showing, ends a headline's urgency,
 // unless it leaves.
 pub proof fn playing_keeps_urgent(before: Playlist, after: Playlist, id: HeadlineId) {
   require before.is_urgent(id) and after.has_moved_on_from(before) and after.has(id)
-  claim after.is_urgent(id)
-    or (before.on_air() == id and before.is_shown() and after.on_air() is none)
-    or (after.has_ended_corrected(id, before) and before.urgent_restarts_of(id) >= 3)
+  claim if after.is_urgent(id) {
+    after.has_stayed_urgent(id, before)
+  } else {
+    (before.on_air() == id and before.is_shown() and after.on_air() is none)
+      or (after.has_ended_corrected(id, before) and before.urgent_restarts_of(id) >= 3)
+  }
 
   // It can't have left, or it would have been listed twice.
   if after.has_removed(id, before) {
     now = after.place(id)
     prove before.order[now + Int(now >= before.place(id))].id == id
+  }
+
+  if after.has_sent_to_back(before.place(id), before) {
+    prove after.order[after.order.size - 1].id == id and not after.is_urgent(id)
   }
 }
 
@@ -960,6 +1007,7 @@ pub proof fn playing_keeps_due(before: Playlist, after: Playlist, id: HeadlineId
   at = before.place_on_air()
   if after.on_air() is none
       and before.has_corrected_urgent_on_air()
+      and not before.has_spent_urgent_restarts()
       and after.order.size == before.order.size {
     places_after_sending(before, after, at, id)
   }
@@ -1054,7 +1102,7 @@ pub proof fn playing_keeps_in_line(
     }
   } else if after.has_order_of(before) {
     prove after.rank(id) == before.rank(id) and after.rank(other) == before.rank(other)
-  } else if before.has_corrected_urgent_on_air() {
+  } else if before.has_corrected_urgent_on_air() and not before.has_spent_urgent_restarts() {
     places_after_sending(before, after, before.place_on_air(), id)
   } else if 0 <= before.place_on_air() < before.urgent_count {
     prove if after.is_routine_ahead(other, id) {
