@@ -792,8 +792,6 @@ pub proof fn kept_turns_keep_current(before: Playlist, after: Playlist) {
   require after.has_kept_turns_of(before) and before.is_current()
   require before.on_air() is some(id) and after.has(id)
   claim after.is_current()
-
-  if before.on_air() is some(id) { prove after.has_kept_turn(id, before) }
 }
 
 // A showing starts current, and playing keeps it so. Only urgent news can then stop it short.
@@ -941,8 +939,9 @@ pub proof fn editing_keeps_due(before: Playlist, after: Playlist, id: HeadlineId
   if after.has_places_of(before) {
     prove after.place(before.order[0].id) == 0
   } else if before.on_air() is some(shown) and before.has(shown) and not after.has(shown) {
-    // The one on air was withdrawn, so those behind it have moved up.
     now = before.place(id) - Int(before.place(shown) < before.place(id))
+
+    // The one on air was withdrawn, so those behind it have moved up.
     prove 0 <= now < after.urgent_count and after.order[now].id == id
   } else {
     kept_turns_keep_due(before, after, id, turns)
