@@ -12,7 +12,7 @@ import ../parts/font
 data Story {
   id: HeadlineId,
   text: Text,
-  corrected_showings: Int = 0,
+  spoiled_showings: Int = 0,
   schedule: Schedule = Schedule {},
   tally: Int = 0,
   submitted_as: Priority = :routine,
@@ -102,7 +102,7 @@ fn Desk.rush(edit self, id: HeadlineId) {
   }
 
   story = @routine.remove(at)
-  @urgent.push(Story { ..story, corrected_showings: 0 })
+  @urgent.push(Story { ..story, spoiled_showings: 0 })
 }
 
 fn Desk.withdraw(edit self, id: HeadlineId) {
@@ -122,18 +122,18 @@ fn Desk.headlines(self) -> List<Headline> {
 fn Desk.go_off_air(edit self) {
   is_spoiled = @is_outdated or not @words_left.is_empty()
   if is_spoiled and @routine.find_where(story => @on_air == story.id) is some(at) {
-    @routine[at].corrected_showings += 1
-    if @routine[at].corrected_showings == 2 {
+    @routine[at].spoiled_showings += 1
+    if @routine[at].spoiled_showings == 2 {
       story = @routine.remove(at)
-      @routine.push(Story { ..story, corrected_showings: 0 })
+      @routine.push(Story { ..story, spoiled_showings: 0 })
     }
   }
 
   if @is_outdated and @urgent.find_where(story => @on_air == story.id) is some(at) {
     var story = @urgent.remove(at)
-    story.corrected_showings += 1
-    if story.corrected_showings == 4 {
-      @routine.push(Story { ..story, corrected_showings: 0 })
+    story.spoiled_showings += 1
+    if story.spoiled_showings == 4 {
+      @routine.push(Story { ..story, spoiled_showings: 0 })
     } else {
       @urgent.push(story)
     }
@@ -183,7 +183,7 @@ fn Desk.next_glyphs(edit self) -> List<font.Glyph> {
     if not @is_outdated {
       at = @urgent.find_where(story => @on_air == story.id)
       story = if at is some(place) { @urgent.remove(place) } else { @routine.remove(0) }
-      @routine.push(Story { ..story, corrected_showings: 0, tally: story.tally + 1 })
+      @routine.push(Story { ..story, spoiled_showings: 0, tally: story.tally + 1 })
     }
 
     @go_off_air()
