@@ -163,18 +163,19 @@ About the headlines:
   wording, schedule or tally, and nothing on the sign. A held headline becomes urgent, and stays held.
   It fails just when the id is unknown, and then changes nothing.
 - An urgent headline in the running order, rushed or not, stays urgent until it has gone out whole and
-  uncorrected, or has left. Until then no routine headline starts a word.
+  uncorrected, has had a fourth corrected showing, or has left. Until then no routine headline starts a
+  word. It's never still urgent when that fourth showing has ended.
 - Only the first headline in the running order can start a word, and only in its latest wording.
 - A headline is broken off only between words, and only if it's been corrected or withdrawn, or urgent
   news is waiting ahead of it. Every showing starts from the first character.
 - A headline that's broken off, or corrected in its last word, keeps its place, with three exceptions. An
-  expired one leaves. An urgent one that was corrected goes behind the other urgent ones. A routine one
-  goes to the back the second time in a turn that a showing ends with its wording corrected.
+  expired one leaves. An urgent one that was corrected goes behind the other urgent ones, or the fourth
+  time, to the back as a routine one. A routine one goes to the back the second time in a turn.
 - Before a waiting urgent headline comes on air, no more showings start than there are headlines ahead
   of it, however often they're corrected. It also waits for any showing that's under way to stop.
-- Before a waiting routine headline comes on air, each routine one ahead of it gets at most two showings,
-  and those behind it get none. Showings that are broken off only for urgent news aren't counted. There's
-  no limit on its wait for urgent news, which includes rushed headlines.
+- Before a waiting routine headline comes on air, each routine one ahead of it gets at most two routine
+  showings, whatever ends them, and those behind it get none. There's no limit on its wait for urgent
+  news, which includes rushed headlines.
 - Each glyph comes onto the sign whole and in order. Whatever edits come during a showing, its columns
   spell the start of one wording, and all of it if it ends with an end mark.
 
@@ -182,6 +183,8 @@ About schedules:
 - The count of frames rises by one with each frame's first pulse, and at no other time.
 - No headline is on air before its embargo begins. No showing starts once its expiry has begun or its
   run is complete.
+- A held headline is released only by an embargo that has begun: the one that it had, or one that
+  rescheduling gives it.
 - No expiry or run breaks a showing off, and nor does rescheduling, unless it releases urgent news.
 - Off air, a headline is in the running order just while its schedule allows a showing. The clock
   removes one only if it has expired or completed its run.
@@ -214,14 +217,16 @@ only get a headline on air, and don't promise that it goes out whole. These are 
 - That no call panics because the package has lost track of a headline, as it releases, expires, counts
   or lists one. That's checked at run time, and the proofs say nothing about a call that panics.
 - Which texts are accepted, and how they're tidied: which runs of white space are word boundaries and
-  which join two words, and that no word is changed (parts/wording.tests). It's proved only that the font
-  can draw every text that's accepted, and that a headline is broken off only after an ordinary space in
-  its tidied text, so never at a U+00A0 that `headlines` lists.
+  which join two words, and that a word loses nothing but soft hyphens and byte order marks
+  (parts/wording.tests). It's proved only that the font can draw every text that's accepted, and that a
+  headline is broken off only after an ordinary space in its tidied text, so never at a U+00A0 that
+  `headlines` lists.
 - That each glyph looks like its character. tests/specimen.txt shows them all, and was proofread by eye.
 - That a held headline is released in its latest wording, and as an urgent one just if it was submitted
   as urgent or rushed.
 - What `held` lists, and the order among headlines that are released together.
-- What each report says, apart from its id, and the order of the reports.
+- What each report says apart from its id, including whether a correction went unseen, and the order of
+  the reports.
 - Which failure a refused call gives, its message, and `==` on frames.
 
 The whole package is also compared with a plain sign that moves every dot on every pulse

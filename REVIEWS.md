@@ -1,5 +1,8 @@
 # Reviews
 
+The owner has settled every question below, so none is open. Each review describes the package as it was
+then, and README.md and NOTES.md say what holds today.
+
 ## 2027-01-08, at fd951c8 (after rushing was added)
 No bug was found.
 
@@ -17,7 +20,9 @@ All of it went through a separate project that added the package as README.md sa
   releasing 100,000 urgent ones ahead of them held one frame for 10 s. README.md warns of these costs.
 - README.md's two programs, which print what it shows, the demo's stills and the benchmark.
 
-### For the owner to decide
+### Put to the owner
+The owner had 1, 2 and 5 mended, and kept 3 and 4 as built.
+
 Each of these follows the written rules, but could hurt a user. The worst is first. ◆ is the end mark,
 / is the break mark, and the sign moves every frame.
 
@@ -66,7 +71,9 @@ Apart from the demo, all of it went through a separate project that added the pa
   correction, which is right.
 - The demo's `--live` in a real terminal of 76 columns, at the top and the bottom, and stopped by Ctrl-C.
 
-### For the owner to decide
+### Put to the owner
+The owner had 1, 2 and the missing "Ÿ" mended, and kept 3 as built.
+
 These are besides the five above. Each follows the written rules, but could hurt a user. The worst is
 first, and the marks and speed are as above.
 
