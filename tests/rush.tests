@@ -1,7 +1,7 @@
 // Checks rushing by what the sign reads. ◆ is an end mark, and / is a break mark.
 
 import ribbon { Headline, Priority, Report, Ribbon, Schedule, Standing, UnknownHeadline }
-import ./street { columns_of, expect_next }
+import ./helpers { columns_of, expect_next }
 
 test "a rushed headline cuts in, and then joins the back as a routine one" {
   var sign = Ribbon(1, 8)
@@ -220,7 +220,7 @@ test "a rush doesn't rescue an expired headline on air" {
 test "a held headline that's rushed waits for its embargo, and then cuts in" {
   var sign = Ribbon(1, 8)
   sign.submit("A B C")
-  schedule = Schedule { embargo: columns_of('A').size + columns_of(' ').size + 2 }
+  schedule = Schedule { embargo: columns_of("A ").size + 2 }
   id = sign.submit_scheduled("X", schedule, each(Priority.all))
   sign.rush(id)
   expect sign.held() == [Headline { id, text: "X", priority: :urgent }]

@@ -3,7 +3,9 @@
 import ribbon {
   BadSchedule, Headline, HeadlineId, Priority, Report, Ribbon, Schedule, Standing, UnknownHeadline,
 }
-import ./street { columns_of, expect_next }
+import ./helpers { expect_dark, expect_next, expect_rest, run_frames }
+
+fn texts(headlines: [Headline]) -> List<Text> { headlines.map(headline => headline.text) }
 
 test "a tally counts the showings of the latest wording that went out whole" {
   var sign = Ribbon(1, 8)
@@ -64,18 +66,6 @@ test "an expired headline leaves at once, unless it's on air" {
 
   expect sign.take_reports() == []
   for id in [a, x] { expect sign.correct(id, "Z") fails UnknownHeadline { .. } }
-}
-
-// Does what `expect_next` does, for a text whose first few columns have already come in.
-fn expect_rest(edit sign: Ribbon, text: Str) {
-  columns = text.char_list().flat_map(character => columns_of(character))
-  for column in columns[sign.frames_begun()..] {
-    expect sign.next_frame().column(sign.width() - 1) == column
-  }
-}
-
-fn run_frames(edit sign: Ribbon, count: Int) {
-  for _ in 0..count { _ = sign.next_frame() }
 }
 
 test "an expired headline that's broken off doesn't restart" {
@@ -149,12 +139,6 @@ test "a headline that has both expired and completed its run is finished" {
   id = sign.submit_scheduled("A", Schedule { expiry: 2, run: 1 })
   expect_next(edit sign, "A◆")
   expect sign.take_reports() == [Report { id, text: "A", tally: 1, reason: :finished }]
-}
-
-fn texts(headlines: [Headline]) -> List<Text> { headlines.map(headline => headline.text) }
-
-fn expect_dark(edit sign: Ribbon, frames: Int) {
-  for _ in 0..frames { expect sign.next_frame().column(sign.width() - 1) == 0 }
 }
 
 test "a headline is released by the first pulse of its embargo frame" {

@@ -3,22 +3,11 @@
 
 import random
 import ribbon { Ribbon, Schedule }
-import ../parts/font
-
-// These tests write ◆ for an end mark, and / for a break mark.
-pub fn columns_of(character: Char) -> List<u8> {
-  glyph = match character {
-    '◆' => font.end_mark
-    '/' => font.break_mark
-    else => font.glyph(character) else panic("the font has it")
-  }
-
-  List.filled_by(glyph.width, x => glyph.column(x))
-}
+import ./helpers { columns_of, expect_next }
 
 // Reads columns back as text. It skips the last few, where a glyph may be cut off.
 fn read_columns(columns: [u8]) -> Text {
-  known = "◆/0123456789 ".char_list().map(character => (character, columns_of(character)))
+  known = "◆/0123456789 ".char_list().map(character => (character, columns_of("{character}")))
   var text = "", at = 0
   while at < columns.size - 20 {
     (character, shape) = known.first_where(((_, drawn)) => columns[at..].starts_with(drawn))
@@ -29,6 +18,20 @@ fn read_columns(columns: [u8]) -> Text {
 
   text
 }
+
+// Each wording is one number three times over, so a splice or a broken word would stand out.
+fn wording(number: Int) -> Text { "{number} {number} {number}" }
+
+table Gap    | typed: Str               | joins: Bool {
+  space      | " "                      | false
+  no_break   | "\u{a0}"                 | true
+  figure     | "\u{2007}"               | true
+  narrow     | "\u{202f}"               | true
+  all_three  | "\u{202f}\u{a0}\u{2007}" | true
+  with_a_tab | "\u{a0}\t\u{202f}"       | false
+}
+
+type Interruption = urgent_news | correction | withdrawal
 
 test "each column crosses each seam exactly once, whatever the newsroom does" {
   panel_width = each(1, 5, 8, 64)
@@ -50,9 +53,6 @@ test "each column crosses each seam exactly once, whatever the newsroom does" {
     expect seen[seam - 1] == [0] + seen[seam][..599]
   }
 }
-
-// Each wording is one number three times over, so a splice or a broken word would stand out.
-fn wording(number: Int) -> Text { "{number} {number} {number}" }
 
 test "a reader sees only whole words of one wording, and never one that's out of date" {
   var sign = Ribbon(2, 2), rng = random.new(each(0..4)), columns = List<u8>()
@@ -83,7 +83,7 @@ test "a reader sees only whole words of one wording, and never one that's out of
   for character in text.chars {
     if showing.is_empty() or showing.ends_with(" ") { word_start = at }
     showing.push_char(character)
-    at += columns_of(character).size
+    at += columns_of("{character}").size
     if character is '0'..='9' { continue }
 
     number = showing.first_bytes(3).to_int() else panic("a showing starts with its number")
@@ -92,13 +92,6 @@ test "a reader sees only whole words of one wording, and never one that's out of
     expect ["{number} /", "{number} {number} /", "{wording(number)}◆"].has(showing)
     showing = ""
   }
-}
-
-// Runs the sign for as long as this text takes to come in, and checks that it did. The playlist
-// hasn't been asked for more, so an edit that follows comes during the last character.
-pub fn expect_next(edit sign: Ribbon, text: Str) {
-  columns = text.char_list().flat_map(character => columns_of(character))
-  expect List.filled_by(columns.size, _ => sign.next_frame().column(sign.width() - 1)) == columns
 }
 
 test "a live score doesn't keep another headline off the sign" {
@@ -110,7 +103,7 @@ test "a live score doesn't keep another headline off the sign" {
     if n % 40 == 0 { sign.correct(score, "Votes counted so far {n}") }
   }
 
-  expect columns.contains("Rain by noon◆".char_list().flat_map(character => columns_of(character)))
+  expect columns.contains(columns_of("Rain by noon◆"))
 }
 
 test "a routine headline gets one fresh start in each turn" {
@@ -197,17 +190,6 @@ test "urgent news doesn't split a figure that's typed with a no-break space" {
   sign.submit("FIRE", :urgent)
   expect_next(edit sign, "5 billion /FIRE◆Fine of $5 billion upheld◆")
 }
-
-table Gap    | typed: Str               | joins: Bool {
-  space      | " "                      | false
-  no_break   | "\u{a0}"                 | true
-  figure     | "\u{2007}"               | true
-  narrow     | "\u{202f}"               | true
-  all_three  | "\u{202f}\u{a0}\u{2007}" | true
-  with_a_tab | "\u{a0}\t\u{202f}"       | false
-}
-
-type Interruption = urgent_news | correction | withdrawal
 
 test "whatever stops a headline, and whenever, it runs on to the first gap that doesn't join" (
   gaps: [Gap; 4],
