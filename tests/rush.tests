@@ -1,4 +1,5 @@
-// Checks rushing by what the sign reads. ◆ is an end mark, and / is a break mark.
+// Checks rushing by what the sign reads. ◆ is an end mark, and / is a break mark. What a rush does
+// to a headline's fresh starts is in fresh_starts.tests.
 
 import ribbon { Headline, Priority, Report, Ribbon, Schedule, Standing, UnknownHeadline }
 import ./helpers { columns_of, expect_next }
@@ -75,85 +76,6 @@ test "a rushed headline keeps its id, its schedule and its tally" {
   expect sign.standing(id) == Standing { schedule, tally: 1 }
   expect_next(edit sign, " /A◆B C◆Y◆B C◆")
   expect sign.take_reports() == [Report { id, text: "A", tally: 2, reason: :finished }]
-}
-
-test "a rushed headline starts again when it's corrected, though it's had its fresh start" {
-  var sign = Ribbon(1, 8)
-  id = sign.submit("A B 1")
-  sign.submit("Y")
-  expect_next(edit sign, "A")
-  sign.correct(id, "A B 2")
-  expect_next(edit sign, " /A")
-  sign.correct(id, "A B C")
-  sign.rush(id)
-  expect_next(edit sign, " /A B C◆Y◆A B C◆")
-}
-
-test "a live score that's rushed once doesn't hold the sign" {
-  var sign = Ribbon(1, 8)
-  score = sign.submit("Votes counted so far 0")
-  rain = sign.submit("Rain by noon")
-  sign.rush(score)
-  for n in 1..=12_000 {
-    _ = sign.next_frame()
-    if n % 40 == 0 { sign.correct(score, "Votes counted so far {n / 40}") }
-  }
-
-  expect sign.standing(rain).tally == 59
-}
-
-test "an urgent headline gets three fresh starts, and only a later rush gives it more" {
-  var sign = Ribbon(1, 8)
-  sign.submit("B")
-  sign.submit("C")
-  id = sign.submit("U 1", :urgent)
-  for n in 2..=5 {
-    expect_next(edit sign, "U")
-    sign.correct(id, "U {n}")
-    sign.rush(id)
-    expect_next(edit sign, " /")
-  }
-
-  expect_next(edit sign, "B")
-  expect sign.headlines().last() == Headline { id, text: "U 5", priority: :routine }
-  sign.rush(id)
-  expect_next(edit sign, "◆U")
-  sign.correct(id, "U 6")
-  expect_next(edit sign, " /U 6◆C◆B◆U 6◆")
-}
-
-test "a showing that's rushed and overtaken uses a fresh start only if it's corrected" {
-  var sign = Ribbon(1, 8)
-  id = sign.submit("U 0")
-  sign.submit("B")
-  expect_next(edit sign, "U")
-  is_corrected = each(false, true)
-  if is_corrected { sign.correct(id, "U 1") }
-  sign.submit_scheduled("X", Schedule { run: 1 }, :urgent)
-  sign.rush(id)
-  expect_next(edit sign, " /X◆")
-  for n in 2..=4 {
-    expect_next(edit sign, "U")
-    sign.correct(id, "U {n}")
-    expect_next(edit sign, " /")
-  }
-
-  expect_next(edit sign, if is_corrected { "B◆U 4◆" } else { "U 4◆B◆" })
-}
-
-test "an urgent headline's count outlasts a crowd of expiries, and rises once in each showing" {
-  var sign = Ribbon(1, 8)
-  sign.submit("B")
-  for _ in 0..30 { sign.submit_scheduled("X", Schedule { expiry: 30 }) }
-  id = sign.submit("1", :urgent)
-  for n in 1..=4 {
-    expect_next(edit sign, "{n}")
-    sign.correct(id, "0")
-    sign.correct(id, "{n + 1}")
-    expect_next(edit sign, "◆")
-  }
-
-  expect_next(edit sign, "B◆5◆B◆")
 }
 
 test "a withdrawn headline can't be rushed, though it's still on air" {

@@ -1,8 +1,8 @@
 // Checks what a reader in the street sees. These tests look only at frames, and have no model of
-// the running order.
+// the running order. ◆ is an end mark, and / is a break mark.
 
 import random
-import ribbon { Ribbon, Schedule }
+import ribbon { Ribbon }
 import ./helpers { columns_of, expect_next }
 
 // Reads columns back as text. It skips the last few, where a glyph may be cut off.
@@ -92,95 +92,6 @@ test "a reader sees only whole words of one wording, and never one that's out of
     expect ["{number} /", "{number} {number} /", "{wording(number)}◆"].has(showing)
     showing = ""
   }
-}
-
-test "a live score doesn't keep another headline off the sign" {
-  var sign = Ribbon(1, 8), columns = List<u8>()
-  score = sign.submit("Votes counted so far 0")
-  sign.submit("Rain by noon")
-  for n in 1..=12_000 {
-    columns.push(sign.next_frame().column(7))
-    if n % 40 == 0 { sign.correct(score, "Votes counted so far {n}") }
-  }
-
-  expect columns.contains(columns_of("Rain by noon◆"))
-}
-
-test "a routine headline gets one fresh start in each turn" {
-  var sign = Ribbon(1, 8)
-  id = sign.submit("A 1")
-  sign.submit("B")
-  sign.submit("C")
-  expect_next(edit sign, "A")
-  sign.correct(id, "A 2")
-  expect_next(edit sign, " /A")
-  sign.correct(id, "A 3")
-  expect_next(edit sign, " /B◆C◆A")
-  sign.correct(id, "A 4")
-  expect_next(edit sign, " /A 4◆B◆C◆")
-}
-
-test "corrections in the last word count too, and several in one showing count once" {
-  var sign = Ribbon(1, 8)
-  id = sign.submit("1")
-  sign.submit("B")
-  expect_next(edit sign, "1")
-  sign.correct(id, "2")
-  sign.correct(id, "3")
-  expect_next(edit sign, "◆3")
-  sign.correct(id, "4")
-  expect_next(edit sign, "◆B◆4◆B◆")
-}
-
-test "frequent urgent news doesn't stop the running order" {
-  var sign = Ribbon(1, 8)
-  bank = sign.submit("Central bank holds rates at 4.25% as inflation cools")
-  rain = sign.submit("Rain by noon")
-  for n in 1..=12_000 {
-    _ = sign.next_frame()
-    if n % 200 == 0 { sign.submit_scheduled("Goal", Schedule { run: 1 }, :urgent) }
-  }
-
-  expect sign.standing(rain).tally == 29 and sign.standing(bank).tally == 0
-}
-
-test "a routine headline that's interrupted twice in a turn goes to the back" {
-  var sign = Ribbon(1, 8)
-  sign.submit("A B")
-  sign.submit("C")
-  expect_next(edit sign, "A")
-  sign.submit("X", :urgent)
-  expect_next(edit sign, " /X◆A")
-  sign.submit("Y", :urgent)
-  expect_next(edit sign, " /Y◆C◆X◆A B◆Y◆C◆")
-}
-
-test "a showing that's broken off for urgent news counts just as a corrected one does" {
-  var sign = Ribbon(1, 8)
-  id = sign.submit("A 1")
-  sign.submit("B")
-  expect_next(edit sign, "A")
-  sign.submit("X", :urgent)
-  expect_next(edit sign, " /X◆A")
-  sign.correct(id, "A 2")
-  expect_next(edit sign, " /B◆X◆A")
-  sign.submit("Y", :urgent)
-  expect_next(edit sign, " /Y◆A")
-  sign.correct(id, "A 3")
-  expect_next(edit sign, " /B◆X◆Y◆A 3◆B◆")
-}
-
-test "an urgent headline starts again after each of three corrected showings" {
-  var sign = Ribbon(1, 8)
-  sign.submit("B")
-  id = sign.submit("U 1", :urgent)
-  for n in 2..=4 {
-    expect_next(edit sign, "U")
-    sign.correct(id, "U {n}")
-    expect_next(edit sign, " /")
-  }
-
-  expect_next(edit sign, "U 4◆B◆U 4◆")
 }
 
 test "urgent news doesn't split a figure that's typed with a no-break space" {
