@@ -1,8 +1,14 @@
 // Checks fresh starts by what the sign reads, and by the tallies after a long run. ◆ is an end
 // mark, and / is a break mark.
 
-import ribbon { Headline, Ribbon, Schedule }
+import ribbon { Headline, HeadlineId, Ribbon, Schedule }
 import ./helpers { columns_of, expect_next }
+
+// Expects this reading, and corrects the headline during its last character.
+fn correct_during(edit sign: Ribbon, reading: Str, id: HeadlineId, text: Str) {
+  expect_next(edit sign, reading)
+  sign.correct(id, text)
+}
 
 // Routine headlines.
 
@@ -58,6 +64,20 @@ test "a showing that's broken off for urgent news counts just as a corrected one
   expect_next(edit sign, " /B◆X◆Y◆A 3◆B◆")
 }
 
+test "a headline that expires off air doesn't leave its count to the next" {
+  var sign = Ribbon(1, 8)
+  sign.submit_scheduled("A 1", Schedule { expiry: 30 })
+  b = sign.submit("B 1")
+  sign.submit("C")
+
+  // Thirty more are enough to be removed in one sweep.
+  for _ in 0..each(0, 30) { sign.submit_scheduled("Z", Schedule { expiry: 30 }) }
+  expect_next(edit sign, "A")
+  sign.submit_scheduled("X Y", Schedule { run: 1 }, :urgent)
+  correct_during(edit sign, " /X Y◆B", b, "B 2")
+  expect_next(edit sign, " /B 2◆C◆")
+}
+
 test "a live score doesn't keep another headline off the sign" {
   var sign = Ribbon(1, 8), columns = List<u8>()
   score = sign.submit("Votes counted so far 0")
@@ -97,6 +117,31 @@ test "an urgent headline starts again after each of three corrected showings" {
   expect_next(edit sign, "U 4◆B◆U 4◆")
 }
 
+test "an urgent headline that has run out of fresh starts still gets a routine one's" {
+  var sign = Ribbon(1, 8)
+  id = sign.submit("U 0", :urgent)
+  sign.submit("B")
+  for n, reading in ["U", " /U", " /U", " /U", " /B◆U", " /U"] {
+    correct_during(edit sign, reading, id, "U {n + 1}")
+  }
+
+  expect_next(edit sign, " /B◆U 6◆")
+}
+
+test "each urgent headline has its own count" {
+  var sign = Ribbon(1, 8)
+  u = sign.submit("U 0", :urgent)
+  v = sign.submit("V 0", :urgent)
+  sign.submit("B")
+  correct_during(edit sign, "U", u, "U 1")
+  for n in 1..=3 {
+    correct_during(edit sign, " /V", v, "V {n}")
+    correct_during(edit sign, " /U", u, "U {n + 1}")
+  }
+
+  expect_next(edit sign, " /V 3◆B◆U 4◆V 3◆")
+}
+
 test "an urgent headline's count outlasts a crowd of expiries, and rises once in each showing" {
   var sign = Ribbon(1, 8)
   sign.submit("B")
@@ -124,6 +169,17 @@ test "a rushed headline starts again when it's corrected, though it's had its fr
   sign.correct(id, "A B C")
   sign.rush(id)
   expect_next(edit sign, " /A B C◆Y◆A B C◆")
+}
+
+test "a routine headline that has had its fresh start gets all three when it's rushed" {
+  var sign = Ribbon(1, 8)
+  id = sign.submit("A 0")
+  sign.submit("B")
+  correct_during(edit sign, "A", id, "A 1")
+  correct_during(edit sign, " /A", id, "A 2")
+  sign.rush(id)
+  for n in 3..=5 { correct_during(edit sign, " /A", id, "A {n}") }
+  expect_next(edit sign, " /B◆A 5◆")
 }
 
 test "an urgent headline gets three fresh starts, and only a later rush gives it more" {

@@ -117,6 +117,32 @@ test "a headline that's rushed in its last word counts as shown, though urgent n
   expect_next(edit sign, "X◆U◆Y◆A B◆X◆U◆")
 }
 
+test "a headline that's rushed in its last word, behind two urgent ones, completes its run" {
+  var sign = Ribbon(1, 8)
+  id = sign.submit_scheduled("A B", Schedule { run: 1 })
+  sign.submit("C")
+  expect_next(edit sign, "A B")
+  sign.submit("X", :urgent)
+  sign.submit("Y", :urgent)
+  sign.rush(id)
+  expect_next(edit sign, "◆X◆Y◆C◆X◆Y◆")
+  expect sign.take_reports()
+    == [Report { id, text: "A B", tally: 1, reason: :finished, has_unseen_correction: false }]
+}
+
+test "a headline that's rushed on air can then be withdrawn" {
+  var sign = Ribbon(1, 8)
+  id = sign.submit("A B")
+  sign.submit("C")
+  expect_next(edit sign, "A")
+  sign.submit("X", :urgent)
+  sign.rush(id)
+  sign.submit("Y", :urgent)
+  sign.withdraw(id)
+  expect_next(edit sign, " /X◆Y◆C◆X◆Y◆")
+  expect sign.take_reports() == []
+}
+
 test "a headline that's rushed on air carries on if the news ahead of it is withdrawn" {
   var sign = Ribbon(1, 8)
   id = sign.submit("A B")

@@ -117,6 +117,21 @@ test "a correction isn't unseen if it's been shown, or came before the headline 
   ]
 }
 
+test "a showing that was broken off counts as having been on air" {
+  var sign = Ribbon(1, 8)
+  a = sign.submit_scheduled("A 1", Schedule { expiry: 40 })
+  expect_next(edit sign, "A")
+  x = sign.submit_scheduled("X Y", Schedule { run: 1 }, :urgent)
+  expect_next(edit sign, " /X")
+  sign.correct(a, "A 2")
+  expect_next(edit sign, " Y◆")
+  expect_dark(edit sign, 40)
+  expect sign.take_reports() == [
+    Report { id: a, text: "A 2", tally: 0, reason: :expired, has_unseen_correction: true },
+    Report { id: x, text: "X Y", tally: 1, reason: :finished, has_unseen_correction: false },
+  ]
+}
+
 test "a correction is unseen from the first column on, even if it's put back and rescheduled" {
   var sign = Ribbon(1, 8)
   id = sign.submit_scheduled("A 1", Schedule { embargo: 2 })
