@@ -282,14 +282,6 @@ fn Plan.schedule(self, frame: Int) -> Schedule {
   }
 }
 
-fn random_delay(edit rng: random.Rng) -> Delay? {
-  match rng.below(4) {
-    0 => rng.below(8) - 1
-    1 => rng.below(200)
-    else => none
-  }
-}
-
 type Step =
   | submit(Phrase, Priority)
   | submit_scheduled(Phrase, Priority, Plan)
@@ -416,6 +408,67 @@ fn compare(panels: Int, panel_width: Int, frames_per_step: Int, steps: [Step]) {
   expect real.take_reports() == model.desk.reports
 }
 
+// The long runs draw their steps from a mix, which gives the odds of each kind of event. An edit
+// picks among the first few headlines that are listed.
+
+type Event =
+  | submit(Priority)
+  | submit_scheduled(Priority)
+  | reschedule
+  | take_reports
+  | correct
+  | correct_at_front  // It picks the first headline twice as often as the second, and no other.
+  | rush(Int)         // These two pick among this many headlines.
+  | withdraw(Int)
+  | swap_for_urgent  // It withdraws one of the first three, and submits an urgent one.
+  | pulses
+  | scan_rows
+  | frames
+
+fn random_steps(seed: Int, mix: [(Int, Event)]) -> List<Step> {
+  events = mix.flat_map(((odds, event)) => List.filled(odds, event))
+  has_schedules = events.any(event => event is :submit_scheduled(_) | :reschedule)
+  var rng = random.new(seed), steps = List<Step>()
+  for _ in 0..1000 {
+    phrase = random_phrase(edit rng)
+    plan = if has_schedules { random_plan(edit rng) } else { Plan {} }
+    match events[rng.below(events.size)] {
+      :submit(priority) => steps.push(:submit(phrase, priority))
+      :submit_scheduled(priority) => steps.push(:submit_scheduled(phrase, priority, plan))
+      :reschedule => steps.push(:reschedule(rng.below(4), plan))
+      :take_reports => steps.push(:take_reports)
+      :correct => steps.push(:correct(rng.below(4), phrase))
+      :correct_at_front => steps.push(:correct(rng.below(3) / 2, phrase))
+      :rush(among) => steps.push(:rush(rng.below(among)))
+      :withdraw(among) => steps.push(:withdraw(rng.below(among)))
+      :swap_for_urgent => steps.extend([:withdraw(rng.below(3)), :submit(phrase, :urgent)])
+      :pulses => steps.push(:pulses(1 + rng.below(24)))
+      :scan_rows => steps.push(:scan_rows(1 + rng.below(24)))
+      :frames => steps.push(:frames(1 + rng.below(12)))
+    }
+  }
+
+  steps
+}
+
+fn random_phrase(edit rng: random.Rng) -> Phrase { Phrase.all[rng.below(Phrase.all.size)] }
+
+fn random_plan(edit rng: random.Rng) -> Plan {
+  Plan {
+    embargo: random_delay(edit rng),
+    expiry: random_delay(edit rng),
+    run: if rng.below(2) == 0 { rng.below(4) } else { none },
+  }
+}
+
+fn random_delay(edit rng: random.Rng) -> Delay? {
+  match rng.below(4) {
+    0 => rng.below(8) - 1
+    1 => rng.below(200)
+    else => none
+  }
+}
+
 test "it matches a plain sign" (
   panels: Few,
   panel_width: Few,
@@ -427,107 +480,75 @@ test "it matches a plain sign" (
 
 // Generated lists are short, and seldom reach a second lap.
 test "it matches a plain sign through a long, busy day" {
-  var rng = random.new(each(0..8)), steps = List<Step>()
-  for _ in 0..1000 {
-    phrase = Phrase.all[rng.below(Phrase.all.size)]
-    steps.push(match rng.below(12) {
-      0 => :submit(phrase, :routine)
-      1 => :submit(phrase, :urgent)
-      2 | 3 => :correct(rng.below(4), phrase)
-      4 | 5 | 6 => :withdraw(rng.below(4))
-      7 => :pulses(1 + rng.below(24))
-      else => :frames(1 + rng.below(12))
-    })
-  }
+  steps = random_steps(each(0..8), [
+    (1, :submit(:routine)),
+    (1, :submit(:urgent)),
+    (2, :correct),
+    (3, :withdraw(4)),
+    (1, :pulses),
+    (4, :frames),
+  ])
 
   compare(2, 1, 1, steps)
 }
 
 // Here the headline on air is the one that's usually edited, so it often uses up its fresh start.
 test "it matches a plain sign through an election night" {
-  var rng = random.new(each(0..8)), steps = List<Step>()
-  for _ in 0..1000 {
-    phrase = Phrase.all[rng.below(Phrase.all.size)]
-    steps.push(match rng.below(24) {
-      0 => :submit(phrase, :routine)
-      1 => :submit(phrase, :urgent)
-      2 => :withdraw(rng.below(2))
-      3..=11 => :correct(rng.below(3) / 2, phrase)
-      else => :frames(1 + rng.below(12))
-    })
-  }
+  steps = random_steps(each(0..8), [
+    (1, :submit(:routine)),
+    (1, :submit(:urgent)),
+    (1, :withdraw(2)),
+    (9, :correct_at_front),
+    (12, :frames),
+  ])
 
   compare(2, 1, 1, steps)
 }
 
 test "it matches a plain sign through a day of schedules" {
-  var rng = random.new(each(0..8)), steps = List<Step>()
-  for _ in 0..1000 {
-    phrase = Phrase.all[rng.below(Phrase.all.size)]
-    plan = Plan {
-      embargo: random_delay(edit rng),
-      expiry: random_delay(edit rng),
-      run: if rng.below(2) == 0 { rng.below(4) } else { none },
-    }
-
-    steps.push(match rng.below(24) {
-      0 | 1 => :submit_scheduled(phrase, :routine, plan)
-      2 => :submit_scheduled(phrase, :urgent, plan)
-      3 | 4 => :correct(rng.below(4), phrase)
-      5 => :withdraw(rng.below(4))
-      6 => :take_reports
-      7 => :pulses(1 + rng.below(24))
-      8 => :scan_rows(1 + rng.below(24))
-      9..=12 => :reschedule(rng.below(4), plan)
-      else => :frames(1 + rng.below(12))
-    })
-  }
+  steps = random_steps(each(0..8), [
+    (2, :submit_scheduled(:routine)),
+    (1, :submit_scheduled(:urgent)),
+    (2, :correct),
+    (1, :withdraw(4)),
+    (1, :take_reports),
+    (1, :pulses),
+    (1, :scan_rows),
+    (4, :reschedule),
+    (11, :frames),
+  ])
 
   compare(2, 1, each(1, 2), steps)
 }
 
 // Few headlines are listed at once, so a rush often meets the one on air, or one that's held.
 test "it matches a plain sign through a day of rushes" {
-  var rng = random.new(each(0..16)), steps = List<Step>()
-  for _ in 0..1000 {
-    phrase = Phrase.all[rng.below(Phrase.all.size)]
-    plan = Plan {
-      embargo: random_delay(edit rng),
-      expiry: random_delay(edit rng),
-      run: if rng.below(2) == 0 { rng.below(4) } else { none },
-    }
-
-    steps.push(match rng.below(32) {
-      0 => :submit(phrase, :routine)
-      1 => :submit(phrase, :urgent)
-      2 => :submit_scheduled(phrase, :routine, plan)
-      3 => :reschedule(rng.below(4), plan)
-      4 | 5 => :withdraw(rng.below(4))
-      6..=9 => :correct(rng.below(4), phrase)
-      10..=14 => :rush(rng.below(4))
-      15 => :pulses(1 + rng.below(24))
-      else => :frames(1 + rng.below(12))
-    })
-  }
+  steps = random_steps(each(0..16), [
+    (1, :submit(:routine)),
+    (1, :submit(:urgent)),
+    (1, :submit_scheduled(:routine)),
+    (1, :reschedule),
+    (2, :withdraw(4)),
+    (4, :correct),
+    (5, :rush(4)),
+    (1, :pulses),
+    (16, :frames),
+  ])
 
   compare(2, 1, 1, steps)
 }
 
 // A few urgent headlines are corrected so often that they take turns to use up their fresh starts.
 test "it matches a plain sign through an afternoon of live scores" {
-  var rng = random.new(each(0..8)), steps = List<Step>()
-  for _ in 0..3 { steps.push(:submit(:pair, :urgent)) }
-  for _ in 0..1000 {
-    phrase = Phrase.all[rng.below(Phrase.all.size)]
-    match rng.below(64) {
-      0 => steps.extend([:withdraw(rng.below(3)), :submit(phrase, :urgent)])
-      1 | 2 => steps.push(:rush(rng.below(3)))
-      3..=39 => steps.push(:correct(rng.below(3) / 2, phrase))
-      else => steps.push(:frames(1 + rng.below(12)))
-    }
-  }
+  scores = List.filled(3, Step.submit(:pair, :urgent))
+  steps = random_steps(each(0..8), [
+    (1, :swap_for_urgent),
+    (2, :rush(3)),
+    (37, :correct_at_front),
+    (24, :frames),
+  ])
 
-  compare(2, 1, 1, steps)
+  compare(2, 1, 1, scores + steps)
 }
 
 // So many expire together that they're removed in one sweep.
@@ -541,7 +562,7 @@ test "it matches a plain sign when a crowd of headlines expires at once" {
   }
 
   for _ in 0..30 {
-    steps.extend([:frames(1 + rng.below(8)), :correct(0, Phrase.all[rng.below(Phrase.all.size)])])
+    steps.extend([:frames(1 + rng.below(8)), :correct(0, random_phrase(edit rng))])
     if rng.below(12) == 0 { steps.push(:submit(:single, :urgent)) }
   }
 
