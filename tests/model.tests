@@ -12,11 +12,11 @@ import ../parts/font
 data Story {
   id: HeadlineId,
   text: Text,
-  spoiled_showings: Int = 0,
+  fresh_starts: Int = 0,
   schedule: Schedule = Schedule {},
   tally: Int = 0,
-  submitted_as: Priority = :routine,
-  wordings: List<Text> = [],  // The one that first came on air, and each one since.
+  release_as: Priority = :routine,  // The queue that it will join, while it's held.
+  wordings: List<Text> = [],        // The one that first came on air, and each one since.
 }
 
 data Desk {
@@ -34,6 +34,8 @@ data Desk {
 
 fn Desk.stories(self) -> List<Story> { @urgent + @routine + @held }
 
+fn Desk.holds(self, id: HeadlineId) -> Bool { @held.any(story => story.id == id) }
+
 fn Desk.story(self, id: HeadlineId) -> Story {
   @stories().first_where(story => story.id == id) else panic("the desk has it")
 }
@@ -44,29 +46,26 @@ fn Desk.replace(edit self, changed: Story) {
   @routine = @routine.map(story => if story.id == changed.id { changed } else { story })
 }
 
-fn Desk.refusal(
-  self,
-  schedule: Schedule,
-  tally: Int = 0,
-  is_listed: Bool = false,
-  is_held: Bool = false,
-) -> BadSchedule? {
+fn Desk.refusal(self, schedule: Schedule, tally: Int = 0) -> BadSchedule? {
   if schedule.expiry is some(expiry) and expiry <= @frame { return :expiry_has_begun }
   if schedule.expiry is some(expiry) and schedule.embargo is some(embargo) and embargo >= expiry {
     return :expiry_not_after_embargo
   }
 
-  if schedule.run is some(run) and run <= tally { return :run_not_above_tally }
-  if is_listed and schedule.embargo is some(embargo) and embargo > @frame {
-    return :already_in_running_order
-  }
+  if schedule.run is some(run) and run <= tally { :run_not_above_tally } else { none }
+}
 
-  if is_held and schedule.embargo is none { return :embargo_missing }
-  none
+fn Desk.refusal_to_reschedule(self, story: Story, schedule: Schedule) -> BadSchedule? {
+  if @refusal(schedule, story.tally) is some(refusal) { return refusal }
+  if schedule.embargo is some(embargo) {
+    if embargo > @frame and not @holds(story.id) { :already_in_running_order } else { none }
+  } else {
+    if @holds(story.id) { :embargo_missing } else { none }
+  }
 }
 
 fn Desk.submit(edit self, story: Story, priority: Priority) {
-  @held.push(Story { ..story, submitted_as: priority })
+  @held.push(Story { ..story, release_as: priority })
   @release_stories()
 }
 
@@ -74,14 +73,14 @@ fn Desk.release_stories(edit self) {
   for story in @held.sorted_by(story => Int(story.id)) {
     if story.schedule.embargo is some(embargo) and embargo > @frame { continue }
     @held.retain(other => other.id != story.id)
-    if story.submitted_as is :urgent { @urgent.push(story) } else { @routine.push(story) }
+    if story.release_as is :urgent { @urgent.push(story) } else { @routine.push(story) }
   }
 }
 
 fn Desk.held_headlines(self) -> List<Headline> {
   @held
     .sorted_by(story => (story.schedule.embargo else 0, Int(story.id)))
-    .map(story => Headline { id: story.id, text: story.text, priority: story.submitted_as })
+    .map(story => Headline { id: story.id, text: story.text, priority: story.release_as })
 }
 
 fn Desk.correct(edit self, id: HeadlineId, text: Str) {
@@ -94,7 +93,7 @@ fn Desk.correct(edit self, id: HeadlineId, text: Str) {
 }
 
 fn Desk.rush(edit self, id: HeadlineId) {
-  if @held.any(story => story.id == id) { @replace(Story { ..@story(id), submitted_as: :urgent }) }
+  if @holds(id) { @replace(Story { ..@story(id), release_as: :urgent }) }
   at = @routine.find_where(story => story.id == id) else return
   if @on_air == id {
     @is_on_air_urgent = true
@@ -102,7 +101,7 @@ fn Desk.rush(edit self, id: HeadlineId) {
   }
 
   story = @routine.remove(at)
-  @urgent.push(Story { ..story, spoiled_showings: 0 })
+  @urgent.push(Story { ..story, fresh_starts: 0 })
 }
 
 fn Desk.withdraw(edit self, id: HeadlineId) {
@@ -120,22 +119,22 @@ fn Desk.headlines(self) -> List<Headline> {
 // A routine story queues again the second time that a showing of it is broken off or corrected. An
 // urgent one queues again whenever it's been corrected, and the fourth time, as a routine one.
 fn Desk.go_off_air(edit self) {
-  is_spoiled = @is_outdated or not @words_left.is_empty()
-  if is_spoiled and @routine.find_where(story => @on_air == story.id) is some(at) {
-    @routine[at].spoiled_showings += 1
-    if @routine[at].spoiled_showings == 2 {
+  needs_fresh_start = @is_outdated or not @words_left.is_empty()
+  if needs_fresh_start and @routine.find_where(story => @on_air == story.id) is some(at) {
+    if @routine[at].fresh_starts == 1 {
       story = @routine.remove(at)
-      @routine.push(Story { ..story, spoiled_showings: 0 })
+      @routine.push(Story { ..story, fresh_starts: 0 })
+    } else {
+      @routine[at].fresh_starts += 1
     }
   }
 
   if @is_outdated and @urgent.find_where(story => @on_air == story.id) is some(at) {
-    var story = @urgent.remove(at)
-    story.spoiled_showings += 1
-    if story.spoiled_showings == 4 {
-      @routine.push(Story { ..story, spoiled_showings: 0 })
+    story = @urgent.remove(at)
+    if story.fresh_starts == 3 {
+      @routine.push(Story { ..story, fresh_starts: 0 })
     } else {
-      @urgent.push(story)
+      @urgent.push(Story { ..story, fresh_starts: story.fresh_starts + 1 })
     }
   }
 
@@ -183,7 +182,7 @@ fn Desk.next_glyphs(edit self) -> List<font.Glyph> {
     if not @is_outdated {
       at = @urgent.find_where(story => @on_air == story.id)
       story = if at is some(place) { @urgent.remove(place) } else { @routine.remove(0) }
-      @routine.push(Story { ..story, spoiled_showings: 0, tally: story.tally + 1 })
+      @routine.push(Story { ..story, fresh_starts: 0, tally: story.tally + 1 })
     }
 
     @go_off_air()
@@ -359,8 +358,7 @@ fn compare(panels: Int, panel_width: Int, frames_per_step: Int, steps: [Step]) {
       :reschedule(pick, plan) => if listed.get(pick) is some(headline) {
         story = model.desk.story(headline.id)
         schedule = plan.schedule(model.desk.frame)
-        is_listed = model.desk.headlines().has(headline)
-        if model.desk.refusal(schedule, story.tally, is_listed, not is_listed) is some(refusal) {
+        if model.desk.refusal_to_reschedule(story, schedule) is some(refusal) {
           expect real.reschedule(story.id, schedule) fails BadSchedule(given) and given == refusal
         } else {
           real.reschedule(story.id, schedule)
