@@ -79,9 +79,9 @@ pub fn make(edit sign: Ribbon, call: Call) {
   // The clock first settles what's due. That only brings headlines into the running order or takes
   // them out, and if nothing is due, it changes nothing.
   claim if call.runs_clock() {
-    sign.settled_list().has_kept_turns_of(before.list())
-      and (before.plan().has_any_due(sign.frames_begun())
-        or sign.settled_list().headlines() == before.headlines())
+    sign.settled_playlist().has_kept_turns_of(before.playlist())
+      and (before.scheduler.has_any_due(sign.frames_begun())
+        or sign.settled_playlist().headlines() == before.headlines())
   }
 
   // Until a glyph is whole, nothing else comes in, and the showing stays where it is.
@@ -100,7 +100,7 @@ pub fn make(edit sign: Ribbon, call: Call) {
   // a wording that's been corrected or withdrawn, or while an urgent headline is waiting ahead of
   // it.
   claim if starts_glyph and is_between_words(before) and sign.on_air() is some(id) {
-    sign.settled_list().headlines().first() is some(first)
+    sign.settled_playlist().headlines().first() is some(first)
       and first.id == id
       and first.text.char_list() == sign.wording_on_air()
   }
@@ -119,18 +119,18 @@ pub fn run_clock(edit sign: Ribbon, call: Call) {
   // leaves the settled order alone, except that an urgent headline that's corrected goes behind
   // the other urgent ones, and any headline that's out of fresh starts goes to the back.
   claim if is_short_of_end and not has_ended_expired(before, sign) {
-    listed = sign.settled_list().headlines()
+    listed = sign.settled_playlist().headlines()
     urgent = listed.count(headline => headline.priority is :urgent)
-    if sign.on_air() is none and sign.settled_list().has_corrected_urgent_on_air() {
-      at = sign.settled_list().place_on_air()
-      if sign.settled_list().has_spent_urgent_restarts() {
+    if sign.on_air() is none and sign.settled_playlist().has_corrected_urgent_on_air() {
+      at = sign.settled_playlist().place_on_air()
+      if sign.settled_playlist().has_spent_urgent_restarts() {
         sign.headlines() == listed.without(at) + [Headline { ..listed[at], priority: :routine }]
       } else {
         sign.headlines() == listed[..urgent].without(at) + [listed[at]] + listed[urgent..]
       }
     } else if sign.on_air() is none
-        and sign.settled_list().has_unshown_routine_on_air()
-        and sign.settled_list().restarted() == before.on_air() {
+        and sign.settled_playlist().has_unshown_routine_on_air()
+        and sign.settled_playlist().restarted() == before.on_air() {
       sign.headlines() == listed.without(urgent) + [listed[urgent]]
     } else {
       sign.headlines() == listed
@@ -138,19 +138,19 @@ pub fn run_clock(edit sign: Ribbon, call: Call) {
   }
 
   claim if has_ended_expired(before, sign) and before.on_air() is some(id) {
-    place = sign.settled_list().place(id)
-    place >= 0 and sign.headlines() == sign.settled_list().headlines().without(place)
+    place = sign.settled_playlist().place(id)
+    place >= 0 and sign.headlines() == sign.settled_playlist().headlines().without(place)
   }
 
   advance(edit sign, call)
-  spec due = sign.settled_plan()
-  prove due.playlist.has_showing_of(before.list())
+  spec due = sign.settled_scheduler()
+  prove due.playlist.has_showing_of(before.playlist())
   proof if is_glyph_due(before) {
-    prove any piece: Piece { sign.plan().has_played(piece, due) }
+    prove any piece: Piece { sign.scheduler.has_played(piece, due) }
     if has_ended_expired(before, sign) and before.on_air() is some(id) {
-      playlist.removal_keeps_the_rest(due.playlist, sign.list(), id)
+      playlist.removal_keeps_the_rest(due.playlist, sign.playlist(), id)
     } else if is_short_of_end {
-      playlist.breaking_off_keeps_order(due.playlist, sign.list())
+      playlist.breaking_off_keeps_order(due.playlist, sign.playlist())
     }
   }
 }
@@ -159,7 +159,7 @@ pub fn run_clock(edit sign: Ribbon, call: Call) {
 spec fn has_ended_expired(before: Ribbon, after: Ribbon) -> Bool {
   before.on_air() is some(id)
     and after.on_air() is none
-    and before.plan().standing_of(id) is some(standing)
+    and before.scheduler.standing_of(id) is some(standing)
     and is_expired(standing, after.frames_begun())
 }
 
@@ -169,37 +169,37 @@ spec fn has_ended_expired(before: Ribbon, after: Ribbon) -> Bool {
 fn amend(edit sign: Ribbon, call: Call) {
   proved require not call.runs_clock()
   claim if call is :rush(id) {
-    sign.list().has_rushed(id, (old sign).list())
+    sign.playlist().has_rushed(id, (old sign).playlist())
   } else {
-    sign.list().is_edit_of((old sign).list())
+    sign.playlist().is_edit_of((old sign).playlist())
   }
 
   claim every id: HeadlineId {
-    if (old sign).list().has(id) and call != :withdraw(id) { sign.list().has(id) }
+    if (old sign).playlist().has(id) and call != :withdraw(id) { sign.playlist().has(id) }
   }
 
   claim sign.frames_begun() == (old sign).frames_begun()
-  claim if (old sign).list().is_current()
+  claim if (old sign).playlist().is_current()
       and (old sign).on_air() is some(id)
       and not call.edits(id) {
-    sign.list().is_current()
+    sign.playlist().is_current()
   }
 
   perform(edit sign, call)
   prove every id: HeadlineId {
-    if (old sign).list().has(id) and call != :withdraw(id) {
-      sign.plan().standing_of(id) is some(standing)
+    if (old sign).playlist().has(id) and call != :withdraw(id) {
+      sign.scheduler.standing_of(id) is some(standing)
         and not is_embargoed(standing, sign.frames_begun())
     }
   }
 
-  proof if call is :rush(rushed) and (old sign).list().is_current() {
-    playlist.rushing_keeps_current((old sign).list(), sign.list(), rushed)
+  proof if call is :rush(rushed) and (old sign).playlist().is_current() {
+    playlist.rushing_keeps_current((old sign).playlist(), sign.playlist(), rushed)
   } else if call is not :correct(_, _)
-      and (old sign).list().is_current()
+      and (old sign).playlist().is_current()
       and (old sign).on_air() is some(id)
       and not call.edits(id) {
-    playlist.kept_turns_keep_current((old sign).list(), sign.list())
+    playlist.kept_turns_keep_current((old sign).playlist(), sign.playlist())
   }
 }
 
@@ -242,7 +242,7 @@ pub fn wait_for_urgent(edit sign: Ribbon, place: Size, calls: [Call]) -> Int {
   var showings = 0
   for call in calls {
     // It stays urgent, and each showing that starts uses up one of the turns ahead of it.
-    invariant sign.list().is_due_within(id, turns - showings)
+    invariant sign.playlist().is_due_within(id, turns - showings)
 
     if call == :withdraw(id) { break }
     was_off_air = sign.on_air() is none
@@ -256,33 +256,33 @@ pub fn wait_for_urgent(edit sign: Ribbon, place: Size, calls: [Call]) -> Int {
 
 // One call of that wait. The headline stays urgent, and each showing that starts brings it nearer.
 fn make_while_due(edit sign: Ribbon, call: Call, id: HeadlineId, turns: ProofOnly<Int>) {
-  proved require sign.list().is_due_within(id, turns) and call != :withdraw(id)
+  proved require sign.playlist().is_due_within(id, turns) and call != :withdraw(id)
   claim sign.on_air() == id
     or has_just_expired(id, old sign, sign)
-    or sign.list()
+    or sign.playlist()
       .is_due_within(id, turns - Int((old sign).on_air() is none and sign.on_air() is not none))
 
   spec before = sign
-  spec was = sign.list()
+  spec was = sign.playlist()
   if call is :pulse | :scan_row | :next_frame {
     advance(edit sign, call)
-    spec due = sign.settled_list()
+    spec due = sign.settled_playlist()
     proof if not has_just_expired(id, before, sign) {
       prove due.has_kept_turns_of(was) and due.has(id)
       playlist.kept_turns_keep_due(was, due, id, turns)
       if is_glyph_due(before) {
-        prove sign.list().has_moved_on_from(due)
-        playlist.playing_keeps_due(due, sign.list(), id, turns)
+        prove sign.playlist().has_moved_on_from(due)
+        playlist.playing_keeps_due(due, sign.playlist(), id, turns)
       } else {
-        prove identical(sign.list(), due)
+        prove identical(sign.playlist(), due)
       }
     }
   } else {
     amend(edit sign, call)
     proof if call is :rush(rushed) {
-      playlist.rushing_keeps_turns(was, sign.list(), rushed, id, id)
+      playlist.rushing_keeps_turns(was, sign.playlist(), rushed, id, id)
     } else {
-      playlist.editing_keeps_due(was, sign.list(), id, turns)
+      playlist.editing_keeps_due(was, sign.playlist(), id, turns)
     }
   }
 }
@@ -293,7 +293,7 @@ spec fn turns_before(sign: Ribbon, place: Int) -> Int {
 }
 
 fn is_known(sign: Ribbon, id: HeadlineId) -> Bool {
-  claim result == sign.plan().knows(id)
+  claim result == sign.scheduler.knows(id)
 
   _ = sign.standing(id) catch _ { return false }
   true
@@ -301,60 +301,60 @@ fn is_known(sign: Ribbon, id: HeadlineId) -> Bool {
 
 // Whether this headline has gone, and its expiry is the current frame.
 spec fn has_just_expired(id: HeadlineId, before: Ribbon, after: Ribbon) -> Bool {
-  before.plan().timetable.has_expiry(id, after.frames_begun()) and not after.plan().knows(id)
+  before.scheduler.timetable.has_expiry(id, after.frames_begun()) and not after.scheduler.knows(id)
 }
 
 // Makes any call but a withdrawal of this urgent headline, which may have been rushed, and may be
 // on air.
 pub fn make_while_urgent(edit sign: Ribbon, call: Call, id: HeadlineId) {
-  proved require sign.list().is_urgent(id) and call != :withdraw(id)
+  proved require sign.playlist().is_urgent(id) and call != :withdraw(id)
   spec before = old sign
 
   // It stays urgent until it has gone out whole and uncorrected, has left by its schedule, or is
   // corrected on air after three fresh starts.
-  claim if sign.list().is_urgent(id) {
-    sign.list().has_stayed_urgent(id, before.list())
+  claim if sign.playlist().is_urgent(id) {
+    sign.playlist().has_stayed_urgent(id, before.playlist())
   } else {
-    (call.runs_clock() and not sign.plan().knows(id))
-      or (before.on_air() == id and before.list().is_shown() and sign.on_air() is none)
-      or (sign.list().has_ended_corrected(id, before.list())
-        and before.list().urgent_restarts_of(id) >= 3)
+    (call.runs_clock() and not sign.scheduler.knows(id))
+      or (before.on_air() == id and before.playlist().is_shown() and sign.on_air() is none)
+      or (sign.playlist().has_ended_corrected(id, before.playlist())
+        and before.playlist().urgent_restarts_of(id) >= 3)
   }
 
   // Until then no routine headline starts a word, so none takes a turn.
   claim if call.runs_clock()
       and is_glyph_due(before)
       and is_between_words(before)
-      and sign.plan().knows(id)
+      and sign.scheduler.knows(id)
       and sign.on_air() is some(shown) {
-    sign.list().is_urgent(shown)
+    sign.playlist().is_urgent(shown)
   }
 
-  spec was = sign.list()
+  spec was = sign.playlist()
   if call is :pulse | :scan_row | :next_frame {
     advance(edit sign, call)
-    spec due = sign.settled_list()
-    proof if sign.plan().knows(id) {
+    spec due = sign.settled_playlist()
+    proof if sign.scheduler.knows(id) {
       // It wasn't held, so it isn't now.
-      prove before.plan().standing_of(id) is some(standing)
+      prove before.scheduler.standing_of(id) is some(standing)
         and not is_embargoed(standing, before.frames_begun())
-        and sign.settled_plan().standing_of(id) == standing
-        and sign.plan().standing_of(id)?.schedule == standing.schedule
-      prove due.has_kept_turns_of(was) and due.has(id) and sign.list().has(id)
+        and sign.settled_scheduler().standing_of(id) == standing
+        and sign.scheduler.standing_of(id)?.schedule == standing.schedule
+      prove due.has_kept_turns_of(was) and due.has(id) and sign.playlist().has(id)
       prove due.is_urgent(id)
       if is_glyph_due(before) {
-        prove sign.list().has_moved_on_from(due)
-        playlist.playing_keeps_urgent(due, sign.list(), id)
+        prove sign.playlist().has_moved_on_from(due)
+        playlist.playing_keeps_urgent(due, sign.playlist(), id)
       } else {
-        prove identical(sign.list(), due)
+        prove identical(sign.playlist(), due)
       }
     }
   } else {
     amend(edit sign, call)
     proof if call is :rush(rushed) {
-      playlist.rushing_keeps_turns(was, sign.list(), rushed, id, id)
+      playlist.rushing_keeps_turns(was, sign.playlist(), rushed, id, id)
     } else {
-      playlist.editing_keeps_urgent(was, sign.list(), id)
+      playlist.editing_keeps_urgent(was, sign.playlist(), id)
     }
   }
 }
@@ -362,27 +362,28 @@ pub fn make_while_urgent(edit sign: Ribbon, call: Call, id: HeadlineId) {
 // Makes any calls for as long as this headline is urgent, and counts the showings of it that end
 // with its wording corrected, and leave it still urgent.
 pub fn stay_urgent(edit sign: Ribbon, id: HeadlineId, calls: [Call]) -> ProofOnly<Int> {
-  proved require sign.list().is_urgent(id)
+  proved require sign.playlist().is_urgent(id)
 
   // Whatever the newsroom does, it isn't urgent after a fourth.
   claim result <= 3
 
   spec var showings = 0
   for call in calls {
-    invariant sign.list().is_urgent(id) and showings <= min(sign.list().urgent_restarts_of(id), 3)
+    invariant sign.playlist().is_urgent(id)
+      and showings <= min(sign.playlist().urgent_restarts_of(id), 3)
 
     if call == :withdraw(id) { break }
     spec before = sign
     make_while_urgent(edit sign, call, id)
     if not is_listed_as_urgent(sign, id) { break }
-    spec showings += Int(sign.list().has_ended_corrected(id, before.list()))
+    spec showings += Int(sign.playlist().has_ended_corrected(id, before.playlist()))
   }
 
   proof_only(showings)
 }
 
 fn is_listed_as_urgent(sign: Ribbon, id: HeadlineId) -> Bool {
-  claim result == sign.list().is_urgent(id)
+  claim result == sign.playlist().is_urgent(id)
 
   sign.headlines().any(headline => headline.id == id and headline.priority is :urgent)
 }
@@ -395,18 +396,18 @@ pub fn wait_for_routine(
   other: HeadlineId,
   calls: [Call],
 ) -> ProofOnly<Int> {
-  proved require sign.list().is_waiting(id)
-  spec allowed = if (old sign).list().is_routine_ahead(other, id) { 2 } else { 0 }
+  proved require sign.playlist().is_waiting(id)
+  spec allowed = if (old sign).playlist().is_routine_ahead(other, id) { 2 } else { 0 }
 
   // Whatever the newsroom does, it waits for at most two showings of each routine headline ahead of
   // it, and for none of any other.
   claim result <= allowed
 
-  spec var showings = Int(sign.on_air() == other and sign.list().is_routine_ahead(other, id))
+  spec var showings = Int(sign.on_air() == other and sign.playlist().is_routine_ahead(other, id))
   for call in calls {
     // It stays in line, and each showing of `other` uses up one of those that were allowed.
-    invariant sign.list().is_waiting(id)
-    invariant showings + sign.list().showings_left(other, id) <= allowed
+    invariant sign.playlist().is_waiting(id)
+    invariant showings + sign.playlist().showings_left(other, id) <= allowed
 
     if call == :withdraw(id) or call == :rush(id) { break }
     make_while_waiting(edit sign, call, id, other)
@@ -419,18 +420,18 @@ pub fn wait_for_routine(
 
 // One call of that wait.
 fn make_while_waiting(edit sign: Ribbon, call: Call, id: HeadlineId, other: HeadlineId) {
-  proved require sign.list().is_waiting(id) and call != :withdraw(id) and call != :rush(id)
+  proved require sign.playlist().is_waiting(id) and call != :withdraw(id) and call != :rush(id)
   claim sign.on_air() == id
     or has_just_expired(id, old sign, sign)
-    or (sign.list().is_waiting(id)
-      and sign.list().showings_left(other, id) + change_in_showings(other, call, sign)
-        <= (old sign).list().showings_left(other, id))
+    or (sign.playlist().is_waiting(id)
+      and sign.playlist().showings_left(other, id) + change_in_showings(other, call, sign)
+        <= (old sign).playlist().showings_left(other, id))
 
   spec before = sign
   perform(edit sign, call)
-  spec was = before.list()
-  spec due = sign.settled_list()
-  spec now = sign.list()
+  spec was = before.playlist()
+  spec due = sign.settled_playlist()
+  spec now = sign.playlist()
   proof if call is :correct(_, _) {
     // A correction moves nothing.
     prove now.rank(id) == was.rank(id) and now.rank(other) == was.rank(other)
@@ -447,7 +448,11 @@ fn make_while_waiting(edit sign: Ribbon, call: Call, id: HeadlineId, other: Head
 
 // What the call that's just been made adds to a headline's count. Only the clock starts a showing.
 spec fn change_in_showings(id: HeadlineId, call: Call, sign: Ribbon) -> Int {
-  if call.runs_clock() { sign.list().change_in_showings(id, sign.settled_list()) } else { 0 }
+  if call.runs_clock() {
+    sign.playlist().change_in_showings(id, sign.settled_playlist())
+  } else {
+    0
+  }
 }
 
 // Makes one call. Its claims are the rules on schedules.
@@ -457,35 +462,35 @@ pub fn keep_to_schedules(edit sign: Ribbon, call: Call) {
   // Time passes only with a frame's first pulse.
   claim sign.frames_begun()
     == before.frames_begun()
-      + Int(call.runs_clock() and before.scan().row == 0 and before.scan().pulses == 0)
+      + Int(call.runs_clock() and before.scanner.row == 0 and before.scanner.pulses == 0)
 
   // A headline is never on air before its embargo. By `make`, no other brings a letter in.
-  claim if sign.on_air() is some(id) and sign.plan().standing_of(id) is some(standing) {
+  claim if sign.on_air() is some(id) and sign.scheduler.standing_of(id) is some(standing) {
     not is_embargoed(standing, sign.frames_begun())
   }
 
   // A showing starts only after the embargo, before the expiry, and while the run is incomplete.
   claim if sign.on_air() is some(id) and before.on_air() != id {
-    before.plan().standing_of(id) is some(standing)
+    before.scheduler.standing_of(id) is some(standing)
       and allows_showing(standing, sign.frames_begun())
-      and sign.list().is_current()
+      and sign.playlist().is_current()
   }
 
   // No schedule breaks a showing off. It stays current until it's corrected or withdrawn, and until
   // then only urgent news can stop it short.
-  claim if before.list().is_current() and before.on_air() is some(id) and not call.edits(id) {
+  claim if before.playlist().is_current() and before.on_air() is some(id) and not call.edits(id) {
     if sign.on_air() == id {
-      sign.list().is_current()
+      sign.playlist().is_current()
     } else {
-      is_at_end(before) or sign.settled_list().is_only_overtaken()
+      is_at_end(before) or sign.settled_playlist().is_only_overtaken()
     }
   }
 
   // The clock removes a headline only if it has expired, or has just completed its run.
   claim every id: HeadlineId {
     if call.runs_clock()
-        and before.plan().standing_of(id) is some(standing)
-        and not sign.plan().knows(id) {
+        and before.scheduler.standing_of(id) is some(standing)
+        and not sign.scheduler.knows(id) {
       is_expired(standing, sign.frames_begun())
         or (before.on_air() == id
           and is_at_end(before)
@@ -496,26 +501,26 @@ pub fn keep_to_schedules(edit sign: Ribbon, call: Call) {
 
   // Off air, a headline is in the running order just while its schedule allows a showing.
   claim every id: HeadlineId {
-    if sign.on_air() != id and sign.plan().standing_of(id) is some(standing) {
-      sign.list().has(id) == allows_showing(standing, sign.frames_begun())
-        and (sign.list().has(id) or is_embargoed(standing, sign.frames_begun()))
+    if sign.on_air() != id and sign.scheduler.standing_of(id) is some(standing) {
+      sign.playlist().has(id) == allows_showing(standing, sign.frames_begun())
+        and (sign.playlist().has(id) or is_embargoed(standing, sign.frames_begun()))
     }
   }
 
   if call is :pulse | :scan_row | :next_frame {
     advance(edit sign, call)
-    spec due = sign.settled_plan()
-    prove due.playlist.has_kept_turns_of(before.list())
-    prove if before.on_air() is some(id) { due.standing_of(id) == before.plan().standing_of(id) }
-    proof if before.list().is_current() {
-      playlist.kept_turns_keep_current(before.list(), due.playlist)
+    spec due = sign.settled_scheduler()
+    prove due.playlist.has_kept_turns_of(before.playlist())
+    prove if before.on_air() is some(id) { due.standing_of(id) == before.scheduler.standing_of(id) }
+    proof if before.playlist().is_current() {
+      playlist.kept_turns_keep_current(before.playlist(), due.playlist)
     }
 
     proof if is_glyph_due(before) {
-      prove sign.list().has_moved_on_from(due.playlist)
-      playlist.playing_keeps_current(due.playlist, sign.list())
+      prove sign.playlist().has_moved_on_from(due.playlist)
+      playlist.playing_keeps_current(due.playlist, sign.playlist())
     } else {
-      prove identical(sign.plan(), due)
+      prove identical(sign.scheduler, due)
     }
   } else {
     amend(edit sign, call)
@@ -524,26 +529,26 @@ pub fn keep_to_schedules(edit sign: Ribbon, call: Call) {
 
 // Makes any call while this headline is held.
 pub fn make_while_held(edit sign: Ribbon, call: Call, id: HeadlineId) {
-  proved require sign.plan().holds(id)
+  proved require sign.scheduler.holds(id)
 
   // It's only released by an embargo that has begun: the one that it had, or one that this call
   // gives it.
-  claim if sign.list().has(id) {
-    (old sign).plan().timetable.has_embargo(id, sign.frames_begun())
+  claim if sign.playlist().has(id) {
+    (old sign).scheduler.timetable.has_embargo(id, sign.frames_begun())
       or (call is :reschedule(named, given)
         and named == id
         and given.embargo is some(frame)
         and frame <= sign.frames_begun())
   }
 
-  spec was = sign.plan().standing_of(id)
+  spec was = sign.scheduler.standing_of(id)
   prove was is some(standing) and is_embargoed(standing, sign.frames_begun())
   if call is :pulse | :scan_row | :next_frame {
     advance(edit sign, call)
   } else {
     perform(edit sign, call)
     prove sign.frames_begun() == (old sign).frames_begun()
-    prove if sign.plan().standing_of(id) is some(standing) {
+    prove if sign.scheduler.standing_of(id) is some(standing) {
       was == standing
         or (call is :reschedule(named, given)
           and named == id
@@ -552,8 +557,8 @@ pub fn make_while_held(edit sign: Ribbon, call: Call, id: HeadlineId) {
     }
   }
 
-  prove if sign.list().has(id) {
-    sign.plan().standing_of(id) is some(standing)
+  prove if sign.playlist().has(id) {
+    sign.scheduler.standing_of(id) is some(standing)
       and not is_embargoed(standing, sign.frames_begun())
   }
 }
@@ -561,14 +566,14 @@ pub fn make_while_held(edit sign: Ribbon, call: Call, id: HeadlineId) {
 // Makes any calls that don't withdraw this headline, and counts the reports on it that are handed
 // over, during them or afterward.
 pub fn count_reports(edit sign: Ribbon, id: HeadlineId, calls: [Call]) -> Int {
-  proved require sign.plan().knows(id) and not calls.has(:withdraw(id))
+  proved require sign.scheduler.knows(id) and not calls.has(:withdraw(id))
 
   // If it has left, it's reported exactly once. Otherwise it isn't reported.
-  claim result == Int(not sign.plan().knows(id))
+  claim result == Int(not sign.scheduler.knows(id))
 
   var count = 0
   for call in calls {
-    invariant count + sign.plan().timetable.reports_on(id) == Int(not sign.plan().knows(id))
+    invariant count + sign.scheduler.timetable.reports_on(id) == Int(not sign.scheduler.knows(id))
 
     if call is :take_reports {
       count += sign.take_reports().count(report => report.id == id)
@@ -582,13 +587,13 @@ pub fn count_reports(edit sign: Ribbon, id: HeadlineId, calls: [Call]) -> Int {
 
 // One of those calls. A headline that has gone never comes back, and only the clock reports one.
 pub fn make_reporting(edit sign: Ribbon, call: Call, id: HeadlineId) {
-  proved require Int(id) <= sign.list().submitted and call is not :take_reports
-  spec before = (old sign).plan()
+  proved require Int(id) <= sign.playlist().submitted and call is not :take_reports
+  spec before = (old sign).scheduler
 
-  claim Int(id) <= sign.list().submitted and (before.knows(id) or not sign.plan().knows(id))
-  claim sign.plan().timetable.reports_on(id)
+  claim Int(id) <= sign.playlist().submitted and (before.knows(id) or not sign.scheduler.knows(id))
+  claim sign.scheduler.timetable.reports_on(id)
     == before.timetable.reports_on(id)
-      + Int(before.knows(id) and not sign.plan().knows(id) and call != :withdraw(id))
+      + Int(before.knows(id) and not sign.scheduler.knows(id) and call != :withdraw(id))
 
   perform(edit sign, call)
 }
@@ -609,7 +614,7 @@ pub fn read_back_later(edit sign: Ribbon, calls: [Call]) -> Frame? {
   }
 
   for call in calls {
-    invariant sign.scan().row > 0 and sign.picture() == seen.picture()
+    invariant sign.scanner.row > 0 and sign.picture() == seen.picture()
 
     make(edit sign, call)
     if sign.lit_row() == rows - 1 { return sign.finished_frame() }
@@ -667,7 +672,7 @@ pub fn run_from_new(
   spec var tape = Tape { columns: sign.picture(), frames_started: 0 }
   for call in calls {
     invariant sign.width() == panels * panel_width
-      and sign.scan().frames_per_step == frames_per_step
+      and sign.scanner.frames_per_step == frames_per_step
     invariant tape.is_behind(sign)
 
     spec before = sign
@@ -681,7 +686,7 @@ pub fn run_from_new(
 }
 
 spec fn Tape.after(self, call: Call, before: Ribbon, after: Ribbon) -> Tape {
-  starts_frame = call.runs_clock() and before.scan().row == 0 and before.scan().pulses == 0
+  starts_frame = call.runs_clock() and before.scanner.row == 0 and before.scanner.pulses == 0
   Tape {
     columns: @columns + incoming(call, before, after),
     frames_started: @frames_started + Int(starts_frame),
@@ -690,7 +695,7 @@ spec fn Tape.after(self, call: Call, before: Ribbon, after: Ribbon) -> Tape {
 
 // The column, if any, that came in at the right during a call.
 spec fn incoming(call: Call, before: Ribbon, after: Ribbon) -> [Column] {
-  if call.runs_clock() and before.scan().is_step_due() {
+  if call.runs_clock() and before.scanner.is_step_due() {
     [after.picture()[after.width() - 1]]
   } else {
     []
@@ -701,8 +706,8 @@ spec fn Tape.is_behind(self, sign: Ribbon) -> Bool {
   steps = @columns.size - sign.width()
   steps >= 0
     and @columns[steps..] == sign.picture()
-    and 0 <= sign.scan().frames_to_hold < sign.scan().frames_per_step
-    and @frames_started + sign.scan().frames_to_hold == steps * sign.scan().frames_per_step
+    and 0 <= sign.scanner.frames_to_hold < sign.scanner.frames_per_step
+    and @frames_started + sign.scanner.frames_to_hold == steps * sign.scanner.frames_per_step
 }
 
 // The running order that a showing started from, its columns that have come onto the sign, and how
@@ -712,11 +717,11 @@ pub spec data Sighting { list: Playlist, columns: [Column], count: Int }
 // Follows the first headline onto the sign, through any calls, until it goes off air or they run
 // out.
 pub fn watch_showing(edit sign: Ribbon, calls: [Call]) -> ProofOnly<Sighting> {
-  proved require sign.on_air() is none and sign.unsent() == [] and sign.scan().is_step_due()
+  proved require sign.on_air() is none and sign.unsent() == [] and sign.scanner.is_step_due()
   spec whole = result.list.head_wording()
 
-  claim (old sign).plan().has_any_due((old sign).frames_begun() + 1)
-    or identical(result.list, (old sign).list())
+  claim (old sign).scheduler.has_any_due((old sign).frames_begun() + 1)
+    or identical(result.list, (old sign).playlist())
 
   // With the rest of the glyph that's coming in, the columns spell the start of that wording, with
   // nothing spliced in or missing. An end mark follows only all of it, and a break mark only a
@@ -734,7 +739,7 @@ pub fn watch_showing(edit sign: Ribbon, calls: [Call]) -> ProofOnly<Sighting> {
 
   spec start = sign
   make(edit sign, :pulse)
-  spec list = sign.settled_list()
+  spec list = sign.settled_playlist()
   spec wording = sign.wording_on_air()
   spec var seen = Sighting { list, columns: incoming(:pulse, start, sign), count: 1 }
   if sign.on_air() is none { return proof_only(seen) }
@@ -764,7 +769,7 @@ spec fn drawn(characters: [Char]) -> [Column] {
 }
 
 // Whether the next pulse brings in the first column of a glyph.
-spec fn is_glyph_due(sign: Ribbon) -> Bool { sign.scan().is_step_due() and sign.unsent() == [] }
+spec fn is_glyph_due(sign: Ribbon) -> Bool { sign.scanner.is_step_due() and sign.unsent() == [] }
 
 spec fn is_between_words(sign: Ribbon) -> Bool {
   sign.sent() == 0 or sign.wording_on_air()[sign.sent() - 1] == ' '
@@ -784,7 +789,7 @@ spec fn is_next_glyph(columns: [Column], before: Ribbon, after: Ribbon) -> Bool 
         or (after.on_air() == before.on_air()
           and after.wording_on_air() == before.wording_on_air()))
   } else if before.on_air() is none {
-    after.settled_list().headlines() == [] and columns == [0]
+    after.settled_playlist().headlines() == [] and columns == [0]
   } else if is_at_end(before) {
     columns == shape_of(:end_mark)
   } else {

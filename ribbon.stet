@@ -37,9 +37,10 @@ pub type BadWording = wording.BadWording
 pub type UnknownHeadline = playlist.UnknownHeadline
 
 pub type Ribbon {
-  scheduler: Scheduler,
+  // proved.stet reads the fields that are `internal`. Callers can't.
+  internal readonly scheduler: Scheduler,
   pen: Pen,
-  scanner: Scanner,
+  internal readonly scanner: Scanner,
 
   // The scheduler partway through the latest run of the clock: after what was due had happened, and
   // before the picture moved.
@@ -72,7 +73,7 @@ pub fn Ribbon.new(
 // for this ribbon.
 pub fn Ribbon.submit(edit self, text: Str, priority: Priority = :routine) -> ignorable HeadlineId
     fails BadWording {
-  claim @has_left_sign_alone(old self) and @list().restarted() == old @list().restarted()
+  claim @has_left_sign_alone(old self) and @playlist().restarted() == old @playlist().restarted()
   claim if Wording(text) returns words {
     succeeds
       and @has_taken_in(result, Schedule {}, old self)
@@ -94,7 +95,7 @@ pub fn Ribbon.submit_scheduled(
 ) -> ignorable HeadlineId fails BadWording | BadSchedule {
   spec standing = Standing { schedule }
 
-  claim @has_left_sign_alone(old self) and @list().restarted() == old @list().restarted()
+  claim @has_left_sign_alone(old self) and @playlist().restarted() == old @playlist().restarted()
   claim if Wording(text) returns tidied and has_future(standing, old @frames_begun()) {
     succeeds
       and @has_taken_in(result, schedule, old self)
@@ -117,8 +118,9 @@ pub fn Ribbon.submit_scheduled(
 // headline gets one fresh start in each turn, for this or for urgent news, and an urgent one gets
 // three. The next time, it goes to the back as a routine one. A new wording has a tally of 0.
 pub fn Ribbon.correct(edit self, id: HeadlineId, text: Str) fails UnknownHeadline | BadWording {
-  claim @has_left_sign_alone(old self) and @list().restarted() == old @list().restarted()
-  claim @scheduler.has_edited_only(id, old @scheduler) and @list().has_places_of(old @list())
+  claim @has_left_sign_alone(old self) and @playlist().restarted() == old @playlist().restarted()
+  claim @scheduler.has_edited_only(id, old @scheduler)
+    and @playlist().has_places_of(old @playlist())
   claim if Wording(text) returns words and (old self).knows(id) {
     succeeds
       and @headlines() == (old self).headlines().map(headline => if headline.id == id {
@@ -131,13 +133,13 @@ pub fn Ribbon.correct(edit self, id: HeadlineId, text: Str) fails UnknownHeadlin
   }
 
   // It never breaks off another headline's showing.
-  claim if (old @list()).is_current() and @on_air() != id { @list().is_current() }
+  claim if (old @playlist()).is_current() and @on_air() != id { @playlist().is_current() }
 
   // It keeps its schedule, and its tally unless the wording has changed.
   claim @scheduler.standing_of(id)?.schedule == (old @scheduler).standing_of(id)?.schedule
   claim if Wording(text) returns words
-      and (old @list()).has(id)
-      and not (old @list()).has_wording(id, words.characters) {
+      and (old @playlist()).has(id)
+      and not (old @playlist()).has_wording(id, words.characters) {
     @scheduler.standing_of(id)?.tally == 0
   } else {
     @scheduler.standing_of(id) == (old @scheduler).standing_of(id)
@@ -154,10 +156,10 @@ pub fn Ribbon.rush(edit self, id: HeadlineId) fails UnknownHeadline {
   spec urgent = listed.count(headline => headline.priority is :urgent)
 
   claim identical(self, Ribbon { ..old self, scheduler: @scheduler })
-  claim @scheduler.has_rushed(id, old @scheduler) and @list().has_showing_of(old @list())
+  claim @scheduler.has_rushed(id, old @scheduler) and @playlist().has_showing_of(old @playlist())
   claim fails == not (old self).knows(id)
   claim if fails { identical(self, old self) }
-  claim if (old @list()).has(id) { @list().is_urgent(id) }
+  claim if (old @playlist()).has(id) { @playlist().is_urgent(id) }
 
   // A routine headline becomes the last of the urgent ones. None is lost, and the others keep their
   // wordings, priorities and order.
@@ -170,11 +172,13 @@ pub fn Ribbon.rush(edit self, id: HeadlineId) fails UnknownHeadline {
   }
 
   claim if not listed.any(headline => headline.id == id and headline.priority is :routine) {
-    identical(@list(), old @list())
+    identical(@playlist(), old @playlist())
   }
 
   @scheduler.rush(id)
-  proof if (old @list()).rank(id) >= 0 { playlist.rushing_keeps_the_rest(old @list(), @list(), id) }
+  proof if (old @playlist()).rank(id) >= 0 {
+    playlist.rushing_keeps_the_rest(old @playlist(), @playlist(), id)
+  }
 }
 
 // Removes a headline. If it's on air, it stops at the next word boundary.
@@ -182,9 +186,10 @@ pub fn Ribbon.withdraw(edit self, id: HeadlineId) fails UnknownHeadline {
   claim @has_left_sign_alone(old self)
   claim fails == not (old self).knows(id)
   claim not @knows(id) and @scheduler.has_edited_only(id, old @scheduler)
-  claim @list().has_kept_turns_of(old @list()) and @list().has_removed(id, old @list())
-  claim @list().restarted()
-    == if old @list().restarted() == id { none } else { old @list().restarted() }
+  claim @playlist().has_kept_turns_of(old @playlist())
+    and @playlist().has_removed(id, old @playlist())
+  claim @playlist().restarted()
+    == if old @playlist().restarted() == id { none } else { old @playlist().restarted() }
   claim every place, headline in (old self).headlines() {
     if headline.id == id { @headlines() == (old self).headlines().without(place) }
   }
@@ -208,11 +213,13 @@ pub fn Ribbon.reschedule(edit self, id: HeadlineId, schedule: Schedule)
   }
 
   // Unless it releases the headline, it leaves the running order alone.
-  claim @list().has_kept_turns_of(old @list())
-  claim if @scheduler.holds(id) == (old @scheduler).holds(id) { identical(@list(), old @list()) }
+  claim @playlist().has_kept_turns_of(old @playlist())
+  claim if @scheduler.holds(id) == (old @scheduler).holds(id) {
+    identical(@playlist(), old @playlist())
+  }
 
   @scheduler.reschedule(id, schedule)
-  proof playlist.kept_turns_keep_head(old @list(), @list())
+  proof playlist.kept_turns_keep_head(old @playlist(), @playlist())
 }
 
 // Returns the headlines in their running order.
@@ -232,7 +239,7 @@ pub fn Ribbon.standing(self, id: HeadlineId) -> Standing fails UnknownHeadline {
 // the order they left.
 pub fn Ribbon.take_reports(edit self) -> List<Report> {
   claim result == old @scheduler.timetable.reports and @scheduler.timetable.reports == []
-  claim @has_left_sign_alone(old self) and identical(@list(), old @list())
+  claim @has_left_sign_alone(old self) and identical(@playlist(), old @playlist())
   claim identical(@scheduler.timetable.standings, old @scheduler.timetable.standings)
 
   @scheduler.take_reports()
@@ -339,10 +346,10 @@ spec fn Ribbon.knows(self, id: HeadlineId) -> Bool { @lists(id) or @scheduler.ho
 // Whether this is a new id, with this schedule and no tally, and no other standing has changed.
 spec fn Ribbon.has_taken_in(self, id: HeadlineId, schedule: Schedule, before: Ribbon) -> Bool {
   not before.knows(id)
-    and Int(id) > before.list().submitted
+    and Int(id) > before.playlist().submitted
     and @scheduler.standing_of(id) == Standing { schedule }
     and @scheduler.has_edited_only(id, before.scheduler)
-    and @list().has_kept_turns_of(before.list())
+    and @playlist().has_kept_turns_of(before.playlist())
 }
 
 // Whether this headline has joined the running order, as the last of its priority.
@@ -359,14 +366,12 @@ spec fn Ribbon.has_joined(self, joined: Headline, before: Ribbon) -> Bool {
     and @headlines().without(place) == listed
 }
 
-// These let proved.stet see the parts.
-internal spec fn Ribbon.plan(self) -> Scheduler { @scheduler }
-internal spec fn Ribbon.settled_plan(self) -> Scheduler { @settled }
-internal spec fn Ribbon.settled_list(self) -> Playlist { @settled.playlist }
-internal spec fn Ribbon.scan(self) -> Scanner { @scanner }
-internal spec fn Ribbon.list(self) -> Playlist { @scheduler.playlist }
-internal spec fn Ribbon.wording_on_air(self) -> [Char] { @list().wording_on_air() }
-internal spec fn Ribbon.sent(self) -> Int { @list().sent() }
+// These are short ways into the parts, which proved.stet uses too.
+internal spec fn Ribbon.settled_scheduler(self) -> Scheduler { @settled }
+internal spec fn Ribbon.settled_playlist(self) -> Playlist { @settled.playlist }
+internal spec fn Ribbon.playlist(self) -> Playlist { @scheduler.playlist }
+internal spec fn Ribbon.wording_on_air(self) -> [Char] { @playlist().wording_on_air() }
+internal spec fn Ribbon.sent(self) -> Int { @playlist().sent() }
 internal spec fn Ribbon.unsent(self) -> [font.Column] { @pen.unsent() }
 
 // Whether an edit has touched only the headlines, and not the time, the lamps, the picture, the
@@ -375,25 +380,25 @@ spec fn Ribbon.has_left_sign_alone(self, before: Ribbon) -> Bool {
   identical(@scanner, before.scanner)
     and @frames_begun() == before.frames_begun()
     and identical(@pen, before.pen)
-    and @list().has_showing_of(before.list())
-    and @list().is_edit_of(before.list())
-    and @list().has_kept_head_of(before.list())
+    and @playlist().has_showing_of(before.playlist())
+    and @playlist().is_edit_of(before.playlist())
+    and @playlist().has_kept_head_of(before.playlist())
 }
 
 // Whether the clock has run within one frame. If it began that frame, what was due happened first.
 // If the picture was due to move, the column that came in is the one that the pen sent. Otherwise
-// the pen and the playlist have waited.
+// the pen and the scheduler have waited.
 internal spec fn Ribbon.has_run_from(self, before: Ribbon) -> Bool {
   @scanner.has_kept_in_step_with(before.scanner)
     and if before.scanner.row == 0 and before.scanner.pulses == 0 {
       @settled.has_begun_frame_after(before.scheduler)
     } else {
-      identical(@settled_plan(), before.scheduler)
+      identical(@settled_scheduler(), before.scheduler)
     }
     and if before.scanner.is_step_due() {
       has_sent(@picture()[@width() - 1], @pen, @scheduler, before.pen, @settled)
     } else {
-      identical(@pen, before.pen) and identical(@scheduler, @settled_plan())
+      identical(@pen, before.pen) and identical(@scheduler, @settled_scheduler())
     }
 }
 

@@ -1,4 +1,4 @@
-// Turns the playlist's pieces into columns, one at a time, so no headline is ever drawn ahead.
+// Turns the scheduler's pieces into columns, one at a time, so no headline is ever drawn ahead.
 
 import ./font { Column, Glyph }
 import ./playlist { Piece }
@@ -12,7 +12,7 @@ pub fn Pen.new() -> Pen {
   Pen { glyph: font.dark, drawn: font.dark.width }
 }
 
-// The playlist isn't asked for a piece until its first column is due, so that news which comes at
+// The scheduler isn't asked for a piece until its first column is due, so that news which comes at
 // the last moment still counts.
 pub fn Pen.next_column(edit self, edit scheduler: Scheduler) -> Column {
   claim has_sent(result, self, scheduler, old self, old scheduler)
@@ -50,7 +50,7 @@ pub spec fn shape_of(piece: Piece) -> [Column] {
 }
 
 // Whether this column was the next of its glyph. A glyph goes out whole and in order, and only then
-// does the playlist move on, by just one piece.
+// does the scheduler move on, by just one piece.
 pub spec fn has_sent(
   column: Column,
   pen: Pen,

@@ -14,7 +14,7 @@ pub type Priority = routine | urgent
 // What a caller sees of a headline.
 pub data Headline { id: HeadlineId, text: Text, priority: Priority }
 
-// The headline was withdrawn, or never submitted.
+// The headline was withdrawn, has left by its schedule, or was never submitted.
 pub data UnknownHeadline { id: HeadlineId }
 
 UnknownHeadline is Shown {

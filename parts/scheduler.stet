@@ -146,16 +146,16 @@ pub fn Scheduler.begin_frame(edit self) {
   proof playlist.turns_stay_kept(old @playlist, released, @playlist)
 }
 
-fn release(edit held: Map<HeadlineId, Held>, edit list: Playlist, ids: [HeadlineId]) {
+fn release(edit held: Map<HeadlineId, Held>, edit playlist: Playlist, ids: [HeadlineId]) {
   proved require is_ascending(ids)
   proved require every id in ids {
-    Int(id) <= list.submitted and not list.has(id) and list.on_air() != id
+    Int(id) <= playlist.submitted and not playlist.has(id) and playlist.on_air() != id
   }
 
   claim every id: HeadlineId { held.has(id) == ((old held).has(id) and not ids.has(id)) }
-  claim every id: HeadlineId { list.has(id) == ((old list).has(id) or ids.has(id)) }
-  claim list.has_kept_turns_of(old list) and list.submitted >= old list.submitted
-  claim ids.size > 0 or identical(list, old list)
+  claim every id: HeadlineId { playlist.has(id) == ((old playlist).has(id) or ids.has(id)) }
+  claim playlist.has_kept_turns_of(old playlist) and playlist.submitted >= old playlist.submitted
+  claim ids.size > 0 or identical(playlist, old playlist)
 
   for at, id in ids {
     invariant every other: HeadlineId {
@@ -163,38 +163,41 @@ fn release(edit held: Map<HeadlineId, Held>, edit list: Playlist, ids: [Headline
     }
 
     invariant every other: HeadlineId {
-      list.has(other) == ((old list).has(other) or ids[..at].has(other))
+      playlist.has(other) == ((old playlist).has(other) or ids[..at].has(other))
     }
 
     // Each one joins behind the others of its priority, so none of them loses its turn.
-    invariant list.has_kept_turns_of(old list) and list.submitted >= old list.submitted
+    invariant playlist.has_kept_turns_of(old playlist)
+      and playlist.submitted >= old playlist.submitted
 
     Held { wording, priority } = held.swap_remove(id) else panic("it's released only once")
-    list.join(id, wording, priority)
+    playlist.join(id, wording, priority)
   }
 }
 
-fn expire(edit list: Playlist, edit times: Timetable, ids: [HeadlineId]) {
+fn expire(edit playlist: Playlist, edit timetable: Timetable, ids: [HeadlineId]) {
   claim every id: HeadlineId {
-    leaves = ids.has(id) and list.on_air() != id
-    list.has(id) == ((old list).has(id) and not leaves)
-      and times.standings.get(id) == if leaves { none } else { (old times).standings.get(id) }
+    leaves = ids.has(id) and playlist.on_air() != id
+    playlist.has(id) == ((old playlist).has(id) and not leaves)
+      and timetable.standings.get(id)
+        == if leaves { none } else { (old timetable).standings.get(id) }
   }
 
-  claim list.has_kept_turns_of(old list) and list.submitted >= old list.submitted
-  claim times.frames_begun == old times.frames_begun and times.has_reported_since(old times)
+  claim playlist.has_kept_turns_of(old playlist) and playlist.submitted >= old playlist.submitted
+  claim timetable.frames_begun == old timetable.frames_begun
+    and timetable.has_reported_since(old timetable)
 
   // One that's on air leaves when its showing ends.
-  leaving = ids.filter(id => list.on_air() != id)
-  wordings = list.withdraw_all(leaving)
+  leaving = ids.filter(id => playlist.on_air() != id)
+  wordings = playlist.withdraw_all(leaving)
   for at, id in leaving {
     invariant every other: HeadlineId {
-      times.standings.get(other)
-        == if leaving[..at].has(other) { none } else { (old times).standings.get(other) }
+      timetable.standings.get(other)
+        == if leaving[..at].has(other) { none } else { (old timetable).standings.get(other) }
     }
 
     wording = wordings.get(id) else panic("it has just been withdrawn")
-    times.report(id, wording.text(), :expired)
+    timetable.report(id, wording.text(), :expired)
   }
 }
 
