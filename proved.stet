@@ -123,14 +123,14 @@ pub fn run_clock(edit sign: Ribbon, call: Call) {
     urgent = listed.count(headline => headline.priority is :urgent)
     if sign.on_air() is none and sign.settled_playlist().has_corrected_urgent_on_air() {
       at = sign.settled_playlist().place_on_air()
-      if sign.settled_playlist().has_spent_urgent_restarts() {
+      if sign.settled_playlist().has_spent_fresh_starts() {
         sign.headlines() == listed.without(at) + [Headline { ..listed[at], priority: :routine }]
       } else {
         sign.headlines() == listed[..urgent].without(at) + [listed[at]] + listed[urgent..]
       }
     } else if sign.on_air() is none
         and sign.settled_playlist().has_unshown_routine_on_air()
-        and sign.settled_playlist().restarted() == before.on_air() {
+        and sign.settled_playlist().has_spent_fresh_starts() {
       sign.headlines() == listed.without(urgent) + [listed[urgent]]
     } else {
       sign.headlines() == listed
@@ -318,7 +318,7 @@ pub fn make_while_urgent(edit sign: Ribbon, call: Call, id: HeadlineId) {
     (call.runs_clock() and not sign.scheduler.knows(id))
       or (before.on_air() == id and before.playlist().is_shown() and sign.on_air() is none)
       or (sign.playlist().has_ended_corrected(id, before.playlist())
-        and before.playlist().urgent_restarts_of(id) >= 3)
+        and before.playlist().fresh_starts_of(id) >= 3)
   }
 
   // Until then no routine headline starts a word, so none takes a turn.
@@ -370,7 +370,7 @@ pub fn stay_urgent(edit sign: Ribbon, id: HeadlineId, calls: [Call]) -> ProofOnl
   spec var showings = 0
   for call in calls {
     invariant sign.playlist().is_urgent(id)
-      and showings <= min(sign.playlist().urgent_restarts_of(id), 3)
+      and showings <= min(sign.playlist().fresh_starts_of(id), 3)
 
     if call == :withdraw(id) { break }
     spec before = sign

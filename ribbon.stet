@@ -73,7 +73,7 @@ pub fn Ribbon.new(
 // for this ribbon.
 pub fn Ribbon.submit(edit self, text: Str, priority: Priority = :routine) -> ignorable HeadlineId
     fails BadWording {
-  claim @has_left_sign_alone(old self) and @playlist().restarted() == old @playlist().restarted()
+  claim @has_left_sign_alone(old self) and @playlist().has_fresh_starts_of(old @playlist())
   claim if Wording(text) returns words {
     succeeds
       and @has_taken_in(result, Schedule {}, old self)
@@ -95,7 +95,7 @@ pub fn Ribbon.submit_scheduled(
 ) -> ignorable HeadlineId fails BadWording | BadSchedule {
   spec standing = Standing { schedule }
 
-  claim @has_left_sign_alone(old self) and @playlist().restarted() == old @playlist().restarted()
+  claim @has_left_sign_alone(old self) and @playlist().has_fresh_starts_of(old @playlist())
   claim if Wording(text) returns tidied and has_future(standing, old @frames_begun()) {
     succeeds
       and @has_taken_in(result, schedule, old self)
@@ -118,7 +118,7 @@ pub fn Ribbon.submit_scheduled(
 // headline gets one fresh start in each turn, for this or for urgent news, and an urgent one gets
 // three. The next time, it goes to the back as a routine one. A new wording has a tally of 0.
 pub fn Ribbon.correct(edit self, id: HeadlineId, text: Str) fails UnknownHeadline | BadWording {
-  claim @has_left_sign_alone(old self) and @playlist().restarted() == old @playlist().restarted()
+  claim @has_left_sign_alone(old self) and @playlist().has_fresh_starts_of(old @playlist())
   claim @scheduler.has_edited_only(id, old @scheduler)
     and @playlist().has_places_of(old @playlist())
   claim if Wording(text) returns words and (old self).knows(id) {
@@ -188,8 +188,7 @@ pub fn Ribbon.withdraw(edit self, id: HeadlineId) fails UnknownHeadline {
   claim not @knows(id) and @scheduler.has_edited_only(id, old @scheduler)
   claim @playlist().has_kept_turns_of(old @playlist())
     and @playlist().has_removed(id, old @playlist())
-  claim @playlist().restarted()
-    == if old @playlist().restarted() == id { none } else { old @playlist().restarted() }
+  claim @playlist().has_cleared_fresh_starts(id, old @playlist())
   claim every place, headline in (old self).headlines() {
     if headline.id == id { @headlines() == (old self).headlines().without(place) }
   }

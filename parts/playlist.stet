@@ -4,7 +4,7 @@
 // the head of the running order. So an urgent headline, a rush, a correction and a withdrawal only
 // have to edit that order. A headline that's broken off keeps its place, so it comes up again by
 // itself. It goes to the back when its latest wording has gone out whole, or when it needs a fresh
-// start and has none left. A routine headline gets one in each turn, and an urgent one gets three.
+// start and has none left.
 
 import ./wording { Wording }
 
@@ -38,22 +38,24 @@ pub data Ending { id: HeadlineId, is_shown: Bool }
 
 pub type Piece = character(Char) | end_mark | break_mark | idle
 
-const max_urgent_restarts = 3
+// A fresh start lets a headline try again without going to the back, after a showing that didn't
+// count as shown.
+table max_fresh_starts(priority: Priority) -> Int {
+  :routine => 1
+  :urgent  => 3
+}
 
 pub type Playlist {
   // The running order. Its first `urgent_count` entries are the urgent ones.
   order: Deque<Entry> = Deque(),
   urgent_count: Int = 0,
 
-  // Whether the first routine headline has had its one fresh start in this turn.
-  has_restarted: Bool = false,
-
-  // How many fresh starts each urgent headline has had, if any. A wider Entry would slow the edits
-  // of a long running order.
-  urgent_restarts: Map<HeadlineId, Size> = Map(),
+  // How many fresh starts each headline has had in its turn, if any. They aren't in Entry, since a
+  // wider one would slow the edits of a long running order.
+  fresh_starts: Map<HeadlineId, Size> = Map(),
   showing: Showing? = none,
 
-  // Whether the latest showing's headline was rushed during it. No other has to be searched for.
+  // Whether the latest showing's headline was rushed during it. See `place_of_shown`.
   was_rushed_on_air: Bool = false,
   pub readonly submitted: Int = 0,
 } where 0 <= urgent_count <= order.size
@@ -74,14 +76,13 @@ pub type Playlist {
     }
   }
 
-  // No fresh start is charged to a headline that's yet to come.
-  claim if @has_restarted { @urgent_count < @order.size }
-
-  // Only urgent headlines have a count, so one that becomes urgent starts from 0.
+  // No fresh start is charged to a headline that's yet to come, or to a routine one before its
+  // turn.
   claim every id: HeadlineId {
-    if @urgent_restarts.has(id) { @has(id) }
+    if @fresh_starts.has(id) { @has(id) }
   }
-  claim every i in @urgent_count..@order.size { not @urgent_restarts.has(@order[i].id) }
+  claim every i in @urgent_count..@order.size { @fresh_starts_of(@order[i].id) <= 1 }
+  claim every i in @urgent_count + 1..@order.size { not @fresh_starts.has(@order[i].id) }
 
   // The count of corrections can be trusted to tell whether the wording on air is still current.
   claim if @showing is some(showing) {
@@ -145,7 +146,6 @@ pub fn Playlist.correct(edit self, id: HeadlineId, take wording: Wording) -> ign
 
   claim @has_ids_of(old self) and @has_places_of(old self)
   claim @order.size == old @order.size and @urgent_count == old @urgent_count
-  claim @has_restarted == old @has_restarted
   claim every i in 0..@order.size {
     if (old @order)[i].id == id {
       @order[i].id == id and @order[i].wording.characters == (old wording).characters
@@ -165,7 +165,7 @@ pub fn Playlist.correct(edit self, id: HeadlineId, take wording: Wording) -> ign
   place = @place_of(id) else fail UnknownHeadline { id }
   edit entry = @order[place]
 
-  // A wire may send one correction twice, which shouldn't restart the headline twice.
+  // A wire may send one correction twice, which shouldn't break off a second showing.
   if entry.wording.characters == wording.characters { return false }
   entry.wording = Frozen.of(wording)
   entry.corrections += 1
@@ -256,8 +256,7 @@ fn Playlist.sweep(edit self, ids: Set<HeadlineId>) -> Map<HeadlineId, Frozen<Wor
     }
   }
 
-  if @order.get(@urgent_count) is some(first) and ids.has(first.id) { @has_restarted = false }
-  @urgent_restarts.retain((id, _) => not ids.has(id))
+  @fresh_starts.retain((id, _) => not ids.has(id))
   (@order, @urgent_count) = (kept, urgent_count)
   wordings
 }
@@ -274,7 +273,7 @@ pub fn Playlist.headlines(self) -> List<Headline> {
   List.filled_by(@order.size, place => Headline {
     id: @order[place].id,
     text: @order[place].wording.text(),
-    priority: if place < @urgent_count { :urgent } else { :routine },
+    priority: @priority_at(place),
   })
 }
 
@@ -334,24 +333,26 @@ fn Playlist.place_of_shown(self, shown: Entry) -> Int? {
 
 // Decides where a headline waits, now that a showing of it has ended.
 fn Playlist.end_showing(edit self, shown: Entry, is_whole: Bool) {
-  proved require @showing is none
+  proved require @showing is none and @place(shown.id) <= @urgent_count
   claim @has_ids_of(old self)
 
   place = @place_of_shown(shown) else return
+  priority = @priority_at(place)
   is_corrected = not @order[place].is_same_version(shown)
   if is_whole and not is_corrected {
     @send_to_back(place)
-  } else if place >= @urgent_count {
-    if @has_restarted { @send_to_back(place) } else { @has_restarted = true }
-  } else if is_corrected {
-    restarts = @urgent_restarts.get(shown.id) else 0
-    if restarts < max_urgent_restarts {
-      // It starts again behind the other urgent headlines, so they wait for only one showing of it.
-      @send_behind_urgent(place)
-      @urgent_restarts[shown.id] = restarts + 1
-    } else {
-      @send_to_back(place)
-    }
+    return
+  }
+
+  // An urgent headline that has only given way to other urgent news needs no fresh start.
+  if priority is :urgent and not is_corrected { return }
+  used = @fresh_starts.get(shown.id) else 0
+  if used < max_fresh_starts(priority) {
+    // An urgent one starts again behind the others, so they wait for only one showing of it.
+    if priority is :urgent { @send_behind_urgent(place) }
+    @fresh_starts[shown.id] = used + 1
+  } else {
+    @send_to_back(place)
   }
 }
 
@@ -360,6 +361,7 @@ fn Playlist.send_behind_urgent(edit self, place: Int) {
   require 0 <= place < @order.size
   proved require @on_air() != @order[place].id or @was_rushed_on_air
   claim @has_sent_behind_urgent(place, old self)
+  claim @has_cleared_fresh_starts((old @order)[place].id, old self)
   claim identical(@showing, old @showing) and @has_ids_of(old self)
 
   entry = @remove(place)
@@ -398,6 +400,10 @@ fn Playlist.send_to_back(edit self, place: Int) {
   }
 }
 
+fn Playlist.priority_at(self, place: Int) -> Priority {
+  if place < @urgent_count { :urgent } else { :routine }
+}
+
 fn Playlist.place_of(self, id: HeadlineId) -> Int? {
   claim if result is some(place) {
     0 <= place < @order.size and @order[place].id == id
@@ -412,19 +418,16 @@ fn Playlist.place_of(self, id: HeadlineId) -> Int? {
   none
 }
 
+// Ends a headline's turn, so if it comes back, it has all its fresh starts again.
 fn Playlist.remove(edit self, place: Int) -> Entry {
   require 0 <= place < @order.size
   claim identical(result, (old @order)[place])
     and identical(@entries(), (old @entries()).without(place))
   claim every id: HeadlineId { @has(id) == (id != result.id and (old self).has(id)) }
 
-  if place == @urgent_count { @has_restarted = false }  // Its turn is over.
-  if place < @urgent_count {
-    @urgent_count -= 1
-    _ = @urgent_restarts.swap_remove(@order[place].id)
-  }
-
+  if place < @urgent_count { @urgent_count -= 1 }
   entry = @order.remove(place)
+  _ = @fresh_starts.swap_remove(entry.id)
   prove every i in 0..@order.size {
     identical(@order[i], (old @order)[if i < place { i } else { i + 1 }])
   }
@@ -450,42 +453,52 @@ pub spec fn Playlist.has_played(self, piece: Piece, before: Playlist) -> Bool {
   // A headline goes to the back, and loses its urgency, when its latest wording has gone out whole.
   // It also goes there if it needs a fresh start, and has none left.
   is_next
-    and @has_counted_urgent_restarts(before)
-    and if @showing is none and before.has_corrected_urgent_on_air() {
-      if before.has_spent_urgent_restarts() {
+    and if @showing is none and before.needs_fresh_start() {
+      if before.has_spent_fresh_starts() {
         @has_sent_to_back(before.place_on_air(), before)
       } else {
-        @has_sent_behind_urgent(before.place_on_air(), before)
-      }
-    } else if @showing is none and before.has_unshown_routine_on_air() {
-      if before.has_restarted {
-        @has_sent_to_back(before.urgent_count, before)
-      } else {
-        @has_order_of(before) and @has_restarted
+        @has_given_fresh_start(before)
       }
     } else if piece is :end_mark and before.showing is some(was) {
       before.sends_to_back(was.entry, self)
     } else {
-      @has_order_of(before) and @has_restarted == before.has_restarted
+      @has_order_of(before) and @has_fresh_starts_of(before)
     }
 }
 
-// An urgent headline's count rises just when a showing of it ends with its wording corrected.
-spec fn Playlist.has_counted_urgent_restarts(self, before: Playlist) -> Bool {
-  if before.on_air() is some(id) and @showing is none {
-    @has_other_urgent_restarts_of(id, before)
-      and (not @is_urgent(id)
-        or @urgent_restarts_of(id)
-          == before.urgent_restarts_of(id) + Int(before.has_corrected_urgent_on_air()))
-  } else {
-    identical(@urgent_restarts, before.urgent_restarts)
+// Whether the headline on air would need a fresh start, if its showing ended here.
+spec fn Playlist.needs_fresh_start(self) -> Bool {
+  @has_corrected_urgent_on_air() or @has_unshown_routine_on_air()
+}
+
+// Whether the headline that was on air has used one. A routine one keeps its place, and an urgent
+// one goes behind the other urgent ones.
+spec fn Playlist.has_given_fresh_start(self, before: Playlist) -> Bool {
+  before.on_air() is some(id)
+    and @fresh_starts_of(id) == before.fresh_starts_of(id) + 1
+    and @has_other_fresh_starts_of(id, before)
+    and if before.has_corrected_urgent_on_air() {
+      @has_sent_behind_urgent(before.place_on_air(), before)
+    } else {
+      @has_order_of(before)
+    }
+}
+
+// Whether every headline has had as many fresh starts in both.
+pub spec fn Playlist.has_fresh_starts_of(self, before: Playlist) -> Bool {
+  every id: HeadlineId { @fresh_starts_of(id) == before.fresh_starts_of(id) }
+}
+
+// The same, for every headline but this one.
+spec fn Playlist.has_other_fresh_starts_of(self, id: HeadlineId, before: Playlist) -> Bool {
+  every other: HeadlineId {
+    other == id or @fresh_starts_of(other) == before.fresh_starts_of(other)
   }
 }
 
-spec fn Playlist.has_other_urgent_restarts_of(self, id: HeadlineId, before: Playlist) -> Bool {
-  every other: HeadlineId {
-    other == id or @urgent_restarts_of(other) == before.urgent_restarts_of(other)
-  }
+// Whether this headline has all its fresh starts again, and the others have theirs as before.
+pub spec fn Playlist.has_cleared_fresh_starts(self, id: HeadlineId, before: Playlist) -> Bool {
+  @fresh_starts_of(id) == 0 and @has_other_fresh_starts_of(id, before)
 }
 
 // A showing starts with the first character of the headline at the head.
@@ -554,8 +567,7 @@ pub spec fn Playlist.has_joined(
     and @order[place].wording.characters == characters
     and @urgent_count == before.urgent_count + Int(priority is :urgent)
     and identical(@showing, before.showing)
-    and @has_restarted == before.has_restarted
-    and @urgent_restarts_of(id) == 0
+    and @has_cleared_fresh_starts(id, before)
 }
 
 // Whether this headline has become the last of the urgent ones, if it was a routine one. Otherwise
@@ -564,7 +576,7 @@ pub spec fn Playlist.has_rushed(self, id: HeadlineId, before: Playlist) -> Bool 
   if before.rank(id) >= 0 {
     @has_sent_behind_urgent(before.place(id), before)
       and @has_showing_of(before)
-      and identical(@urgent_restarts, before.urgent_restarts)
+      and @has_cleared_fresh_starts(id, before)
   } else {
     identical(self, before)
   }
@@ -574,19 +586,17 @@ pub spec fn Playlist.has_rushed(self, id: HeadlineId, before: Playlist) -> Bool 
 pub spec fn Playlist.has_stood_still(self, before: Playlist) -> Bool {
   identical(@order, before.order)
     and @urgent_count == before.urgent_count
-    and @has_restarted == before.has_restarted
-    and identical(@urgent_restarts, before.urgent_restarts)
+    and identical(@fresh_starts, before.fresh_starts)
     and @has_showing_of(before)
 }
 
-// Whether this headline has gone, with its fresh start, and nothing else has changed places.
+// Whether this headline has gone, with its fresh starts, and nothing else has changed places.
 pub spec fn Playlist.has_removed(self, id: HeadlineId, before: Playlist) -> Bool {
   every i in 0..before.order.size {
     if before.order[i].id == id {
       identical(@entries(), before.entries().without(i))
         and @urgent_count == before.urgent_count - Int(i < before.urgent_count)
-        and @has_restarted == (before.has_restarted and i != before.urgent_count)
-        and @has_other_urgent_restarts_of(id, before)
+        and @has_cleared_fresh_starts(id, before)
     }
   }
 }
@@ -606,10 +616,10 @@ pub spec fn Playlist.place_on_air(self) -> Int {
   if @on_air() is some(id) { @place(id) } else { -1 }
 }
 
-// Whether every headline has the same place, priority and count of urgent fresh starts in both.
+// Whether every headline has the same place, priority and count of fresh starts in both.
 pub spec fn Playlist.has_places_of(self, other: Playlist) -> Bool {
   @urgent_count == other.urgent_count
-    and identical(@urgent_restarts, other.urgent_restarts)
+    and identical(@fresh_starts, other.fresh_starts)
     and every id: HeadlineId { @place(id) == other.place(id) }
 }
 
@@ -620,7 +630,7 @@ pub spec fn Playlist.has_kept_turns_of(self, before: Playlist) -> Bool {
   }
 }
 
-// Whether this headline has the same wording, priority and fresh start, and none of that priority
+// Whether this headline has the same wording, priority and fresh starts, and none of that priority
 // has gone ahead of it.
 spec fn Playlist.has_kept_turn(self, id: HeadlineId, before: Playlist) -> Bool {
   now = @place(id)
@@ -630,8 +640,7 @@ spec fn Playlist.has_kept_turn(self, id: HeadlineId, before: Playlist) -> Bool {
     and identical(@order[now], before.order[was])
     and (now < @urgent_count) == (was < before.urgent_count)
     and (now >= @urgent_count or now <= was)
-    and (@restarted() == id) == (before.restarted() == id)
-    and @urgent_restarts_of(id) == before.urgent_restarts_of(id)
+    and @fresh_starts_of(id) == before.fresh_starts_of(id)
     and every other: HeadlineId {
       if @is_ahead(other, id) { before.is_ahead(other, id) }
     }
@@ -681,17 +690,16 @@ spec fn Playlist.sends_to_back(self, entry: Entry, after: Playlist) -> Bool {
       if identical(@order[i], entry) { after.has_sent_to_back(i, self) }
     }
   } else {
-    after.has_order_of(self) and after.has_restarted == @has_restarted
+    after.has_order_of(self) and after.has_fresh_starts_of(self)
   }
 }
 
-// Whether the headline at this place has ended its turn. If it was routine, the next one starts
-// with a clear count.
+// Whether the headline at this place has ended its turn, and gone to the back as a routine one.
 spec fn Playlist.has_sent_to_back(self, place: Int, before: Playlist) -> Bool {
   0 <= place < before.order.size
     and identical(@entries(), before.entries().without(place) + [before.order[place]])
     and @urgent_count == before.urgent_count - Int(place < before.urgent_count)
-    and @has_restarted == (before.has_restarted and place < before.urgent_count)
+    and @has_cleared_fresh_starts(before.order[place].id, before)
 }
 
 spec fn Playlist.has_order_of(self, other: Playlist) -> Bool {
@@ -714,12 +722,11 @@ pub spec fn Playlist.has_unshown_routine_on_air(self) -> Bool {
 }
 
 // Whether the headline at this place has become the last of the urgent ones, and the others have
-// kept their order. If it was the first routine one, the next starts with a clear count.
+// kept their order.
 spec fn Playlist.has_sent_behind_urgent(self, place: Int, before: Playlist) -> Bool {
   last = @urgent_count - 1
   0 <= place < before.order.size
     and @urgent_count == before.urgent_count + Int(place >= before.urgent_count)
-    and @has_restarted == (before.has_restarted and place != before.urgent_count)
     and @order.size == before.order.size
     and every i in 0..@order.size {
       was = if i == last { place } else { i + Int(place <= i < last) - Int(last < i <= place) }
@@ -727,21 +734,12 @@ spec fn Playlist.has_sent_behind_urgent(self, place: Int, before: Playlist) -> B
     }
 }
 
-// The headline that has had its fresh start in this turn, if any.
-pub spec fn Playlist.restarted(self) -> HeadlineId? {
-  if @has_restarted and @urgent_count < @order.size { @order[@urgent_count].id } else { none }
-}
+// How many fresh starts this headline has had in its turn.
+pub spec fn Playlist.fresh_starts_of(self, id: HeadlineId) -> Int { @fresh_starts.get(id) else 0 }
 
-// How many fresh starts this headline has had since it became urgent.
-pub spec fn Playlist.urgent_restarts_of(self, id: HeadlineId) -> Int {
-  claim result >= 0 and (result == 0 or @is_urgent(id))
-
-  @urgent_restarts.get(id) else 0
-}
-
-// Whether the headline on air has had all three.
-pub spec fn Playlist.has_spent_urgent_restarts(self) -> Bool {
-  @on_air() is some(id) and @urgent_restarts_of(id) >= 3
+// Whether the headline on air has had all of them: three if it's urgent, and one if it's routine.
+pub spec fn Playlist.has_spent_fresh_starts(self) -> Bool {
+  @on_air() is some(id) and @fresh_starts_of(id) >= if @is_urgent(id) { 3 } else { 1 }
 }
 
 // The wording at the head of the running order.
@@ -872,14 +870,14 @@ pub proof fn breaking_off_keeps_order(before: Playlist, after: Playlist) {
 
   claim if after.on_air() is none and before.has_corrected_urgent_on_air() {
     at = before.place_on_air()
-    if before.has_spent_urgent_restarts() {
+    if before.has_spent_fresh_starts() {
       after.headlines() == listed.without(at) + [Headline { ..listed[at], priority: :routine }]
     } else {
       after.headlines() == listed[..urgent].without(at) + [listed[at]] + listed[urgent..]
     }
   } else if after.on_air() is none
       and before.has_unshown_routine_on_air()
-      and before.restarted() == before.on_air() {
+      and before.has_spent_fresh_starts() {
     after.headlines() == listed.without(urgent) + [listed[urgent]]
   } else {
     after.headlines() == listed
@@ -900,9 +898,9 @@ pub spec fn Playlist.has_ended_corrected(self, id: HeadlineId, before: Playlist)
 pub spec fn Playlist.has_stayed_urgent(self, id: HeadlineId, before: Playlist) -> Bool {
   @is_urgent(id)
     and if @has_ended_corrected(id, before) {
-      @urgent_restarts_of(id) == before.urgent_restarts_of(id) + 1 and @urgent_restarts_of(id) <= 3
+      @fresh_starts_of(id) == before.fresh_starts_of(id) + 1 and @fresh_starts_of(id) <= 3
     } else {
-      @urgent_restarts_of(id) == before.urgent_restarts_of(id)
+      @fresh_starts_of(id) == before.fresh_starts_of(id)
     }
 }
 
@@ -984,7 +982,7 @@ pub proof fn playing_keeps_urgent(before: Playlist, after: Playlist, id: Headlin
     after.has_stayed_urgent(id, before)
   } else {
     (before.on_air() == id and before.is_shown() and after.on_air() is none)
-      or (after.has_ended_corrected(id, before) and before.urgent_restarts_of(id) >= 3)
+      or (after.has_ended_corrected(id, before) and before.fresh_starts_of(id) >= 3)
   }
 
   // It can't have left, or it would have been listed twice.
@@ -1006,7 +1004,7 @@ pub proof fn playing_keeps_due(before: Playlist, after: Playlist, id: HeadlineId
   at = before.place_on_air()
   if after.on_air() is none
       and before.has_corrected_urgent_on_air()
-      and not before.has_spent_urgent_restarts()
+      and not before.has_spent_fresh_starts()
       and after.order.size == before.order.size {
     places_after_sending(before, after, at, id)
   }
@@ -1054,7 +1052,7 @@ pub spec fn Playlist.change_in_showings(self, id: HeadlineId, before: Playlist) 
 // How many more showings of `other` may start while `id` waits.
 pub spec fn Playlist.showings_left(self, other: HeadlineId, id: HeadlineId) -> Int {
   if @is_routine_ahead(other, id) {
-    2 - Int(@restarted() == other) - Int(@on_air() == other)
+    2 - @fresh_starts_of(other) - Int(@on_air() == other)
   } else {
     0
   }
@@ -1101,7 +1099,7 @@ pub proof fn playing_keeps_in_line(
     }
   } else if after.has_order_of(before) {
     prove after.rank(id) == before.rank(id) and after.rank(other) == before.rank(other)
-  } else if before.has_corrected_urgent_on_air() and not before.has_spent_urgent_restarts() {
+  } else if before.has_corrected_urgent_on_air() and not before.has_spent_fresh_starts() {
     places_after_sending(before, after, before.place_on_air(), id)
   } else if 0 <= before.place_on_air() < before.urgent_count {
     prove if after.is_routine_ahead(other, id) {

@@ -211,7 +211,7 @@ test "a rushed headline doesn't leave its count to the next" {
   expect playlist.play(6) == " /b 2◆"
 }
 
-test "a correction that changes nothing doesn't restart the headline" {
+test "a correction that changes nothing doesn't break off the showing" {
   var playlist = Playlist()
   id = playlist.add("a b")
   expect playlist.play(1) == "a"
