@@ -55,7 +55,8 @@ pub type Playlist {
   fresh_starts: Map<HeadlineId, Size> = Map(),
   showing: Showing? = none,
 
-  // Whether the latest showing's headline was rushed during it. See `place_of_shown`.
+  // Whether the latest showing's headline was rushed during it. It's only here to spare
+  // `place_of_shown` a search.
   was_rushed_on_air: Bool = false,
   pub readonly submitted: Int = 0,
 } where 0 <= urgent_count <= order.size
@@ -67,14 +68,8 @@ pub type Playlist {
   claim if @showing is some(showing) { Int(showing.entry.id) <= @submitted }
   claim every pub method { @submitted >= old @submitted }
 
-  // The headline on air is the first of its priority, unless it's been withdrawn or rushed.
-  claim if @showing is some(showing) {
-    every i in 0..@order.size {
-      if @order[i].id == showing.entry.id {
-        i == 0 or i == @urgent_count or (@was_rushed_on_air and i < @urgent_count)
-      }
-    }
-  }
+  // `place_of_shown` can find the headline on air.
+  claim if @showing is some(showing) { @is_placed_for_showing(showing.entry.id) }
 
   // No fresh start is charged to a headline that's yet to come, or to a routine one before its
   // turn.
@@ -286,7 +281,7 @@ pub fn Playlist.ending(self) -> Ending? {
 
   showing = try @showing
   if not @is_over(showing) { return none }
-  entry = @order[try @place_of_shown(showing.entry)]
+  entry = @order[try @place_of_shown(showing.entry.id)]
   Ending { id: entry.id, is_shown: showing.is_whole() and entry.is_same_version(showing.entry) }
 }
 
@@ -323,20 +318,24 @@ fn Playlist.is_at_head(self, entry: Entry) -> Bool {
   @order.first() is some(head) and head.is_same_version(entry)
 }
 
-// Finds the headline of the latest showing. Urgent news may have gone ahead of it, or it may have
-// been rushed in behind some. If it isn't found, it's been withdrawn.
-fn Playlist.place_of_shown(self, shown: Entry) -> Int? {
-  if @was_rushed_on_air { return @place_of(shown.id) }
-  place = if @order.first()?.id == shown.id { 0 } else { @urgent_count }
-  if @order.get(place)?.id == shown.id { place } else { none }
+// Does what `place_of` does, for the headline of the latest showing. A search would cover the whole
+// running order whenever that headline has left, as at the end of every run. So this looks only at
+// the first of each priority, unless a rush may have put it behind other urgent news.
+fn Playlist.place_of_shown(self, id: HeadlineId) -> Int? {
+  proved require @is_placed_for_showing(id)
+  claim (result else -1) == @place(id)
+
+  if @order.first()?.id == id { return 0 }
+  if @order.get(@urgent_count)?.id == id { return @urgent_count }
+  if @was_rushed_on_air { @place_of(id) } else { none }
 }
 
 // Decides where a headline waits, now that a showing of it has ended.
 fn Playlist.end_showing(edit self, shown: Entry, is_whole: Bool) {
-  proved require @showing is none and @place(shown.id) <= @urgent_count
+  proved require @showing is none and @is_placed_for_showing(shown.id)
   claim @has_ids_of(old self)
 
-  place = @place_of_shown(shown) else return
+  place = @place_of_shown(shown.id) else return
   priority = @priority_at(place)
   is_corrected = not @order[place].is_same_version(shown)
   if is_whole and not is_corrected {
@@ -614,6 +613,15 @@ pub spec fn Playlist.place(self, id: HeadlineId) -> Int {
 // The place of the headline on air, or -1 if there's none or it's been withdrawn.
 pub spec fn Playlist.place_on_air(self) -> Int {
   if @on_air() is some(id) { @place(id) } else { -1 }
+}
+
+// Whether this headline is the first of its priority, unless it has left or was rushed on air.
+spec fn Playlist.is_placed_for_showing(self, id: HeadlineId) -> Bool {
+  every i in 0..@order.size {
+    if @order[i].id == id {
+      i == 0 or i == @urgent_count or (@was_rushed_on_air and i < @urgent_count)
+    }
+  }
 }
 
 // Whether every headline has the same place, priority and count of fresh starts in both.
