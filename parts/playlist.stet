@@ -274,6 +274,11 @@ pub fn Playlist.headlines(self) -> List<Headline> {
 
 pub fn Playlist.on_air(self) -> HeadlineId? { @showing?.entry.id }
 
+// Returns the headline that the next piece will bring on air, if any.
+pub fn Playlist.starting(self) -> HeadlineId? {
+  if @showing is none { @order.first()?.id } else { none }
+}
+
 // Returns the showing that the next piece will end, if any, unless its headline has been withdrawn.
 pub fn Playlist.ending(self) -> Ending? {
   claim (result is not none) == (@is_ending() and @on_air() is some(id) and @has(id))

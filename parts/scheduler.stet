@@ -77,9 +77,7 @@ pub fn Scheduler.correct(edit self, id: HeadlineId, take wording: Wording) fails
     held.wording = wording
   } else {
     is_changed = @playlist.correct(id, wording)
-    if is_changed {
-      @timetable.note_correction(id, is_on_air: @playlist.on_air() == id)
-    }
+    if is_changed { @timetable.note_correction(id) }
   }
 }
 
@@ -204,6 +202,7 @@ fn expire(edit playlist: Playlist, edit timetable: Timetable, ids: [HeadlineId])
 pub fn Scheduler.next_piece(edit self) -> Piece {
   claim @has_played(result, old self)
 
+  if @playlist.starting() is some(id) { @timetable.note_on_air(id) }
   if @playlist.ending() is some(ending) { @close_showing(ending) }
   @playlist.next_piece()
 }
@@ -222,7 +221,6 @@ fn Scheduler.close_showing(edit self, ending: Ending) {
   }
 
   id = ending.id
-  @timetable.note_showing(id)
   if ending.is_shown { @timetable.raise_tally(id) }
   reason = @timetable.standing(id).reason_to_leave(@timetable.frames_begun) else return
   wording = @playlist.withdraw(id) catch _ { panic("an ending's headline is in the running order") }
@@ -318,6 +316,9 @@ pub spec fn Scheduler.has_played(self, piece: Piece, before: Scheduler) -> Bool 
         } else {
           @playlist.has_played(piece, before.playlist)
         }
+    } else if before.playlist.on_air() is none and @playlist.on_air() is some(id) {
+      @timetable.has_noted_on_air(id, before.timetable)
+        and @playlist.has_played(piece, before.playlist)
     } else {
       identical(@timetable, before.timetable) and @playlist.has_played(piece, before.playlist)
     }

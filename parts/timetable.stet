@@ -11,8 +11,7 @@ pub type Timetable {
   pub readonly frames_begun: Int = 0,
   pub readonly standings: Map<HeadlineId, Standing> = Map(),
 
-  // What has become of each headline that has been on air. One that's in its first showing is only
-  // added when that ends or it's corrected.
+  // Every headline that has come on air, and whether its wording has changed since it first did.
   airings: Map<HeadlineId, Airing> = Map(),
 
   // Those that haven't been handed over yet, in the order their headlines left.
@@ -80,12 +79,17 @@ pub fn Timetable.raise_tally(edit self, id: HeadlineId) {
   standing.tally += 1
 }
 
-pub fn Timetable.note_showing(edit self, id: HeadlineId) { _ = @airings.get_or_insert(id, :aired) }
+// This and the next two functions decide a report's `has_unseen_correction`.
+pub fn Timetable.note_on_air(edit self, id: HeadlineId) {
+  claim @has_noted_on_air(id, old self)
+
+  _ = @airings.get_or_insert(id, :aired)
+}
 
 // A new wording starts with a tally of 0.
-pub fn Timetable.note_correction(edit self, id: HeadlineId, is_on_air: Bool) {
+pub fn Timetable.note_correction(edit self, id: HeadlineId) {
   @put(id, Standing { ..@standing(id), tally: 0 })
-  if is_on_air or @airings.has(id) { @airings[id] = :corrected_since }
+  if @airings.has(id) { @airings[id] = :corrected_since }
 }
 
 // Forgets a headline that has left by its schedule, and keeps a report in its place.
@@ -142,6 +146,14 @@ pub spec fn Timetable.has_expiry(self, id: HeadlineId, frame: Int) -> Bool {
 pub spec fn Timetable.has_changed_only(self, id: HeadlineId, before: Timetable) -> Bool {
   @frames_begun == before.frames_begun and every other: HeadlineId {
     other == id or @standings.get(other) == before.standings.get(other)
+  }
+}
+
+// Whether this headline now counts as having come on air, and nothing else has changed.
+pub spec fn Timetable.has_noted_on_air(self, id: HeadlineId, before: Timetable) -> Bool {
+  identical(self, Timetable { ..before, airings: @airings }) and every other: HeadlineId {
+    was = before.airings.get(other)
+    @airings.get(other) == if other == id and was is none { :aired } else { was }
   }
 }
 
