@@ -760,11 +760,6 @@ pub spec fn Playlist.head_wording(self) -> [Char] {
   if @order.size > 0 { @order[0].wording.characters } else { [] }
 }
 
-// Whether this wording is on air, and just `sent` of its characters have gone out.
-pub spec fn Playlist.is_showing(self, characters: [Char], sent: Int) -> Bool {
-  @showing is some(now) and now.entry.wording.characters == characters and now.sent == sent
-}
-
 // Whether the same wording is on air in both, and has got as far, or else neither has one.
 pub spec fn Playlist.has_showing_of(self, other: Playlist) -> Bool {
   identical(@showing, other.showing)
