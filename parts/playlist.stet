@@ -6,6 +6,10 @@
 // itself. It goes to the back when its latest wording has gone out whole, or when it needs a fresh
 // start and has none left.
 
+// All the code is in this file. These parts define the terms that its claims are written in, and
+// are never compiled.
+part playlist/state, playlist/edits, playlist/pieces, playlist/fresh_starts
+
 import ./wording { Wording }
 
 pub type HeadlineId = distinct Int
@@ -444,355 +448,7 @@ fn Playlist.remove(edit self, place: Int) -> Entry {
   entry
 }
 
-// The claims above are written in terms of these definitions, which are never compiled.
-
-// Whether this piece was the next to go out, and the playlist has moved on by just that piece.
-pub spec fn Playlist.has_played(self, piece: Piece, before: Playlist) -> Bool {
-  is_next = if before.showing is some(was) {
-    @has_continued(was, piece, before)
-  } else {
-    @has_started(piece, before)
-  }
-
-  // A headline goes to the back, and loses its urgency, when its latest wording has gone out whole.
-  // It also goes there if it needs a fresh start, and has none left.
-  is_next
-    and if @showing is none and before.needs_fresh_start() {
-      if before.has_spent_fresh_starts() {
-        @has_sent_to_back(before.place_on_air(), before)
-      } else {
-        @has_given_fresh_start(before)
-      }
-    } else if piece is :end_mark and before.showing is some(was) {
-      before.sends_to_back(was.entry, self)
-    } else {
-      @has_order_of(before) and @has_fresh_starts_of(before)
-    }
-}
-
-// Whether the headline on air would need a fresh start, if its showing ended here.
-spec fn Playlist.needs_fresh_start(self) -> Bool {
-  @has_corrected_urgent_on_air() or @has_unshown_routine_on_air()
-}
-
-// Whether the headline that was on air has used one. A routine one keeps its place, and an urgent
-// one goes behind the other urgent ones.
-spec fn Playlist.has_given_fresh_start(self, before: Playlist) -> Bool {
-  before.on_air() is some(id)
-    and @fresh_starts_of(id) == before.fresh_starts_of(id) + 1
-    and @has_other_fresh_starts_of(id, before)
-    and if before.has_corrected_urgent_on_air() {
-      @has_sent_behind_urgent(before.place_on_air(), before)
-    } else {
-      @has_order_of(before)
-    }
-}
-
-// Whether every headline has had as many fresh starts in both.
-pub spec fn Playlist.has_fresh_starts_of(self, before: Playlist) -> Bool {
-  every id: HeadlineId { @fresh_starts_of(id) == before.fresh_starts_of(id) }
-}
-
-// The same, for every headline but this one.
-spec fn Playlist.has_other_fresh_starts_of(self, id: HeadlineId, before: Playlist) -> Bool {
-  every other: HeadlineId {
-    other == id or @fresh_starts_of(other) == before.fresh_starts_of(other)
-  }
-}
-
-// Whether this headline has all its fresh starts again, and the others have theirs as before.
-pub spec fn Playlist.has_cleared_fresh_starts(self, id: HeadlineId, before: Playlist) -> Bool {
-  @fresh_starts_of(id) == 0 and @has_other_fresh_starts_of(id, before)
-}
-
-// A showing starts with the first character of the headline at the head.
-spec fn Playlist.has_started(self, piece: Piece, before: Playlist) -> Bool {
-  if before.order.size == 0 {
-    piece is :idle and @showing is none
-  } else {
-    piece == :character(before.order[0].wording.characters[0])
-      and @showing is some(now)
-      and identical(now.entry, before.order[0])
-      and now.sent == 1
-  }
-}
-
-// It keeps to that wording, and breaks off only between words.
-spec fn Playlist.has_continued(self, was: Showing, piece: Piece, before: Playlist) -> Bool {
-  if was.sent == was.entry.wording.characters.size {
-    piece is :end_mark and @showing is none
-  } else if was.is_between_words() and not before.is_led_by(was.entry) {
-    piece is :break_mark and @showing is none
-  } else {
-    piece == :character(was.entry.wording.characters[was.sent])
-      and @showing is some(now)
-      and identical(now.entry, was.entry)
-      and now.sent == was.sent + 1
-  }
-}
-
-// Whether this piece was the mark that ended a showing, and its headline has left the running
-// order.
-pub spec fn Playlist.has_played_last(self, piece: Piece, before: Playlist) -> Bool {
-  before.showing is some(was)
-    and @has_continued(was, piece, before)
-    and @showing is none
-    and before.has(was.entry.id)
-    and @has_removed(was.entry.id, before)
-}
-
-// Whether the next piece is a mark.
-pub spec fn Playlist.is_ending(self) -> Bool {
-  @showing is some(now)
-    and (now.sent == now.entry.wording.characters.size
-      or (now.is_between_words() and not @is_led_by(now.entry)))
-}
-
-// Whether all of the wording on air has gone out, and it hasn't been corrected or withdrawn.
-pub spec fn Playlist.is_shown(self) -> Bool { @is_current() and @sent() == @wording_on_air().size }
-
-// Whether a headline is on air, and hasn't been corrected or withdrawn since it came on.
-pub spec fn Playlist.is_current(self) -> Bool {
-  @showing is some(now) and any i in 0..@order.size { identical(@order[i], now.entry) }
-}
-
-// An urgent headline joins ahead of every routine one, and behind the other urgent ones.
-pub spec fn Playlist.has_joined(
-  self,
-  id: HeadlineId,
-  characters: [Char],
-  priority: Priority,
-  before: Playlist,
-) -> Bool {
-  place = if priority is :urgent { before.urgent_count } else { before.order.size }
-  @order.size == before.order.size + 1
-    and identical(@entries().without(place), before.entries())
-    and @order[place].id == id
-    and @order[place].wording.characters == characters
-    and @urgent_count == before.urgent_count + Int(priority is :urgent)
-    and identical(@showing, before.showing)
-    and @has_cleared_fresh_starts(id, before)
-}
-
-// Whether this headline has become the last of the urgent ones, if it was a routine one. Otherwise
-// nothing has changed.
-pub spec fn Playlist.has_rushed(self, id: HeadlineId, before: Playlist) -> Bool {
-  if before.rank(id) >= 0 {
-    @has_sent_behind_urgent(before.place(id), before)
-      and @has_showing_of(before)
-      and @has_cleared_fresh_starts(id, before)
-  } else {
-    identical(self, before)
-  }
-}
-
-// Whether nothing has changed but the count of ids.
-pub spec fn Playlist.has_stood_still(self, before: Playlist) -> Bool {
-  identical(@order, before.order)
-    and @urgent_count == before.urgent_count
-    and identical(@fresh_starts, before.fresh_starts)
-    and @has_showing_of(before)
-}
-
-// Whether this headline has gone, with its fresh starts, and nothing else has changed places.
-pub spec fn Playlist.has_removed(self, id: HeadlineId, before: Playlist) -> Bool {
-  every i in 0..before.order.size {
-    if before.order[i].id == id {
-      identical(@entries(), before.entries().without(i))
-        and @urgent_count == before.urgent_count - Int(i < before.urgent_count)
-        and @has_cleared_fresh_starts(id, before)
-    }
-  }
-}
-
-// A headline's place in the running order, or -1 if it isn't listed.
-pub spec fn Playlist.place(self, id: HeadlineId) -> Int {
-  claim result == -1 or (0 <= result < @order.size and @order[result].id == id)
-  claim every i in 0..@order.size {
-    if @order[i].id == id { result == i }
-  }
-
-  @entries().find_where(entry => entry.id == id) else -1
-}
-
-// The place of the headline on air, or -1 if there's none or it's been withdrawn.
-pub spec fn Playlist.place_on_air(self) -> Int {
-  if @on_air() is some(id) { @place(id) } else { -1 }
-}
-
-// Whether this headline is the first of its priority, unless it has left or was rushed on air.
-spec fn Playlist.is_placed_for_showing(self, id: HeadlineId) -> Bool {
-  every i in 0..@order.size {
-    if @order[i].id == id {
-      i == 0 or i == @urgent_count or (@was_rushed_on_air and i < @urgent_count)
-    }
-  }
-}
-
-// Whether every headline has the same place, priority and count of fresh starts in both.
-pub spec fn Playlist.has_places_of(self, other: Playlist) -> Bool {
-  @urgent_count == other.urgent_count
-    and identical(@fresh_starts, other.fresh_starts)
-    and every id: HeadlineId { @place(id) == other.place(id) }
-}
-
-// Whether the showing is as it was, and other headlines have only come or gone.
-pub spec fn Playlist.has_kept_turns_of(self, before: Playlist) -> Bool {
-  identical(@showing, before.showing) and every id: HeadlineId {
-    if @place(id) >= 0 and before.place(id) >= 0 { @has_kept_turn(id, before) }
-  }
-}
-
-// Whether this headline has the same wording, priority and fresh starts, and none of that priority
-// has gone ahead of it.
-spec fn Playlist.has_kept_turn(self, id: HeadlineId, before: Playlist) -> Bool {
-  now = @place(id)
-  was = before.place(id)
-  now >= 0
-    and was >= 0
-    and identical(@order[now], before.order[was])
-    and (now < @urgent_count) == (was < before.urgent_count)
-    and (now >= @urgent_count or now <= was)
-    and @fresh_starts_of(id) == before.fresh_starts_of(id)
-    and every other: HeadlineId {
-      if @is_ahead(other, id) { before.is_ahead(other, id) }
-    }
-}
-
-spec fn Playlist.is_ahead(self, other: HeadlineId, id: HeadlineId) -> Bool {
-  0 <= @place(other) < @place(id)
-    and (@place(other) < @urgent_count) == (@place(id) < @urgent_count)
-}
-
-// That holds over two changes, so long as no headline leaves and comes back.
-pub proof fn turns_stay_kept(first: Playlist, second: Playlist, third: Playlist) {
-  require second.has_kept_turns_of(first) and third.has_kept_turns_of(second)
-  require every id: HeadlineId {
-    if first.has(id) and third.has(id) { second.has(id) }
-  }
-
-  claim third.has_kept_turns_of(first)
-}
-
-spec fn Playlist.entries(self) -> [Entry] { @order.items() }
-
-pub spec fn Playlist.has(self, id: HeadlineId) -> Bool {
-  any i in 0..@order.size { @order[i].id == id }
-}
-
-spec fn Playlist.has_ids_of(self, other: Playlist) -> Bool {
-  every id: HeadlineId { @has(id) == other.has(id) }
-}
-
-pub spec fn Playlist.has_wording(self, id: HeadlineId, characters: [Char]) -> Bool {
-  any i in 0..@order.size {
-    @order[i].id == id and @order[i].wording.characters == characters
-  }
-}
-
-spec fn Playlist.is_led_by(self, entry: Entry) -> Bool {
-  @order.size > 0 and identical(@order[0], entry)
-}
-
-spec fn Showing.is_between_words(self) -> Bool { @entry.wording.characters[@sent - 1] == ' ' }
-
-// Whether `after` has this entry moved to the back, or if it's no longer there, the same order.
-spec fn Playlist.sends_to_back(self, entry: Entry, after: Playlist) -> Bool {
-  if any i in 0..@order.size { identical(@order[i], entry) } {
-    every i in 0..@order.size {
-      if identical(@order[i], entry) { after.has_sent_to_back(i, self) }
-    }
-  } else {
-    after.has_order_of(self) and after.has_fresh_starts_of(self)
-  }
-}
-
-// Whether the headline at this place has ended its turn, and gone to the back as a routine one.
-spec fn Playlist.has_sent_to_back(self, place: Int, before: Playlist) -> Bool {
-  0 <= place < before.order.size
-    and identical(@entries(), before.entries().without(place) + [before.order[place]])
-    and @urgent_count == before.urgent_count - Int(place < before.urgent_count)
-    and @has_cleared_fresh_starts(before.order[place].id, before)
-}
-
-spec fn Playlist.has_order_of(self, other: Playlist) -> Bool {
-  identical(@entries(), other.entries()) and @urgent_count == other.urgent_count
-}
-
-pub spec fn Playlist.has_corrected_urgent_on_air(self) -> Bool {
-  @showing is some(now)
-    and 0 <= @place_on_air() < @urgent_count
-    and not identical(@order[@place_on_air()], now.entry)
-}
-
-// Whether a routine headline is on air, and wouldn't count as shown if its showing ended here.
-pub spec fn Playlist.has_unshown_routine_on_air(self) -> Bool {
-  @showing is some(now)
-    and @urgent_count < @order.size
-    and @order[@urgent_count].id == now.entry.id
-    and (now.sent < now.entry.wording.characters.size
-      or not identical(@order[@urgent_count], now.entry))
-}
-
-// Whether the headline at this place has become the last of the urgent ones, and the others have
-// kept their order.
-spec fn Playlist.has_sent_behind_urgent(self, place: Int, before: Playlist) -> Bool {
-  last = @urgent_count - 1
-  0 <= place < before.order.size
-    and @urgent_count == before.urgent_count + Int(place >= before.urgent_count)
-    and @order.size == before.order.size
-    and every i in 0..@order.size {
-      was = if i == last { place } else { i + Int(place <= i < last) - Int(last < i <= place) }
-      identical(@order[i], before.order[was])
-    }
-}
-
-// How many fresh starts this headline has had in its turn.
-pub spec fn Playlist.fresh_starts_of(self, id: HeadlineId) -> Int { @fresh_starts.get(id) else 0 }
-
-// Whether the headline on air has had all of them: three if it's urgent, and one if it's routine.
-pub spec fn Playlist.has_spent_fresh_starts(self) -> Bool {
-  @on_air() is some(id) and @fresh_starts_of(id) >= if @is_urgent(id) { 3 } else { 1 }
-}
-
-// The wording at the head of the running order.
-pub spec fn Playlist.head_wording(self) -> [Char] {
-  if @order.size > 0 { @order[0].wording.characters } else { [] }
-}
-
-// Whether the same wording is on air in both, and has got as far, or else neither has one.
-pub spec fn Playlist.has_showing_of(self, other: Playlist) -> Bool {
-  identical(@showing, other.showing)
-}
-
-// The wording on air, and how many of its characters have gone out.
-pub spec fn Playlist.wording_on_air(self) -> [Char] {
-  if @showing is some(now) { now.entry.wording.characters } else { [] }
-}
-
-pub spec fn Playlist.sent(self) -> Int {
-  if @showing is some(now) { now.sent } else { 0 }
-}
-
-// Whether the head counts as the same version in both, if it's the same headline in the same words.
-// If it didn't, its showing would be broken off for nothing.
-pub spec fn Playlist.has_kept_head_of(self, other: Playlist) -> Bool {
-  if @order.size > 0
-      and other.order.size > 0
-      and @order[0].id == other.order[0].id
-      and @head_wording() == other.head_wording() {
-    identical(@order[0], other.order[0])
-  } else {
-    true
-  }
-}
-
-pub proof fn kept_turns_keep_head(before: Playlist, after: Playlist) {
-  require after.has_kept_turns_of(before)
-  claim after.has_kept_head_of(before)
-
-  if after.order.size > 0 { prove after.place(after.order[0].id) == 0 }
-}
+// The rest only serves proved.stet.
 
 pub proof fn kept_turns_keep_current(before: Playlist, after: Playlist) {
   require after.has_kept_turns_of(before) and before.is_current()
@@ -846,20 +502,6 @@ pub proof fn rushing_keeps_current(before: Playlist, after: Playlist, id: Headli
   }
 }
 
-// These three say what a rush or a piece does to the running order, as `headlines` lists it.
-
-pub proof fn rushing_keeps_the_rest(before: Playlist, after: Playlist, id: HeadlineId) {
-  require after.has_rushed(id, before) and before.rank(id) >= 0
-
-  spec listed = before.headlines()
-  spec urgent = listed.count(headline => headline.priority is :urgent)
-  spec place = before.place(id)
-
-  claim after.headlines().size == listed.size
-    and after.headlines()[urgent] == Headline { ..listed[place], priority: :urgent }
-    and after.headlines().without(urgent) == listed.without(place)
-}
-
 pub proof fn removal_keeps_the_rest(before: Playlist, after: Playlist, id: HeadlineId) {
   require before.has(id) and after.has_removed(id, before)
   claim after.headlines() == before.headlines().without(before.place(id))
@@ -892,10 +534,6 @@ pub proof fn breaking_off_keeps_order(before: Playlist, after: Playlist) {
   }
 }
 
-// The rest is for the claims in proved.stet on how long a headline waits.
-
-pub spec fn Playlist.is_urgent(self, id: HeadlineId) -> Bool { 0 <= @place(id) < @urgent_count }
-
 // Whether a showing of this headline has just ended, and it was corrected during that showing.
 pub spec fn Playlist.has_ended_corrected(self, id: HeadlineId, before: Playlist) -> Bool {
   before.on_air() == id and before.has(id) and not before.is_current() and @on_air() is none
@@ -924,18 +562,6 @@ pub proof fn kept_turns_keep_due(before: Playlist, after: Playlist, id: Headline
   claim after.is_due_within(id, turns)
 
   if before.on_air() == before.order[0].id { prove after.has_kept_turn(before.order[0].id, before) }
-}
-
-// Whether an edit has left the showing alone, and has either moved no headline or let others come
-// or go. If the one on air has gone, it went alone.
-pub spec fn Playlist.is_edit_of(self, before: Playlist) -> Bool {
-  @has_showing_of(before)
-    and (@has_places_of(before) or @has_kept_turns_of(before))
-    and if before.on_air() is some(shown) {
-      @has(shown) or @has_removed(shown, before)
-    } else {
-      true
-    }
 }
 
 pub proof fn editing_keeps_due(before: Playlist, after: Playlist, id: HeadlineId, turns: Int) {
@@ -1022,19 +648,6 @@ pub spec fn Playlist.has_moved_on_from(self, before: Playlist) -> Bool {
   any piece: Piece {
     @has_played(piece, before) or @has_played_last(piece, before)
   }
-}
-
-// A headline's place among the routine ones. It's negative if it's urgent or isn't listed.
-pub spec fn Playlist.rank(self, id: HeadlineId) -> Int {
-  claim if result >= 0 {
-    @urgent_count + result < @order.size and @order[@urgent_count + result].id == id
-  }
-
-  claim every i in @urgent_count..@order.size {
-    if @order[i].id == id { result == i - @urgent_count }
-  }
-
-  @place(id) - @urgent_count
 }
 
 // Whether this is a routine headline, and isn't on air.
