@@ -238,7 +238,7 @@ fn make_while_due(edit sign: Ribbon, call: Call, id: HeadlineId, turns: ProofOnl
   } else {
     amend(edit sign, call)
     proof if call is :rush(rushed) {
-      playlist.rushing_keeps_turns(was, sign.playlist(), rushed, id, id)
+      playlist.rushing_keeps_due(was, sign.playlist(), rushed, id, turns)
     } else {
       playlist.editing_keeps_due(was, sign.playlist(), id, turns)
     }
@@ -310,7 +310,7 @@ pub fn make_while_urgent(edit sign: Ribbon, call: Call, id: HeadlineId) {
   } else {
     amend(edit sign, call)
     proof if call is :rush(rushed) {
-      playlist.rushing_keeps_turns(was, sign.playlist(), rushed, id, id)
+      playlist.rushing_keeps_urgent(was, sign.playlist(), rushed, id)
     } else {
       playlist.editing_keeps_urgent(was, sign.playlist(), id)
     }
@@ -394,7 +394,7 @@ fn make_while_waiting(edit sign: Ribbon, call: Call, id: HeadlineId, other: Head
     // A correction moves nothing.
     prove now.rank(id) == was.rank(id) and now.rank(other) == was.rank(other)
   } else if call is :rush(rushed) {
-    playlist.rushing_keeps_turns(was, now, rushed, id, other)
+    playlist.rushing_keeps_in_line(was, now, rushed, id, other)
   } else if not call.runs_clock() {
     prove now.has_kept_turns_of(was) and now.has(id)
     playlist.kept_turns_keep_in_line(was, now, id, other)

@@ -10,6 +10,10 @@
 // are never compiled.
 part playlist/state, playlist/edits, playlist/pieces, playlist/fresh_starts
 
+// These only serve proved.stet. Each has the terms and the lemmas for one of its rules.
+part playlist/rules/running_order, playlist/rules/current, playlist/rules/urgency
+part playlist/rules/urgent_wait, playlist/rules/routine_wait, playlist/rules/shared
+
 import ./wording { Wording }
 
 pub type HeadlineId = distinct Int
@@ -446,289 +450,4 @@ fn Playlist.remove(edit self, place: Int) -> Entry {
   }
 
   entry
-}
-
-// The rest only serves proved.stet.
-
-pub proof fn kept_turns_keep_current(before: Playlist, after: Playlist) {
-  require after.has_kept_turns_of(before) and before.is_current()
-  require before.on_air() is some(id) and after.has(id)
-  claim after.is_current()
-}
-
-// A showing starts current, and playing keeps it so. Only urgent news can then stop it short.
-pub proof fn playing_keeps_current(before: Playlist, after: Playlist) {
-  require after.has_moved_on_from(before)
-  claim if before.on_air() is none and after.on_air() is some(id) {
-    before.has(id) and after.is_current()
-  }
-
-  claim if before.on_air() is not none and after.on_air() is not none {
-    after.on_air() == before.on_air()
-  }
-
-  claim if before.is_current() {
-    if after.on_air() is not none {
-      after.is_current()
-    } else {
-      before.sent() == before.wording_on_air().size or before.is_only_overtaken()
-    }
-  }
-}
-
-// Says where each headline stands once one has been sent behind the urgent ones.
-proof fn places_after_sending(before: Playlist, after: Playlist, place: Int, id: HeadlineId) {
-  require after.has_sent_behind_urgent(place, before)
-
-  spec was = before.place(id)
-  spec last = after.urgent_count - 1
-  spec now = if was == place {
-    last
-  } else {
-    was - Int(place < was <= last) + Int(last <= was < place)
-  }
-
-  claim after.place(id) == now
-
-  prove if was >= 0 { after.order[now].id == id }
-}
-
-pub proof fn rushing_keeps_current(before: Playlist, after: Playlist, id: HeadlineId) {
-  require after.has_rushed(id, before) and before.is_current()
-  claim after.is_current()
-
-  if before.rank(id) >= 0 and before.on_air() is some(shown) {
-    places_after_sending(before, after, before.place(id), shown)
-  }
-}
-
-pub proof fn removal_keeps_the_rest(before: Playlist, after: Playlist, id: HeadlineId) {
-  require before.has(id) and after.has_removed(id, before)
-  claim after.headlines() == before.headlines().without(before.place(id))
-
-  gone = before.place(id)
-  prove every i in 0..after.order.size {
-    identical(after.order[i], before.order[if i < gone { i } else { i + 1 }])
-  }
-}
-
-pub proof fn breaking_off_keeps_order(before: Playlist, after: Playlist) {
-  require any piece: Piece { piece is not :end_mark and after.has_played(piece, before) }
-
-  spec listed = before.headlines()
-  spec urgent = listed.count(headline => headline.priority is :urgent)
-
-  claim if after.on_air() is none and before.has_corrected_urgent_on_air() {
-    at = before.place_on_air()
-    if before.has_spent_fresh_starts() {
-      after.headlines() == listed.without(at) + [Headline { ..listed[at], priority: :routine }]
-    } else {
-      after.headlines() == listed[..urgent].without(at) + [listed[at]] + listed[urgent..]
-    }
-  } else if after.on_air() is none
-      and before.has_unshown_routine_on_air()
-      and before.has_spent_fresh_starts() {
-    after.headlines() == listed.without(urgent) + [listed[urgent]]
-  } else {
-    after.headlines() == listed
-  }
-}
-
-// Whether a showing of this headline has just ended, and it was corrected during that showing.
-pub spec fn Playlist.has_ended_corrected(self, id: HeadlineId, before: Playlist) -> Bool {
-  before.on_air() == id and before.has(id) and not before.is_current() and @on_air() is none
-}
-
-// Whether this headline is still urgent, and has used one of its three fresh starts just if a
-// corrected showing of it has ended.
-pub spec fn Playlist.has_stayed_urgent(self, id: HeadlineId, before: Playlist) -> Bool {
-  @is_urgent(id)
-    and if @has_ended_corrected(id, before) {
-      @fresh_starts_of(id) == before.fresh_starts_of(id) + 1 and @fresh_starts_of(id) <= 3
-    } else {
-      @fresh_starts_of(id) == before.fresh_starts_of(id)
-    }
-}
-
-// Whether this headline is urgent, isn't on air, and has at most this many showings to start first.
-pub spec fn Playlist.is_due_within(self, id: HeadlineId, turns: Int) -> Bool {
-  @is_urgent(id) and @on_air() != id and @place(id) - Int(@on_air() == @order[0].id) <= turns
-}
-
-// Other headlines that come or go never make an urgent one wait longer.
-pub proof fn kept_turns_keep_due(before: Playlist, after: Playlist, id: HeadlineId, turns: Int) {
-  require before.is_due_within(id, turns) and after.has_kept_turns_of(before) and after.has(id)
-  require if before.on_air() is some(shown) and before.has(shown) { after.has(shown) }
-  claim after.is_due_within(id, turns)
-
-  if before.on_air() == before.order[0].id { prove after.has_kept_turn(before.order[0].id, before) }
-}
-
-pub proof fn editing_keeps_due(before: Playlist, after: Playlist, id: HeadlineId, turns: Int) {
-  require before.is_due_within(id, turns) and after.is_edit_of(before) and after.has(id)
-  claim after.is_due_within(id, turns)
-
-  if after.has_places_of(before) {
-    prove after.place(before.order[0].id) == 0
-  } else if before.on_air() is some(shown) and before.has(shown) and not after.has(shown) {
-    now = before.place(id) - Int(before.place(shown) < before.place(id))
-
-    // The one on air was withdrawn, so those behind it have moved up.
-    prove 0 <= now < after.urgent_count and after.order[now].id == id
-  } else {
-    kept_turns_keep_due(before, after, id, turns)
-  }
-}
-
-// A rush moves no urgent headline, and leaves the other routine ones in line.
-pub proof fn rushing_keeps_turns(
-  before: Playlist,
-  after: Playlist,
-  rushed: HeadlineId,
-  id: HeadlineId,
-  other: HeadlineId,
-) {
-  require after.has_rushed(rushed, before)
-  claim if before.is_urgent(id) { after.has_stayed_urgent(id, before) }
-  claim every turns: Int {
-    if before.is_due_within(id, turns) { after.is_due_within(id, turns) }
-  }
-
-  claim if before.is_waiting(id) and id != rushed {
-    after.is_waiting(id) and after.showings_left(other, id) <= before.showings_left(other, id)
-  }
-
-  if before.rank(rushed) >= 0 {
-    places_after_sending(before, after, before.place(rushed), id)
-  }
-}
-
-pub proof fn editing_keeps_urgent(before: Playlist, after: Playlist, id: HeadlineId) {
-  require before.is_urgent(id) and after.is_edit_of(before) and after.has(id)
-  claim after.has_stayed_urgent(id, before)
-}
-
-// Only going out whole and uncorrected, or a fourth corrected showing, ends a headline's urgency,
-// unless it leaves.
-pub proof fn playing_keeps_urgent(before: Playlist, after: Playlist, id: HeadlineId) {
-  require before.is_urgent(id) and after.has_moved_on_from(before) and after.has(id)
-  claim if after.is_urgent(id) {
-    after.has_stayed_urgent(id, before)
-  } else {
-    (before.on_air() == id and before.is_shown() and after.on_air() is none)
-      or (after.has_ended_corrected(id, before) and before.fresh_starts_of(id) >= 3)
-  }
-
-  // It can't have left, or it would have been listed twice.
-  if after.has_removed(id, before) {
-    now = after.place(id)
-    prove before.order[now + Int(now >= before.place(id))].id == id
-  }
-
-  if after.has_sent_to_back(before.place(id), before) {
-    prove after.order[after.order.size - 1].id == id and not after.is_urgent(id)
-  }
-}
-
-// Each showing that starts brings it nearer.
-pub proof fn playing_keeps_due(before: Playlist, after: Playlist, id: HeadlineId, turns: Int) {
-  require before.is_due_within(id, turns) and after.has_moved_on_from(before)
-  claim after.on_air() == id or after.is_due_within(id, turns - Int(before.on_air() is none))
-
-  at = before.place_on_air()
-  if after.on_air() is none
-      and before.has_corrected_urgent_on_air()
-      and not before.has_spent_fresh_starts()
-      and after.order.size == before.order.size {
-    places_after_sending(before, after, at, id)
-  }
-}
-
-pub spec fn Playlist.has_moved_on_from(self, before: Playlist) -> Bool {
-  any piece: Piece {
-    @has_played(piece, before) or @has_played_last(piece, before)
-  }
-}
-
-// Whether this is a routine headline, and isn't on air.
-pub spec fn Playlist.is_waiting(self, id: HeadlineId) -> Bool { @on_air() != id and @rank(id) >= 0 }
-
-pub spec fn Playlist.is_routine_ahead(self, other: HeadlineId, id: HeadlineId) -> Bool {
-  0 <= @rank(other) < @rank(id)
-}
-
-// Whether urgent news is waiting ahead of the headline on air, which hasn't been corrected or
-// withdrawn.
-pub spec fn Playlist.is_only_overtaken(self) -> Bool {
-  @showing is some(now)
-    and @urgent_count > 0
-    and any i in 1..@order.size { identical(@order[i], now.entry) }
-}
-
-// A routine showing counts from its start, whatever ends it.
-pub spec fn Playlist.change_in_showings(self, id: HeadlineId, before: Playlist) -> Int {
-  Int(before.on_air() is none and @on_air() == id and before.urgent_count == 0)
-}
-
-// How many more showings of `other` may start while `id` waits.
-pub spec fn Playlist.showings_left(self, other: HeadlineId, id: HeadlineId) -> Int {
-  if @is_routine_ahead(other, id) {
-    2 - @fresh_starts_of(other) - Int(@on_air() == other)
-  } else {
-    0
-  }
-}
-
-// Whether `id` is still waiting, and any new showing of `other` has used up one that was left.
-pub spec fn Playlist.has_kept_in_line(
-  self,
-  id: HeadlineId,
-  other: HeadlineId,
-  before: Playlist,
-) -> Bool {
-  @is_waiting(id)
-    and @showings_left(other, id) + @change_in_showings(other, before)
-      <= before.showings_left(other, id)
-}
-
-// Other headlines that come or go never make a routine one wait longer.
-pub proof fn kept_turns_keep_in_line(
-  before: Playlist,
-  after: Playlist,
-  id: HeadlineId,
-  other: HeadlineId,
-) {
-  require before.is_waiting(id) and after.has_kept_turns_of(before) and after.has(id)
-  claim after.is_waiting(id) and after.showings_left(other, id) <= before.showings_left(other, id)
-}
-
-// The cases are those of `has_played`: the order stands, or the headline on air gives way or goes
-// to the back. Or else it leaves.
-pub proof fn playing_keeps_in_line(
-  before: Playlist,
-  after: Playlist,
-  id: HeadlineId,
-  other: HeadlineId,
-) {
-  require before.is_waiting(id) and after.has_moved_on_from(before)
-  claim after.on_air() == id or after.has_kept_in_line(id, other, before)
-
-  if before.on_air() is some(shown) and any piece: Piece { after.has_played_last(piece, before) } {
-    gone = before.place(shown)
-    prove if after.is_routine_ahead(other, id) {
-      before.order[after.place(other) + 1].id == other and gone <= before.urgent_count
-    }
-  } else if after.has_order_of(before) {
-    prove after.rank(id) == before.rank(id) and after.rank(other) == before.rank(other)
-  } else if before.has_corrected_urgent_on_air() and not before.has_spent_fresh_starts() {
-    places_after_sending(before, after, before.place_on_air(), id)
-  } else if 0 <= before.place_on_air() < before.urgent_count {
-    prove if after.is_routine_ahead(other, id) {
-      before.order[before.urgent_count + after.rank(other)].id == other
-    }
-  } else {
-    prove if after.is_routine_ahead(other, id) {
-      before.order[before.urgent_count + after.rank(other) + 1].id == other
-    }
-  }
 }
