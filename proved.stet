@@ -30,7 +30,7 @@ spec fn Call.edits(self, id: HeadlineId) -> Bool {
 
 // Makes one call. Its claims follow the playlist's rules out to the columns that come onto the
 // sign.
-pub fn make(edit sign: Ribbon, call: Call) {
+pub fn keep_glyphs_in_order(edit sign: Ribbon, call: Call) {
   spec before = old sign
   spec starts_glyph = call.runs_clock() and is_glyph_due(before)
 
@@ -63,11 +63,11 @@ pub fn make(edit sign: Ribbon, call: Call) {
       and first.text.char_list() == sign.wording_on_air()
   }
 
-  perform(edit sign, call)
+  make_call(edit sign, call)
 }
 
-// Runs the clock by any call.
-pub fn run_clock(edit sign: Ribbon, call: Call) {
+// Runs the clock by any call. Its claims say what that does to the running order.
+pub fn keep_running_order(edit sign: Ribbon, call: Call) {
   proved require call.runs_clock()
   spec before = old sign
 
@@ -100,7 +100,7 @@ pub fn run_clock(edit sign: Ribbon, call: Call) {
     place >= 0 and sign.headlines() == sign.settled_playlist().headlines().without(place)
   }
 
-  advance(edit sign, call)
+  make_clock_call(edit sign, call)
   spec due = sign.settled_scheduler()
   prove due.playlist.has_showing_of(before.playlist())
   proof if is_glyph_due(before) {
@@ -121,10 +121,8 @@ spec fn has_ended_expired(before: Ribbon, after: Ribbon) -> Bool {
     and is_expired(standing, after.frames_begun())
 }
 
-// These two tell the prover just once what the clock's calls have in common, and what the others
-// do.
-
-fn amend(edit sign: Ribbon, call: Call) {
+// Makes a call that doesn't run the clock, and tells the prover once what all those have in common.
+fn make_edit(edit sign: Ribbon, call: Call) {
   proved require not call.runs_clock()
   claim if call is :rush(id) {
     sign.playlist().has_rushed(id, (old sign).playlist())
@@ -143,7 +141,7 @@ fn amend(edit sign: Ribbon, call: Call) {
     sign.playlist().is_current()
   }
 
-  perform(edit sign, call)
+  make_call(edit sign, call)
   prove every id: HeadlineId {
     if (old sign).playlist().has(id) and call != :withdraw(id) {
       sign.scheduler.standing_of(id) is some(standing)
@@ -161,14 +159,16 @@ fn amend(edit sign: Ribbon, call: Call) {
   }
 }
 
-fn advance(edit sign: Ribbon, call: Call) {
+// Does the same for the calls that do run it.
+fn make_clock_call(edit sign: Ribbon, call: Call) {
   proved require call.runs_clock()
   claim sign.has_run_from(old sign)
 
-  perform(edit sign, call)
+  make_call(edit sign, call)
 }
 
-fn perform(edit sign: Ribbon, call: Call) {
+// Makes any call, ignores its answer, and claims nothing.
+fn make_call(edit sign: Ribbon, call: Call) {
   match call {
     :submit(text, priority) => _ = sign.submit(text, priority) catch _ {}
     :submit_scheduled(text, schedule, priority) => _ = sign.submit_scheduled(
@@ -223,7 +223,7 @@ fn make_while_due(edit sign: Ribbon, call: Call, id: HeadlineId, turns: ProofOnl
   spec before = sign
   spec was = sign.playlist()
   if call is :pulse | :scan_row | :next_frame {
-    advance(edit sign, call)
+    make_clock_call(edit sign, call)
     spec due = sign.settled_playlist()
     proof if not has_just_expired(id, before, sign) {
       prove due.has_kept_turns_of(was) and due.has(id)
@@ -236,7 +236,7 @@ fn make_while_due(edit sign: Ribbon, call: Call, id: HeadlineId, turns: ProofOnl
       }
     }
   } else {
-    amend(edit sign, call)
+    make_edit(edit sign, call)
     proof if call is :rush(rushed) {
       playlist.rushing_keeps_due(was, sign.playlist(), rushed, id, turns)
     } else {
@@ -290,7 +290,7 @@ pub fn make_while_urgent(edit sign: Ribbon, call: Call, id: HeadlineId) {
 
   spec was = sign.playlist()
   if call is :pulse | :scan_row | :next_frame {
-    advance(edit sign, call)
+    make_clock_call(edit sign, call)
     spec due = sign.settled_playlist()
     proof if sign.scheduler.knows(id) {
       // It wasn't held, so it isn't now.
@@ -308,7 +308,7 @@ pub fn make_while_urgent(edit sign: Ribbon, call: Call, id: HeadlineId) {
       }
     }
   } else {
-    amend(edit sign, call)
+    make_edit(edit sign, call)
     proof if call is :rush(rushed) {
       playlist.rushing_keeps_urgent(was, sign.playlist(), rushed, id)
     } else {
@@ -370,7 +370,7 @@ pub fn wait_for_routine(
     if call == :withdraw(id) or call == :rush(id) { break }
     make_while_waiting(edit sign, call, id, other)
     if sign.on_air() == id or not is_known(sign, id) { break }
-    spec showings += change_in_showings(other, call, sign)
+    spec showings += showings_started_by_call(other, call, sign)
   }
 
   proof_only(showings)
@@ -382,11 +382,11 @@ fn make_while_waiting(edit sign: Ribbon, call: Call, id: HeadlineId, other: Head
   claim sign.on_air() == id
     or has_just_expired(id, old sign, sign)
     or (sign.playlist().is_waiting(id)
-      and sign.playlist().showings_left(other, id) + change_in_showings(other, call, sign)
+      and sign.playlist().showings_left(other, id) + showings_started_by_call(other, call, sign)
         <= (old sign).playlist().showings_left(other, id))
 
   spec before = sign
-  perform(edit sign, call)
+  make_call(edit sign, call)
   spec was = before.playlist()
   spec due = sign.settled_playlist()
   spec now = sign.playlist()
@@ -404,10 +404,10 @@ fn make_while_waiting(edit sign: Ribbon, call: Call, id: HeadlineId, other: Head
   }
 }
 
-// What the call that's just been made adds to a headline's count. Only the clock starts a showing.
-spec fn change_in_showings(id: HeadlineId, call: Call, sign: Ribbon) -> Int {
+// How many routine showings of this headline the latest call started. Only the clock starts one.
+spec fn showings_started_by_call(id: HeadlineId, call: Call, sign: Ribbon) -> Int {
   if call.runs_clock() {
-    sign.playlist().change_in_showings(id, sign.settled_playlist())
+    sign.playlist().routine_showings_started(id, sign.settled_playlist())
   } else {
     0
   }
@@ -422,7 +422,8 @@ pub fn keep_to_schedules(edit sign: Ribbon, call: Call) {
     == before.frames_begun()
       + Int(call.runs_clock() and before.scanner.row == 0 and before.scanner.pulses == 0)
 
-  // A headline is never on air before its embargo. By `make`, no other brings a letter in.
+  // A headline is never on air before its embargo. By `keep_glyphs_in_order`, no other brings a
+  // letter in.
   claim if sign.on_air() is some(id) and sign.scheduler.standing_of(id) is some(standing) {
     not is_embargoed(standing, sign.frames_begun())
   }
@@ -466,7 +467,7 @@ pub fn keep_to_schedules(edit sign: Ribbon, call: Call) {
   }
 
   if call is :pulse | :scan_row | :next_frame {
-    advance(edit sign, call)
+    make_clock_call(edit sign, call)
     spec due = sign.settled_scheduler()
     prove due.playlist.has_kept_turns_of(before.playlist())
     prove if before.on_air() is some(id) { due.standing_of(id) == before.scheduler.standing_of(id) }
@@ -481,7 +482,7 @@ pub fn keep_to_schedules(edit sign: Ribbon, call: Call) {
       prove identical(sign.scheduler, due)
     }
   } else {
-    amend(edit sign, call)
+    make_edit(edit sign, call)
   }
 }
 
@@ -502,9 +503,9 @@ pub fn make_while_held(edit sign: Ribbon, call: Call, id: HeadlineId) {
   spec was = sign.scheduler.standing_of(id)
   prove was is some(standing) and is_embargoed(standing, sign.frames_begun())
   if call is :pulse | :scan_row | :next_frame {
-    advance(edit sign, call)
+    make_clock_call(edit sign, call)
   } else {
-    perform(edit sign, call)
+    make_call(edit sign, call)
     prove sign.frames_begun() == (old sign).frames_begun()
     prove if sign.scheduler.standing_of(id) is some(standing) {
       was == standing
@@ -553,7 +554,7 @@ pub fn make_reporting(edit sign: Ribbon, call: Call, id: HeadlineId) {
     == before.timetable.reports_on(id)
       + Int(before.knows(id) and not sign.scheduler.knows(id) and call != :withdraw(id))
 
-  perform(edit sign, call)
+  make_call(edit sign, call)
 }
 
 // Looks at the lamps at any instant before a frame's bottom row is lit, makes any calls, and reads
@@ -574,7 +575,7 @@ pub fn read_back_later(edit sign: Ribbon, calls: [Call]) -> Frame? {
   for call in calls {
     invariant sign.scanner.row > 0 and sign.picture() == seen.picture()
 
-    make(edit sign, call)
+    keep_glyphs_in_order(edit sign, call)
     if sign.lit_row() == rows - 1 { return sign.finished_frame() }
   }
 
@@ -602,7 +603,7 @@ pub fn read_back_now(edit sign: Ribbon, call: Call) -> Frame? {
       and if result is some(frame) { frames.shows(frame, before.picture()) } else { true }
   }
 
-  perform(edit sign, call)
+  make_call(edit sign, call)
   sign.finished_frame()
 }
 
@@ -634,7 +635,7 @@ pub fn run_from_new(
     invariant tape.is_behind(sign)
 
     spec before = sign
-    make(edit sign, call)
+    keep_glyphs_in_order(edit sign, call)
     spec tape = tape.after(call, before, sign)
   }
 
@@ -670,16 +671,16 @@ spec fn Tape.is_behind(self, sign: Ribbon) -> Bool {
 
 // The running order that a showing started from, its columns that have come onto the sign, and how
 // many characters they've begun.
-pub spec data Sighting { list: Playlist, columns: [Column], count: Int }
+pub spec data Sighting { playlist: Playlist, columns: [Column], count: Int }
 
 // Follows the first headline onto the sign, through any calls, until it goes off air or they run
 // out.
 pub fn watch_showing(edit sign: Ribbon, calls: [Call]) -> ProofOnly<Sighting> {
   proved require sign.on_air() is none and sign.unsent() == [] and sign.scanner.is_step_due()
-  spec whole = result.list.head_wording()
+  spec whole = result.playlist.head_wording()
 
   claim (old sign).scheduler.has_any_due((old sign).frames_begun() + 1)
-    or identical(result.list, (old sign).playlist())
+    or identical(result.playlist, (old sign).playlist())
 
   // With the rest of the glyph that's coming in, the columns spell the start of that wording, with
   // nothing spliced in or missing. An end mark follows only all of it, and a break mark only a
@@ -696,22 +697,22 @@ pub fn watch_showing(edit sign: Ribbon, calls: [Call]) -> ProofOnly<Sighting> {
       })
 
   spec start = sign
-  make(edit sign, :pulse)
-  spec list = sign.settled_playlist()
+  keep_glyphs_in_order(edit sign, :pulse)
+  spec settled = sign.settled_playlist()
   spec wording = sign.wording_on_air()
-  spec var seen = Sighting { list, columns: incoming(:pulse, start, sign), count: 1 }
+  spec var seen = Sighting { playlist: settled, columns: incoming(:pulse, start, sign), count: 1 }
   if sign.on_air() is none { return proof_only(seen) }
   for call in calls {
-    invariant identical(seen.list, list)
+    invariant identical(seen.playlist, settled)
       and sign.on_air() is not none
       and sign.wording_on_air() == wording
       and sign.sent() == seen.count
     invariant seen.columns + sign.unsent() == drawn(wording[..seen.count])
 
     spec before = sign
-    make(edit sign, call)
+    keep_glyphs_in_order(edit sign, call)
     spec seen = Sighting {
-      list,
+      playlist: settled,
       columns: seen.columns + incoming(call, before, sign),
       count: max(seen.count, sign.sent()),
     }

@@ -10,8 +10,9 @@ pub spec fn Playlist.is_routine_ahead(self, other: HeadlineId, id: HeadlineId) -
   0 <= @rank(other) < @rank(id)
 }
 
-// A routine showing counts from its start, whatever ends it.
-pub spec fn Playlist.change_in_showings(self, id: HeadlineId, before: Playlist) -> Int {
+// This is 1 if a routine showing of this headline has just started, and otherwise 0. It counts
+// whatever ends it.
+pub spec fn Playlist.routine_showings_started(self, id: HeadlineId, before: Playlist) -> Int {
   Int(before.on_air() is none and @on_air() == id and before.urgent_count == 0)
 }
 
@@ -32,7 +33,7 @@ pub spec fn Playlist.has_kept_in_line(
   before: Playlist,
 ) -> Bool {
   @is_waiting(id)
-    and @showings_left(other, id) + @change_in_showings(other, before)
+    and @showings_left(other, id) + @routine_showings_started(other, before)
       <= before.showings_left(other, id)
 }
 

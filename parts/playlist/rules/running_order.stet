@@ -1,5 +1,5 @@
 // An interrupted headline isn't lost. These lemmas say what a piece does to the running order, as
-// `headlines` lists it, for `run_clock` in proved.stet.
+// `headlines` lists it, for `keep_running_order` in proved.stet.
 
 part of playlist
 
