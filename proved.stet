@@ -1,5 +1,11 @@
-// This file is only here for its proofs. It has no "pub module" line, so the package's users can't
-// import it.
+// The claims that README.md rests on, apart from those on Ribbon's own methods, under the headings
+// that it uses. Each function makes real calls on a ribbon, and its claims say what holds whichever
+// calls those are. The rest of its body is the proof.
+//
+// This module has no "pub module" line, so the package's users can't import it.
+
+// The helpers are in these parts, and the lemmas are in parts/playlist/rules/.
+part proved/calls, proved/terms, proved/waits
 
 import ./parts/font { Column, rows }
 import ./parts/frame as frames { Frame }
@@ -8,25 +14,7 @@ import ./parts/playlist { Headline, HeadlineId, Piece, Playlist, Priority }
 import ./parts/schedule { allows_showing, is_embargoed, is_expired }
 import ./ribbon { FramesPerStep, PanelCount, PanelWidth, Ribbon, Schedule }
 
-// Everything that a caller can do to a ribbon.
-pub type Call =
-  | submit(Text, Priority)
-  | submit_scheduled(Text, Schedule, Priority)
-  | reschedule(HeadlineId, Schedule)
-  | take_reports
-  | correct(HeadlineId, Text)
-  | rush(HeadlineId)
-  | withdraw(HeadlineId)
-  | pulse
-  | scan_row
-  | next_frame
-
-spec fn Call.runs_clock(self) -> Bool { self is :pulse | :scan_row | :next_frame }
-
-// Whether it corrects or withdraws this headline.
-spec fn Call.edits(self, id: HeadlineId) -> Bool {
-  self == :withdraw(id) or (self is :correct(named, _) and named == id)
-}
+// About the headlines.
 
 // Makes one call. Its claims follow the playlist's rules out to the columns that come onto the
 // sign.
@@ -64,6 +52,56 @@ pub fn keep_glyphs_in_order(edit sign: Ribbon, call: Call) {
   }
 
   make_call(edit sign, call)
+}
+
+// Follows the first headline onto the sign, through any calls, until it goes off air or they run
+// out.
+pub fn watch_showing(edit sign: Ribbon, calls: [Call]) -> ProofOnly<Sighting> {
+  proved require sign.on_air() is none and sign.unsent() == [] and sign.scanner.is_step_due()
+  spec whole = result.playlist.head_wording()
+
+  claim (old sign).scheduler.has_any_due((old sign).frames_begun() + 1)
+    or identical(result.playlist, (old sign).playlist())
+
+  // With the rest of the glyph that's coming in, the columns spell the start of that wording, with
+  // nothing spliced in or missing. An end mark follows only all of it, and a break mark only a
+  // whole word.
+  claim whole.size == 0
+    or (1 <= result.count <= whole.size
+      and if sign.on_air() is not none {
+        result.columns + sign.unsent() == drawn(whole[..result.count])
+      } else if result.count == whole.size {
+        result.columns + sign.unsent() == drawn(whole) + shape_of(:end_mark)
+      } else {
+        whole[result.count - 1] == ' '
+          and result.columns + sign.unsent() == drawn(whole[..result.count]) + shape_of(:break_mark)
+      })
+
+  spec start = sign
+  keep_glyphs_in_order(edit sign, :pulse)
+  spec settled = sign.settled_playlist()
+  spec wording = sign.wording_on_air()
+  spec var seen = Sighting { playlist: settled, columns: incoming(:pulse, start, sign), count: 1 }
+  if sign.on_air() is none { return proof_only(seen) }
+  for call in calls {
+    invariant identical(seen.playlist, settled)
+      and sign.on_air() is not none
+      and sign.wording_on_air() == wording
+      and sign.sent() == seen.count
+    invariant seen.columns + sign.unsent() == drawn(wording[..seen.count])
+
+    spec before = sign
+    keep_glyphs_in_order(edit sign, call)
+    spec seen = Sighting {
+      playlist: settled,
+      columns: seen.columns + incoming(call, before, sign),
+      count: max(seen.count, sign.sent()),
+    }
+
+    if sign.on_air() is none { break }
+  }
+
+  proof_only(seen)
 }
 
 // Runs the clock by any call. Its claims say what that does to the running order.
@@ -111,155 +149,6 @@ pub fn keep_running_order(edit sign: Ribbon, call: Call) {
       playlist.breaking_off_keeps_order(due.playlist, sign.playlist())
     }
   }
-}
-
-// Whether the showing of an expired headline has just ended.
-spec fn has_ended_expired(before: Ribbon, after: Ribbon) -> Bool {
-  before.on_air() is some(id)
-    and after.on_air() is none
-    and before.scheduler.standing_of(id) is some(standing)
-    and is_expired(standing, after.frames_begun())
-}
-
-// Makes a call that doesn't run the clock, and tells the prover once what all those have in common.
-fn make_edit(edit sign: Ribbon, call: Call) {
-  proved require not call.runs_clock()
-  claim if call is :rush(id) {
-    sign.playlist().has_rushed(id, (old sign).playlist())
-  } else {
-    sign.playlist().is_edit_of((old sign).playlist())
-  }
-
-  claim every id: HeadlineId {
-    if (old sign).playlist().has(id) and call != :withdraw(id) { sign.playlist().has(id) }
-  }
-
-  claim sign.frames_begun() == (old sign).frames_begun()
-  claim if (old sign).playlist().is_current()
-      and (old sign).on_air() is some(id)
-      and not call.edits(id) {
-    sign.playlist().is_current()
-  }
-
-  make_call(edit sign, call)
-  prove every id: HeadlineId {
-    if (old sign).playlist().has(id) and call != :withdraw(id) {
-      sign.scheduler.standing_of(id) is some(standing)
-        and not is_embargoed(standing, sign.frames_begun())
-    }
-  }
-
-  proof if call is :rush(rushed) and (old sign).playlist().is_current() {
-    playlist.rushing_keeps_current((old sign).playlist(), sign.playlist(), rushed)
-  } else if call is not :correct(_, _)
-      and (old sign).playlist().is_current()
-      and (old sign).on_air() is some(id)
-      and not call.edits(id) {
-    playlist.kept_turns_keep_current((old sign).playlist(), sign.playlist())
-  }
-}
-
-// Does the same for the calls that do run it.
-fn make_clock_call(edit sign: Ribbon, call: Call) {
-  proved require call.runs_clock()
-  claim sign.has_run_from(old sign)
-
-  make_call(edit sign, call)
-}
-
-// Makes any call, ignores its answer, and claims nothing.
-fn make_call(edit sign: Ribbon, call: Call) {
-  match call {
-    :submit(text, priority) => _ = sign.submit(text, priority) catch _ {}
-    :submit_scheduled(text, schedule, priority) => _ = sign.submit_scheduled(
-      text, schedule, priority,
-    ) catch _ {}
-    :reschedule(id, schedule) => sign.reschedule(id, schedule) catch _ {}
-    :take_reports => _ = sign.take_reports()
-    :correct(id, text) => sign.correct(id, text) catch _ {}
-    :rush(id) => sign.rush(id) catch _ {}
-    :withdraw(id) => sign.withdraw(id) catch _ {}
-    :pulse => sign.pulse()
-    :scan_row => sign.scan_row()
-    :next_frame => _ = sign.next_frame()
-  }
-}
-
-// Makes any calls until the urgent headline at this place comes on air, expires or is withdrawn,
-// and returns how many other showings started first.
-pub fn wait_for_urgent(edit sign: Ribbon, place: Size, calls: [Call]) -> Int {
-  require place < sign.headlines().size and sign.headlines()[place].priority is :urgent
-  require sign.on_air() != sign.headlines()[place].id
-
-  // Whatever the newsroom does, it waits for no more showings than there are headlines still to
-  // start ahead of it.
-  claim result <= turns_before(old sign, place)
-
-  id = sign.headlines()[place].id
-  spec turns = turns_before(sign, place)
-  var showings = 0
-  for call in calls {
-    // It stays urgent, and each showing that starts uses up one of the turns ahead of it.
-    invariant sign.playlist().is_due_within(id, turns - showings)
-
-    if call == :withdraw(id) { break }
-    was_off_air = sign.on_air() is none
-    make_while_due(edit sign, call, id, proof_only(turns - showings))
-    if sign.on_air() == id or not is_known(sign, id) { break }
-    if was_off_air and sign.on_air() is not none { showings += 1 }
-  }
-
-  showings
-}
-
-// One call of that wait. The headline stays urgent, and each showing that starts brings it nearer.
-fn make_while_due(edit sign: Ribbon, call: Call, id: HeadlineId, turns: ProofOnly<Int>) {
-  proved require sign.playlist().is_due_within(id, turns) and call != :withdraw(id)
-  claim sign.on_air() == id
-    or has_just_expired(id, old sign, sign)
-    or sign.playlist()
-      .is_due_within(id, turns - Int((old sign).on_air() is none and sign.on_air() is not none))
-
-  spec before = sign
-  spec was = sign.playlist()
-  if call is :pulse | :scan_row | :next_frame {
-    make_clock_call(edit sign, call)
-    spec due = sign.settled_playlist()
-    proof if not has_just_expired(id, before, sign) {
-      prove due.has_kept_turns_of(was) and due.has(id)
-      playlist.kept_turns_keep_due(was, due, id, turns)
-      if is_glyph_due(before) {
-        prove sign.playlist().has_moved_on_from(due)
-        playlist.playing_keeps_due(due, sign.playlist(), id, turns)
-      } else {
-        prove identical(sign.playlist(), due)
-      }
-    }
-  } else {
-    make_edit(edit sign, call)
-    proof if call is :rush(rushed) {
-      playlist.rushing_keeps_due(was, sign.playlist(), rushed, id, turns)
-    } else {
-      playlist.editing_keeps_due(was, sign.playlist(), id, turns)
-    }
-  }
-}
-
-// How many headlines are ahead of this place, apart from one that has already started.
-spec fn turns_before(sign: Ribbon, place: Int) -> Int {
-  place - Int(sign.headlines().size > 0 and sign.on_air() == sign.headlines()[0].id)
-}
-
-fn is_known(sign: Ribbon, id: HeadlineId) -> Bool {
-  claim result == sign.scheduler.knows(id)
-
-  _ = sign.standing(id) catch _ { return false }
-  true
-}
-
-// Whether this headline has gone, and its expiry is the current frame.
-spec fn has_just_expired(id: HeadlineId, before: Ribbon, after: Ribbon) -> Bool {
-  before.scheduler.timetable.has_expiry(id, after.frames_begun()) and not after.scheduler.knows(id)
 }
 
 // Makes any call but a withdrawal of this urgent headline, which may have been rushed, and may be
@@ -340,10 +229,31 @@ pub fn stay_urgent(edit sign: Ribbon, id: HeadlineId, calls: [Call]) -> ProofOnl
   proof_only(showings)
 }
 
-fn is_listed_as_urgent(sign: Ribbon, id: HeadlineId) -> Bool {
-  claim result == sign.playlist().is_urgent(id)
+// Makes any calls until the urgent headline at this place comes on air, expires or is withdrawn,
+// and returns how many other showings started first.
+pub fn wait_for_urgent(edit sign: Ribbon, place: Size, calls: [Call]) -> Int {
+  require place < sign.headlines().size and sign.headlines()[place].priority is :urgent
+  require sign.on_air() != sign.headlines()[place].id
 
-  sign.headlines().any(headline => headline.id == id and headline.priority is :urgent)
+  // Whatever the newsroom does, it waits for no more showings than there are headlines still to
+  // start ahead of it.
+  claim result <= turns_before(old sign, place)
+
+  id = sign.headlines()[place].id
+  spec turns = turns_before(sign, place)
+  var showings = 0
+  for call in calls {
+    // It stays urgent, and each showing that starts uses up one of the turns ahead of it.
+    invariant sign.playlist().is_due_within(id, turns - showings)
+
+    if call == :withdraw(id) { break }
+    was_off_air = sign.on_air() is none
+    make_while_due(edit sign, call, id, proof_only(turns - showings))
+    if sign.on_air() == id or not is_known(sign, id) { break }
+    if was_off_air and sign.on_air() is not none { showings += 1 }
+  }
+
+  showings
 }
 
 // Makes any calls until the routine headline `id` comes on air, expires, or is withdrawn or rushed,
@@ -376,42 +286,7 @@ pub fn wait_for_routine(
   proof_only(showings)
 }
 
-// One call of that wait.
-fn make_while_waiting(edit sign: Ribbon, call: Call, id: HeadlineId, other: HeadlineId) {
-  proved require sign.playlist().is_waiting(id) and call != :withdraw(id) and call != :rush(id)
-  claim sign.on_air() == id
-    or has_just_expired(id, old sign, sign)
-    or (sign.playlist().is_waiting(id)
-      and sign.playlist().showings_left(other, id) + showings_started_by_call(other, call, sign)
-        <= (old sign).playlist().showings_left(other, id))
-
-  spec before = sign
-  make_call(edit sign, call)
-  spec was = before.playlist()
-  spec due = sign.settled_playlist()
-  spec now = sign.playlist()
-  proof if call is :correct(_, _) {
-    // A correction moves nothing.
-    prove now.rank(id) == was.rank(id) and now.rank(other) == was.rank(other)
-  } else if call is :rush(rushed) {
-    playlist.rushing_keeps_in_line(was, now, rushed, id, other)
-  } else if not call.runs_clock() {
-    prove now.has_kept_turns_of(was) and now.has(id)
-    playlist.kept_turns_keep_in_line(was, now, id, other)
-  } else if not has_just_expired(id, before, sign) {
-    prove due.has_kept_turns_of(was) and due.has(id)
-    if is_glyph_due(before) { playlist.playing_keeps_in_line(due, now, id, other) }
-  }
-}
-
-// How many routine showings of this headline the latest call started. Only the clock starts one.
-spec fn showings_started_by_call(id: HeadlineId, call: Call, sign: Ribbon) -> Int {
-  if call.runs_clock() {
-    sign.playlist().routine_showings_started(id, sign.settled_playlist())
-  } else {
-    0
-  }
-}
+// About schedules.
 
 // Makes one call. Its claims are the rules on schedules.
 pub fn keep_to_schedules(edit sign: Ribbon, call: Call) {
@@ -557,6 +432,41 @@ pub fn make_reporting(edit sign: Ribbon, call: Call, id: HeadlineId) {
   make_call(edit sign, call)
 }
 
+// About the lamps.
+
+// Makes any calls on a new sign, and then reads a frame.
+pub fn run_from_new(
+  panels: PanelCount,
+  panel_width: PanelWidth,
+  frames_per_step: FramesPerStep,
+  calls: [Call],
+) -> (Frame, ProofOnly<Tape>) {
+  spec steps = result.1.columns.size - panels * panel_width
+
+  // After n steps, lamp x shows column n + x of the tape. So each column visits every lamp once, in
+  // order, and none is dropped or doubled at a seam.
+  claim steps >= 0 and frames.shows(result.0, result.1.columns[steps..])
+
+  // The first frame takes a step, and so does every `frames_per_step`th after it.
+  claim (steps - 1) * frames_per_step < result.1.frames_started <= steps * frames_per_step
+
+  var sign = Ribbon(panels, panel_width, frames_per_step)
+  spec var tape = Tape { columns: sign.picture(), frames_started: 0 }
+  for call in calls {
+    invariant sign.width() == panels * panel_width
+      and sign.scanner.frames_per_step == frames_per_step
+    invariant tape.is_behind(sign)
+
+    spec before = sign
+    keep_glyphs_in_order(edit sign, call)
+    spec tape = tape.after(call, before, sign)
+  }
+
+  spec before = sign
+  frame = sign.next_frame()
+  (frame, proof_only(tape.after(:next_frame, before, sign)))
+}
+
 // Looks at the lamps at any instant before a frame's bottom row is lit, makes any calls, and reads
 // that frame back, whichever call finishes it.
 pub fn read_back_later(edit sign: Ribbon, calls: [Call]) -> Frame? {
@@ -605,153 +515,4 @@ pub fn read_back_now(edit sign: Ribbon, call: Call) -> Frame? {
 
   make_call(edit sign, call)
   sign.finished_frame()
-}
-
-// A tape starts with a sign's width of dark columns, and gains each column that comes in at the
-// right.
-pub spec data Tape { columns: [Column], frames_started: Int }
-
-// Makes any calls on a new sign, and then reads a frame.
-pub fn run_from_new(
-  panels: PanelCount,
-  panel_width: PanelWidth,
-  frames_per_step: FramesPerStep,
-  calls: [Call],
-) -> (Frame, ProofOnly<Tape>) {
-  spec steps = result.1.columns.size - panels * panel_width
-
-  // After n steps, lamp x shows column n + x of the tape. So each column visits every lamp once, in
-  // order, and none is dropped or doubled at a seam.
-  claim steps >= 0 and frames.shows(result.0, result.1.columns[steps..])
-
-  // The first frame takes a step, and so does every `frames_per_step`th after it.
-  claim (steps - 1) * frames_per_step < result.1.frames_started <= steps * frames_per_step
-
-  var sign = Ribbon(panels, panel_width, frames_per_step)
-  spec var tape = Tape { columns: sign.picture(), frames_started: 0 }
-  for call in calls {
-    invariant sign.width() == panels * panel_width
-      and sign.scanner.frames_per_step == frames_per_step
-    invariant tape.is_behind(sign)
-
-    spec before = sign
-    keep_glyphs_in_order(edit sign, call)
-    spec tape = tape.after(call, before, sign)
-  }
-
-  spec before = sign
-  frame = sign.next_frame()
-  (frame, proof_only(tape.after(:next_frame, before, sign)))
-}
-
-spec fn Tape.after(self, call: Call, before: Ribbon, after: Ribbon) -> Tape {
-  starts_frame = call.runs_clock() and before.scanner.row == 0 and before.scanner.pulses == 0
-  Tape {
-    columns: @columns + incoming(call, before, after),
-    frames_started: @frames_started + Int(starts_frame),
-  }
-}
-
-// The column, if any, that came in at the right during a call.
-spec fn incoming(call: Call, before: Ribbon, after: Ribbon) -> [Column] {
-  if call.runs_clock() and before.scanner.is_step_due() {
-    [after.picture()[after.width() - 1]]
-  } else {
-    []
-  }
-}
-
-spec fn Tape.is_behind(self, sign: Ribbon) -> Bool {
-  steps = @columns.size - sign.width()
-  steps >= 0
-    and @columns[steps..] == sign.picture()
-    and 0 <= sign.scanner.frames_to_hold < sign.scanner.frames_per_step
-    and @frames_started + sign.scanner.frames_to_hold == steps * sign.scanner.frames_per_step
-}
-
-// The running order that a showing started from, its columns that have come onto the sign, and how
-// many characters they've begun.
-pub spec data Sighting { playlist: Playlist, columns: [Column], count: Int }
-
-// Follows the first headline onto the sign, through any calls, until it goes off air or they run
-// out.
-pub fn watch_showing(edit sign: Ribbon, calls: [Call]) -> ProofOnly<Sighting> {
-  proved require sign.on_air() is none and sign.unsent() == [] and sign.scanner.is_step_due()
-  spec whole = result.playlist.head_wording()
-
-  claim (old sign).scheduler.has_any_due((old sign).frames_begun() + 1)
-    or identical(result.playlist, (old sign).playlist())
-
-  // With the rest of the glyph that's coming in, the columns spell the start of that wording, with
-  // nothing spliced in or missing. An end mark follows only all of it, and a break mark only a
-  // whole word.
-  claim whole.size == 0
-    or (1 <= result.count <= whole.size
-      and if sign.on_air() is not none {
-        result.columns + sign.unsent() == drawn(whole[..result.count])
-      } else if result.count == whole.size {
-        result.columns + sign.unsent() == drawn(whole) + shape_of(:end_mark)
-      } else {
-        whole[result.count - 1] == ' '
-          and result.columns + sign.unsent() == drawn(whole[..result.count]) + shape_of(:break_mark)
-      })
-
-  spec start = sign
-  keep_glyphs_in_order(edit sign, :pulse)
-  spec settled = sign.settled_playlist()
-  spec wording = sign.wording_on_air()
-  spec var seen = Sighting { playlist: settled, columns: incoming(:pulse, start, sign), count: 1 }
-  if sign.on_air() is none { return proof_only(seen) }
-  for call in calls {
-    invariant identical(seen.playlist, settled)
-      and sign.on_air() is not none
-      and sign.wording_on_air() == wording
-      and sign.sent() == seen.count
-    invariant seen.columns + sign.unsent() == drawn(wording[..seen.count])
-
-    spec before = sign
-    keep_glyphs_in_order(edit sign, call)
-    spec seen = Sighting {
-      playlist: settled,
-      columns: seen.columns + incoming(call, before, sign),
-      count: max(seen.count, sign.sent()),
-    }
-
-    if sign.on_air() is none { break }
-  }
-
-  proof_only(seen)
-}
-
-spec fn drawn(characters: [Char]) -> [Column] {
-  characters.flat_map(character => shape_of(:character(character)))
-}
-
-// Whether the next pulse brings in the first column of a glyph.
-spec fn is_glyph_due(sign: Ribbon) -> Bool { sign.scanner.is_step_due() and sign.unsent() == [] }
-
-spec fn is_between_words(sign: Ribbon) -> Bool {
-  sign.sent() == 0 or sign.wording_on_air()[sign.sent() - 1] == ' '
-}
-
-spec fn is_at_end(sign: Ribbon) -> Bool {
-  sign.on_air() is not none and sign.sent() == sign.wording_on_air().size
-}
-
-// Whether these columns are a glyph that may come next, and the showing has moved on to match.
-spec fn is_next_glyph(columns: [Column], before: Ribbon, after: Ribbon) -> Bool {
-  if after.on_air() is not none {
-    // It's the wording's next character, which for a new showing is its first.
-    after.sent() == before.sent() + 1
-      and columns == shape_of(:character(after.wording_on_air()[before.sent()]))
-      and (before.on_air() is none
-        or (after.on_air() == before.on_air()
-          and after.wording_on_air() == before.wording_on_air()))
-  } else if before.on_air() is none {
-    after.settled_playlist().headlines() == [] and columns == [0]
-  } else if is_at_end(before) {
-    columns == shape_of(:end_mark)
-  } else {
-    is_between_words(before) and columns == shape_of(:break_mark)
-  }
 }
