@@ -46,21 +46,27 @@ fn make_while_waiting(edit sign: Ribbon, call: Call, id: HeadlineId, other: Head
         <= (old sign).playlist().showings_left(other, id))
 
   spec before = sign
-  make_call(edit sign, call)
-  spec was = before.playlist()
-  spec due = sign.settled_playlist()
-  spec now = sign.playlist()
-  proof if call is :correct(_, _) {
-    // A correction moves nothing.
-    prove now.rank(id) == was.rank(id) and now.rank(other) == was.rank(other)
-  } else if call is :rush(rushed) {
-    playlist.rushing_keeps_in_line(was, now, rushed, id, other)
-  } else if not call.runs_clock() {
-    prove now.has_kept_turns_of(was) and now.has(id)
-    playlist.kept_turns_keep_in_line(was, now, id, other)
-  } else if not has_just_expired(id, before, sign) {
-    prove due.has_kept_turns_of(was) and due.has(id)
-    if is_glyph_due(before) { playlist.playing_keeps_in_line(due, now, id, other) }
+  spec was = sign.playlist()
+  if call is :pulse | :scan_row | :next_frame {
+    make_clock_call(edit sign, call)
+    spec due = sign.settled_playlist()
+    proof if not has_just_expired(id, before, sign) {
+      prove due.has_kept_turns_of(was) and due.has(id)
+      playlist.kept_turns_keep_in_line(was, due, id, other)
+      if is_glyph_due(before) {
+        prove sign.playlist().has_moved_on_from(due)
+        playlist.playing_keeps_in_line(due, sign.playlist(), id, other)
+      } else {
+        prove identical(sign.playlist(), due)
+      }
+    }
+  } else {
+    make_edit(edit sign, call)
+    proof if call is :rush(rushed) {
+      playlist.rushing_keeps_in_line(was, sign.playlist(), rushed, id, other)
+    } else {
+      playlist.editing_keeps_in_line(was, sign.playlist(), id, other)
+    }
   }
 }
 

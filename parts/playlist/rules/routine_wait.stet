@@ -48,6 +48,23 @@ pub proof fn kept_turns_keep_in_line(
   claim after.is_waiting(id) and after.showings_left(other, id) <= before.showings_left(other, id)
 }
 
+pub proof fn editing_keeps_in_line(
+  before: Playlist,
+  after: Playlist,
+  id: HeadlineId,
+  other: HeadlineId,
+) {
+  require before.is_waiting(id) and after.is_edit_of(before) and after.has(id)
+  claim after.is_waiting(id) and after.showings_left(other, id) <= before.showings_left(other, id)
+
+  if after.has_places_of(before) {
+    // A correction moves nothing.
+    prove after.rank(id) == before.rank(id) and after.rank(other) == before.rank(other)
+  } else {
+    kept_turns_keep_in_line(before, after, id, other)
+  }
+}
+
 // A rush leaves the other routine headlines in line.
 pub proof fn rushing_keeps_in_line(
   before: Playlist,
@@ -75,6 +92,10 @@ pub proof fn playing_keeps_in_line(
   require before.is_waiting(id) and after.has_moved_on_from(before)
   claim after.on_air() == id or after.has_kept_in_line(id, other, before)
 
+  prove if before.on_air() != other {
+    after.fresh_starts_of(other) == before.fresh_starts_of(other)
+  }
+
   if before.on_air() is some(shown) and any piece: Piece { after.has_played_last(piece, before) } {
     gone = before.place(shown)
     prove if after.is_routine_ahead(other, id) {
@@ -84,6 +105,7 @@ pub proof fn playing_keeps_in_line(
     prove after.rank(id) == before.rank(id) and after.rank(other) == before.rank(other)
   } else if before.has_corrected_urgent_on_air() and not before.has_spent_fresh_starts() {
     places_after_sending(before, after, before.place_on_air(), id)
+    places_after_sending(before, after, before.place_on_air(), other)
   } else if 0 <= before.place_on_air() < before.urgent_count {
     prove if after.is_routine_ahead(other, id) {
       before.order[before.urgent_count + after.rank(other)].id == other
