@@ -157,8 +157,6 @@ pub proof fn turns_stay_kept(first: Playlist, second: Playlist, third: Playlist)
 pub proof fn kept_turns_keep_head(before: Playlist, after: Playlist) {
   require after.has_kept_turns_of(before)
   claim after.has_kept_head_of(before)
-
-  if after.order.size > 0 { prove after.place(after.order[0].id) == 0 }
 }
 
 // Says what a rush does to the running order, as `headlines` lists it.

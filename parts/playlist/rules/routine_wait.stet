@@ -61,6 +61,7 @@ pub proof fn editing_keeps_in_line(
     // A correction moves nothing.
     prove after.rank(id) == before.rank(id) and after.rank(other) == before.rank(other)
   } else {
+    // Other headlines have only come or gone.
     kept_turns_keep_in_line(before, after, id, other)
   }
 }
@@ -105,7 +106,6 @@ pub proof fn playing_keeps_in_line(
     prove after.rank(id) == before.rank(id) and after.rank(other) == before.rank(other)
   } else if before.has_corrected_urgent_on_air() and not before.has_spent_fresh_starts() {
     places_after_sending(before, after, before.place_on_air(), id)
-    places_after_sending(before, after, before.place_on_air(), other)
   } else if 0 <= before.place_on_air() < before.urgent_count {
     prove if after.is_routine_ahead(other, id) {
       before.order[before.urgent_count + after.rank(other)].id == other

@@ -13,8 +13,6 @@ pub proof fn kept_turns_keep_due(before: Playlist, after: Playlist, id: Headline
   require before.is_due_within(id, turns) and after.has_kept_turns_of(before) and after.has(id)
   require if before.on_air() is some(shown) and before.has(shown) { after.has(shown) }
   claim after.is_due_within(id, turns)
-
-  if before.on_air() == before.order[0].id { prove after.has_kept_turn(before.order[0].id, before) }
 }
 
 pub proof fn editing_keeps_due(before: Playlist, after: Playlist, id: HeadlineId, turns: Int) {
@@ -29,6 +27,7 @@ pub proof fn editing_keeps_due(before: Playlist, after: Playlist, id: HeadlineId
     // The one on air was withdrawn, so those behind it have moved up.
     prove 0 <= now < after.urgent_count and after.order[now].id == id
   } else {
+    // Other headlines have only come or gone.
     kept_turns_keep_due(before, after, id, turns)
   }
 }
