@@ -1,10 +1,13 @@
 # ribbon
 
-A simulated lamp ribbon, for previewing the moving sign outside a newsroom. You submit, correct, rush and
-withdraw headlines. It feeds them in a proportional font through the panels' chained shift registers,
-lights one row at a time, and gives you each frame.
+This Stet package simulates a ribbon of lamps that scrolls news around a building, so that a newsroom can
+preview its moving sign. You submit, correct, rush and withdraw headlines. The package feeds them in a
+proportional font through the panels' chained shift registers, lights one row at a time, and gives you
+each frame. Urgent news cuts in between words, and a correction is never spliced into the old wording.
 
-Add this folder with `stet add DIR news/ribbon`, and then:
+## A first sign
+In your own project, run `stet add DIR news/ribbon`, where DIR is the path of this folder. Save this
+program as sign.stet, and run it with `stet run sign.stet`:
 
 ```stet
 import news/ribbon { Ribbon }
@@ -31,71 +34,98 @@ fn main() {
 ................................................................................................
 ```
 
-A diamond ends each headline, and three dots before it show that one was broken off.
-For a longer story, build the demo with `stet build demo/main.stet -o tmp/demo`. `tmp/demo` prints
-stills, and `tmp/demo --live` moves the sign in your terminal. Both need 76 columns.
+A diamond, called the *end mark*, follows each whole headline. Three dots and a diamond are the *break
+mark*, which shows that a headline was broken off. The package has no clock, so call `next_frame` at your
+own frame rate. Its only picture memory is a ring with one byte for each column of lamps, so keep the
+frames that you want to see again.
 
+For a longer story, build the demo in this folder with `stet build demo/main.stet -o tmp/demo`. `tmp/demo`
+prints stills, and `tmp/demo --live` moves the sign in your terminal. Both need 76 columns.
+
+## How headlines take turns
+The *running order* is the queue of headlines for the sign. Each one is *urgent* or *routine*, and the
+urgent ones are at the front. A new headline joins behind the others of its priority.
+
+A *showing* is one trip of a headline onto the sign, from its first letter, and the headline is *on air*
+while that showing is coming in at the right. If it goes out whole and uncorrected, it counts as *shown*,
+and the headline goes to the back of the running order as a routine one. So headlines take turns until you
+withdraw them, or they leave by their schedules.
+
+A showing is *broken off* at the next word boundary if its headline is corrected or withdrawn, or if urgent
+news is ahead of it in the running order. So new urgent news cuts into a routine headline, but waits for an
+urgent one. A showing that's already in its last word always finishes.
+
+### Fresh starts
+A headline that's broken off, or corrected while on air, usually doesn't go to the back. It gets a *fresh
+start*, which is a new showing in its latest wording, as soon as any urgent news that's waiting has gone
+out. Fresh starts are limited, so that a story that keeps changing can't keep the others off the sign.
+
+- A routine headline gets one fresh start in each turn, whether it's corrected on air or broken off for
+  urgent news. The second time, it goes to the back.
+- An urgent headline, rushed or not, gets three, each behind the other urgent ones. The fourth time that a
+  showing of it ends with its wording corrected, it becomes routine and goes to the back.
+
+A headline that's always corrected before its last word ends never counts as shown. Nor does a routine one
+that's longer than the gaps between urgent news, so don't rush a live score after every change.
+
+## The calls
 | Call | What it does |
 |-|-|
-| `Ribbon(panels, panel_width, frames_per_step = 1)` | Makes a dark sign, 8 lamps high. A panel is 1 to 64 lamps wide. |
-| `submit(text, priority = :routine)` | Adds a headline, and returns its id. An `:urgent` one cuts in at the next word boundary, and the one it interrupts later restarts from its beginning. |
-| `correct(id, text)` | Replaces a wording. If it's on air, the old one stops at the next word boundary, and the new one starts from its beginning, after any urgent ones that are waiting. Such fresh starts are limited (see below). |
-| `rush(id)` | Makes a headline urgent, behind any that already are. This is the way to hurry a correction (see below). |
-| `withdraw(id)` | Removes a headline. If it's on air, it stops at the next word boundary. |
-| `headlines()`, `on_air()` | The running order, and the headline that's coming in. |
-| `submit_scheduled(text, schedule, priority = :routine)` | Submits a headline with a schedule (see below). |
-| `reschedule(id, schedule)`, `standing(id)` | Replaces a headline's whole schedule, or reads its schedule and tally. |
-| `held()` | The headlines that are waiting for their embargoes, in the order of their release. |
-| `take_reports()` | Hands over a report on each headline that has left by its schedule since the last such call. |
-| `frames_begun()` | How many frames have begun. |
-| `next_frame()`, `next_frame_into(edit frame)` | Finishes a scan, and returns what the lamps showed. A `Frame` has `is_lit(x, row)` and `column(x)`, and prints as above. |
-| `scan_row()`, `pulse()` | Runs the clock for one row, or one pulse. |
-| `finished_frame()` | Returns the frame that has just been finished, from the pulse that lights its bottom row until the next pulse, however the clock was run. At any other time it's none. It changes nothing. |
-| `lit_row()`, `is_lit(x, row)`, `register(panel)` | The hardware at this instant. |
+| `Ribbon(panels, panel_width, frames_per_step = 1)` | It makes a dark sign, 8 lamps high. A panel is 1 to 64 lamps wide, and the picture moves one lamp every `frames_per_step` frames. |
+| `submit(text, priority = :routine)` | It adds a headline, which is `:routine` or `:urgent`, and returns its id. |
+| `correct(id, text)` | It replaces a wording. A headline that's off air keeps its priority and its place. |
+| `rush(id)` | It makes a headline urgent, behind any that already are (see "Hurrying a correction"). |
+| `withdraw(id)` | It removes a headline. |
+| `headlines()`, `on_air()` | They return the running order, and the id of the headline on air. |
+| `submit_scheduled(text, schedule, priority = :routine)` | It submits a headline that has a schedule (see "Schedules" for this and the next three rows). |
+| `reschedule(id, schedule)`, `standing(id)` | They replace a headline's whole schedule, or read its schedule and how often it has been shown. |
+| `held()` | It lists the headlines that are waiting for their embargoes, in the order of their release. |
+| `take_reports()` | It hands over a report on each headline that has left by its schedule since the last such call. |
+| `frames_begun()` | It says how many frames have begun. |
+| `next_frame()`, `next_frame_into(edit frame)` | They finish a scan of the rows, and give you what the lamps showed. A `Frame` has `is_lit(x, row)` and `column(x)`, and prints as above. |
+| `scan_row()`, `pulse()` | They run the sign for one row, or for one pulse of the shift registers. |
+| `finished_frame()` | It returns the frame that has just been finished, from the pulse that lights its bottom row until the next pulse, however the sign was run. At any other time it returns none. It changes nothing. |
+| `lit_row()`, `is_lit(x, row)`, `register(panel)` | They read the hardware at this instant. |
 
-The package has no clock, so call it at your own frame rate. Its only picture memory is a ring with
-one byte for each column of lamps, so keep the frames that you want to see again.
+A blank headline, a character that the font lacks, or an unknown id makes a call fail and change nothing.
+Each ribbon counts its ids from 1, so it may take another ribbon's id for one of its own, with no warning.
 
-A headline that's always corrected before its last word ends never counts as shown, but the others
-still get their turns. An urgent headline, rushed or not, gets three fresh starts. The fourth time that a
-showing of it ends with its wording corrected, it becomes routine and goes to the back. A routine
-headline gets one fresh start in each turn, whether it's corrected on air or broken off for urgent news,
-and the second time it goes to the back.
-
-A routine headline that's longer than the gaps between urgent news never goes out whole. So don't rush a
-live score after every change.
+## Spaces and the font
+The ends of a headline are trimmed, and each run of white space inside it is one word boundary. A hyphen
+isn't a boundary.
 
 A no-break space (U+00A0, U+2007 or U+202F) joins two words into one, so "$5 billion" that's typed with
 one is never broken off as "$5". A run of them is drawn as one ordinary space, and listed as one U+00A0,
 but any other white space in the run makes it a word boundary. There's no limit on a joined word's
-length, and urgent news waits for all of it.
+length, and urgent news, corrections and withdrawals all wait for its end.
 
 The font, in parts/font.txt, has ASCII, most Western European and Turkish letters, and newsroom
 punctuation. U+2010, U+2011 and U+2212 are drawn as "-", but listed and compared as typed. Soft hyphens
 (U+00AD) and byte order marks (U+FEFF) are removed wherever they are, before any other tidying.
 
-A blank headline, a character that the font lacks, or an unknown id makes a call fail and change nothing.
-An id is only good for the ribbon that gave it, and another ribbon may take it for one of its own.
-
 ## Hurrying a correction
-A correction to a headline that has just gone out waits a whole lap. To hurry it, rush the headline:
+A correction to a headline that has just gone out waits for all the others to have their turns. To hurry
+it, rush the headline:
 
 ```stet
 sign.correct(story, "Sun by noon")
 sign.rush(story)
 ```
 
-It keeps its id, wording, schedule and tally, and is then like any other urgent headline. It cuts in at
-the next word boundary, and once it has gone out whole it joins the back as a routine one. Any headline
-that can be corrected can be rushed, and rushing one that's already urgent does nothing.
+It keeps its id, wording, schedule and count of times shown, and is then like any other urgent headline.
+Any headline that can be corrected can be rushed. Rushing one that's already urgent does nothing, so it
+can't hurry a correction to urgent news.
 
 - If it's on air, that showing carries on, and later urgent news waits for it. Urgent news that was
-  already waiting still cuts in, and the rushed headline restarts in its new place. If that showing's
-  wording is corrected, before the rush or after it, it starts again behind all the other urgent ones.
-- If it's held, it still waits for its embargo, and is then released as an urgent one. To release it
-  sooner, reschedule it with embargo 0.
+  already waiting still cuts in, and the rushed headline starts again in its new place, without using a
+  fresh start. If that showing's wording is corrected, before the rush or after it, it does use one, and
+  starts again behind all the other urgent ones.
+- If it's held by an embargo (see below), it still waits, and is then released as an urgent one. To
+  release it sooner, reschedule it with embargo 0.
 
 ## Schedules
+A schedule can hold a headline back until an *embargo*, remove it at an *expiry*, or limit it to a *run* of
+so many showings. A headline's *tally* is how many times it has counted as shown in its latest wording.
 Time is counted in frames, from 1, so work out a schedule's times from your frame rate:
 
 ```stet
@@ -126,7 +156,7 @@ Rates cut to 4%: finished, shown 2 times
 |-|-|
 | `embargo` | The headline is held until this frame begins. It can be corrected, rushed or withdrawn, but affects nothing on the sign. Then it joins the running order, as if submitted at that moment. |
 | `expiry` | It leaves as this frame begins. If it's on air, it leaves when that showing ends, whole or not. |
-| `run` | It leaves when its tally of showings reaches this number. A correction that changes the wording sets the tally to 0. |
+| `run` | It leaves when its tally reaches this number. A correction that changes the wording sets the tally to 0. |
 
 A schedule is refused with a `BadSchedule` if its expiry has begun or isn't later than its embargo, if
 its run isn't more than the tally, or if it would hold a headline that's already in the running order.
@@ -151,9 +181,8 @@ urgent headlines ahead of 100,000 routine ones takes seconds.
 ## What's proved
 These hold for `Ribbon`'s own calls, on a sign of any size and speed, with edits between any two
 pulses. The claims are on its methods in ribbon.stet, and those about a run of calls are in proved.stet.
-A showing is one trip of a headline onto the sign, whole or broken off.
 
-About the headlines:
+### About the headlines
 - `submit` puts an urgent headline ahead of every routine one and behind earlier urgent ones, and a
   routine one at the back. `correct` and `withdraw` change no other headline in the running order. None of
   them touches what's on the sign, and a call that's refused changes nothing. A ribbon never gives out
@@ -179,7 +208,7 @@ About the headlines:
 - Each glyph comes onto the sign whole and in order. Whatever edits come during a showing, its columns
   spell the start of one wording, and all of it if it ends with an end mark.
 
-About schedules:
+### About schedules
 - The count of frames rises by one with each frame's first pulse, and at no other time.
 - No headline is on air before its embargo begins. No showing starts once its expiry has begun or its
   run is complete.
@@ -196,7 +225,7 @@ About schedules:
 - Releases and expiries leave the other headlines' wordings, priorities and order alone. The limits on
   waiting still hold, until the waiting headline itself expires.
 
-About the lamps:
+### About the lamps
 - The picture moves only at the start of a frame, by one column, once every `frames_per_step` frames.
   So each column visits every lamp in turn, and crosses each seam exactly once.
 - A pulse moves each dot in the registers one lamp to the left, across a seam if it's at one. The lamps
@@ -210,8 +239,8 @@ About the lamps:
 
 No index, shift or sum in the package's own code can go wrong, apart from a 64-bit count overflowing.
 
-## Where the proofs stop
-They start from a headline's tidied text and from the font's glyphs, and take both as given. They
+## What's only tested
+The proofs start from a headline's tidied text and from the font's glyphs, and take both as given. They
 assume the claims of Stet's standard library, and say nothing about time or memory. The limits on waiting
 only get a headline on air, and don't promise that it goes out whole. These are only tested:
 - That no call panics because the package has lost track of a headline, as it releases, expires, counts
@@ -231,8 +260,8 @@ only get a headline on air, and don't promise that it goes out whole. These are 
 
 The whole package is also compared with a plain sign that moves every dot on every pulse
 (tests/model.tests), and tests/street.tests reads frames back into words, and looks for splices and
-stale wording. tests/schedules.tests checks what the sign reads under each kind of schedule, and
-tests/rush.tests after a rush.
+stale wording. tests/schedules.tests checks what the sign reads under each kind of schedule,
+tests/rush.tests after a rush, and tests/fresh_starts.tests as fresh starts run out.
 
 A panel count, panel width, speed, panel number or lamp position that's out of range is checked at run
 time, and panics.
