@@ -53,7 +53,8 @@ withdraw them, or they leave by their schedules.
 
 A showing is *broken off* at the next word boundary if its headline is corrected or withdrawn, or if urgent
 news is ahead of it in the running order. So new urgent news cuts into a routine headline, but waits for an
-urgent one. A showing that's already in its last word always finishes.
+urgent one. A showing that's already in its last word always finishes, and whatever is already on the sign
+scrolls off unchanged.
 
 ### Fresh starts
 A headline that's broken off, or corrected while on air, usually doesn't go to the back. It gets a *fresh
@@ -91,8 +92,8 @@ A blank headline, a character that the font lacks, or an unknown id makes a call
 Each ribbon counts its ids from 1, so it may take another ribbon's id for one of its own, with no warning.
 
 ## Spaces and the font
-The ends of a headline are trimmed, and each run of white space inside it is one word boundary. A hyphen
-isn't a boundary.
+The ends of a headline are trimmed, so text that's all white space is blank. Each run of white space inside
+it is one word boundary, but a hyphen isn't one.
 
 A no-break space (U+00A0, U+2007 or U+202F) joins two words into one, so "$5 billion" that's typed with
 one is never broken off as "$5". A run of them is drawn as one ordinary space, and listed as one U+00A0,
